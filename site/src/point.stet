@@ -1,0 +1,58 @@
+// Points and boxes on the sheet. Its middle is the origin, and y points down.
+
+pub data Point { x: F64 = 0.0, y: F64 = 0.0 }
+pub Point is vector
+
+// The point at a distance of 1 from the origin, at an angle that turns clockwise from the right.
+pub fn Point.toward(angle: F64) -> Point { Point { x: angle.cos(), y: angle.sin() } }
+
+pub fn Point.length_squared(self) -> F64 { @x * @x + @y * @y }
+pub fn Point.length(self) -> F64 { @length_squared().sqrt() }
+pub fn Point.angle(self) -> F64 { @y.atan2(@x) }
+
+pub fn Point.distance_to(self, other: Point) -> F64 {
+  (dx, dy) = (other.x - @x, other.y - @y)
+  (dx * dx + dy * dy).sqrt()
+}
+
+// The point that's `share` of the way from this one to the other.
+pub fn Point.blend(self, other: Point, share: F64) -> Point { self + (other - self) * share }
+
+pub fn length_of(line: [Point]) -> F64 {
+  var length = 0.0
+  for i in 1..line.size { length += line[i - 1].distance_to(line[i]) }
+  length
+}
+
+pub data Bounds { left: F64, top: F64, right: F64, bottom: F64 }
+
+pub fn Bounds.around(middle: Point, reach: F64) -> Bounds {
+  Bounds {
+    left: middle.x - reach,
+    top: middle.y - reach,
+    right: middle.x + reach,
+    bottom: middle.y + reach,
+  }
+}
+
+pub fn Bounds.enclosing(points: [Point]) -> Bounds {
+  var bounds = Bounds.around(points.first() else Point {}, 0.0)
+  for point in points { bounds = bounds.joined(Bounds.around(point, 0.0)) }
+  bounds
+}
+
+pub fn Bounds.joined(self, other: Bounds) -> Bounds {
+  Bounds {
+    left: min(@left, other.left),
+    top: min(@top, other.top),
+    right: max(@right, other.right),
+    bottom: max(@bottom, other.bottom),
+  }
+}
+
+// It's 0 for a point that's inside.
+pub fn Bounds.distance_to(self, point: Point) -> F64 {
+  dx = max(max(@left - point.x, point.x - @right), 0.0)
+  dy = max(max(@top - point.y, point.y - @bottom), 0.0)
+  (dx * dx + dy * dy).sqrt()
+}

@@ -1,0 +1,70 @@
+// One line of ink, as a row of points that are close enough together to bend smoothly.
+import ./point { Point, length_of }
+
+// How far apart a stroke's points are put.
+pub const step = 4.0
+
+// Nothing can be drawn further than this from the middle of the sheet, across or down.
+pub const sheet_reach = 4000.0
+
+// A line that ends this near to where it began is closed up into a loop, unless it's very short.
+const closing_gap = 14.0
+const shortest_loop = 44.0
+
+pub type SheetPoint = Point where it.x.abs() <= sheet_reach and it.y.abs() <= sheet_reach
+
+// A stroke of one point is a dot. `cut` is the point at which someone has asked to open a loop.
+pub data Stroke { points: List<SheetPoint>, cut: Size? = none } where points.size >= 1
+
+// The stroke that follows a trail of the pointer, however far apart the trail's points are.
+pub fn Stroke.along(trail: [Point]) -> Stroke {
+  require trail.size >= 1
+
+  var line: List<Point> = trail.map(on_sheet)
+  is_nearly_closed = line[0].distance_to(line[line.size - 1]) <= closing_gap
+  if is_nearly_closed and length_of(line) >= shortest_loop { line.push(line[0]) }
+  Stroke { points: evenly_spaced(line).map(on_sheet) }
+}
+
+// Tenths are finer than anyone can see, and keep a saved drawing small.
+pub fn on_sheet(point: Point) -> SheetPoint {
+  Point {
+    x: point.x.round_to(1).clamp(-sheet_reach, sheet_reach),
+    y: point.y.round_to(1).clamp(-sheet_reach, sheet_reach),
+  }
+}
+
+// Points at equal distances along the line, at most a step apart, with the same two ends.
+pub fn evenly_spaced(line: [Point]) -> List<Point> {
+  length = length_of(line)
+  steps = (length / step).ceil().to_int_clamped(0)
+  var spaced: List<Point> = [line[0]]
+  var walked = 0.0
+  for i in 1..line.size {
+    stretch = line[i - 1].distance_to(line[i])
+    while spaced.size < steps {
+      due = length * F64(spaced.size) / F64(steps)
+      if due > walked + stretch { break }
+      spaced.push(line[i - 1].blend(line[i], (due - walked) / stretch))
+    }
+
+    walked += stretch
+  }
+
+  if steps > 0 { spaced.push(line[line.size - 1]) }
+  spaced
+}
+
+pub fn Stroke.is_loop(self) -> Bool { @points.size > 3 and @points[0] == @points[@points.size - 1] }
+
+// The same loop, as a line that begins and ends at its point number `cut`.
+pub fn Stroke.opened_at(self, cut: Int) -> List<SheetPoint> {
+  require @is_loop(), 0 <= cut < @points.size
+
+  claim result.size == @points.size
+  claim every i in 0..result.size {
+    result[i] == @points[if cut + i < @points.size { cut + i } else { cut + i + 1 - @points.size }]
+  }
+
+  @points[cut..] + @points[1..cut + 1]
+}

@@ -1,0 +1,43 @@
+fn trail(corners: [(Int, Int)]) -> List<Point> {
+  corners.map(((x, y)) => Point { x: F64(x), y: F64(y) })
+}
+
+test "a trail's points are spread evenly, and its ends stay where they were" {
+  stroke = Stroke.along(trail([(0, 0), (1, 0), (1, 0), (15, 0)]))
+  expect stroke.points.map(point => point.x) == [0.0, 3.8, 7.5, 11.3, 15.0]
+  expect not stroke.is_loop()
+}
+
+test "a tap is a dot" {
+  expect Stroke.along(trail([(7, 9), (7, 9)])).points == [Point { x: 7.0, y: 9.0 }]
+}
+
+test "a line that comes back to its start is closed, and one that stops short of it isn't" {
+  expect Stroke.along(trail([(0, 0), (50, 0), (50, 50), (0, 50), (0, 14)])).is_loop()
+  expect not Stroke.along(trail([(0, 0), (50, 0), (50, 50), (0, 50), (0, 15)])).is_loop()
+}
+
+test "a short dash isn't taken for a loop, though its ends are close" {
+  expect not Stroke.along(trail([(0, 0), (12, 0)])).is_loop()
+}
+
+test "a trail that leaves the sheet stops at its edge" {
+  expect Stroke.along(trail([(3990, 0), (9000, 0)])).points.last() == Point { x: 4000.0 }
+}
+
+test "an opened loop begins and ends at the cut, and is as long as it was" {
+  square = Stroke.along(trail([(0, 0), (40, 0), (40, 40), (0, 40), (0, 0)]))
+  line = square.opened_at(20)
+  corner = Point { x: 40.0, y: 40.0 }
+  expect line.first() == corner and line.last() == corner
+  expect length_of(line) == 160.0
+}
+
+test "no two points of a stroke are much more than a step apart" (
+  first: (i8, i8),
+  rest: List<(i8, i8)>,
+) {
+  corners = ([first] + rest).map(((x, y)) => (Int(x), Int(y)))
+  points = Stroke.along(trail(corners)).points
+  for i in 1..points.size { expect points[i - 1].distance_to(points[i]) <= step + 0.15 }
+}
