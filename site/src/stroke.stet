@@ -68,3 +68,9 @@ pub fn Stroke.opened_at(self, cut: Int) -> List<SheetPoint> {
 
   @points[cut..] + @points[1..cut + 1]
 }
+
+// Whether the line is this very stroke, from any starting point if it's a loop.
+pub spec fn Stroke.is_traced_by(self, line: [SheetPoint]) -> Bool {
+  if not @is_loop() { return line == @points }
+  any cut in 0..@points.size { line == @points[cut..] + @points[1..cut + 1] }
+}
