@@ -1,5 +1,7 @@
 // Drawings for the other tests to use.
+import ./lineage { find_family }
 import ./point { Point }
+import ./skeleton { Skeleton }
 import ./stroke { Stroke }
 
 pub fn at(x: Int, y: Int) -> Point { Point { x: F64(x), y: F64(y) } }
@@ -25,4 +27,8 @@ pub fn Scribble.stroke(self) -> Stroke {
   var cells = [@start] + @corners[..min(@corners.size, 4)]
   if @is_closed { cells.push(@start) }
   Stroke { ..Stroke.along(cells.map(on_grid)), cut: @cut.map(cut => Int(cut)) }
+}
+
+pub fn skeleton_of(strokes: [Stroke], egg: Point = Point {}) -> Skeleton {
+  Skeleton(find_family(strokes, egg), egg)
 }

@@ -13,8 +13,16 @@ const shortest_loop = 44.0
 
 pub type SheetPoint = Point where it.x.abs() <= sheet_reach and it.y.abs() <= sheet_reach
 
+pub type Line = List<SheetPoint>
+  where it.size >= 1 and every i in 1..it.size { are_neighbors(it[i - 1], it[i]) }
+
+// Rounding can leave two points a little more than a step apart.
+pub fn are_neighbors(a: Point, b: Point) -> Bool {
+  (b.x - a.x).abs() <= 5.0 and (b.y - a.y).abs() <= 5.0
+}
+
 // A stroke of one point is a dot. `cut` is the point at which someone has asked to open a loop.
-pub data Stroke { points: List<SheetPoint>, cut: Size? = none } where points.size >= 1
+pub data Stroke { points: Line, cut: Size? = none }
 
 // The stroke that follows a trail of the pointer, however far apart the trail's points are.
 pub fn Stroke.along(trail: [Point]) -> Stroke {

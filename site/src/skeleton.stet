@@ -1,0 +1,131 @@
+// The whole drawing as one tree of joints. Joint 0 is the egg, and every other joint hangs from an
+// earlier one by a short, stiff bone. Coiling only ever turns bones, so no stroke can stretch.
+import ./lineage { Branch, is_in_growing_order }
+import ./point { Point }
+import ./stroke { SheetPoint, are_neighbors, evenly_spaced }
+
+// A full sheet has far fewer. The limit is what bounds the rounding in a pose.
+pub const most_joints = 1_000_000
+
+// `drawn` is where the joint is in the drawing, and `attachment` is the joint that its whole branch
+// grows from. A bone that isn't ink is part of a stalk, which spans the gap between a stroke and
+// its parent.
+pub data Joint { drawn: SheetPoint, parent: Size, attachment: Size, is_ink: Bool }
+
+// A branch's joints are together. The one at its root is `first`, and then come those from there to
+// the end of its line, and those from there back to the start.
+pub data Limb { branch: Branch, first: Size, attachment: Size }
+
+pub fn Limb.joint_at(self, point: Size) -> Int {
+  if point >= @branch.root {
+    @first + point - @branch.root
+  } else {
+    @first + @branch.line.size - 1 - point
+  }
+}
+
+pub type Joints = List<Joint>
+  where 1 <= it.size <= most_joints and every i in 1..it.size { hangs_well(it, i) }
+
+fn hangs_well(joints: [Joint], i: Int) -> Bool {
+  joint = joints[i]
+  joint.parent < i
+    and joint.attachment < i
+    and are_neighbors(joints[joint.parent].drawn, joint.drawn)
+}
+
+pub type Skeleton { pub readonly joints: Joints, pub readonly limbs: List<Limb> }
+  claim every limb in @limbs { is_built(limb, @joints) }
+  claim every limb in @limbs { is_attached(limb, @limbs) }
+
+// Each point of the limb's line is a joint, and is joined by a bone to the next point toward the
+// root.
+pub spec fn is_built(limb: Limb, joints: [Joint]) -> Bool {
+  limb.first + limb.branch.line.size <= joints.size
+    and limb.first >= 1
+    and every point in 0..limb.branch.line.size {
+      joint = joints[limb.joint_at(point)]
+      joint.drawn == limb.branch.line[point]
+        and joint.attachment == limb.attachment
+        and (point <= limb.branch.root or joint.parent == limb.joint_at(point - 1))
+        and (point >= limb.branch.root or joint.parent == limb.joint_at(point + 1))
+    }
+}
+
+// The limb grows from the very point of its parent that the family names.
+pub spec fn is_attached(limb: Limb, limbs: [Limb]) -> Bool {
+  match limb.branch.parent {
+    :egg => limb.attachment == 0
+    :branch(at) => at.branch < limbs.size and limb.attachment == limbs[at.branch].joint_at(at.point)
+  }
+}
+
+pub fn Skeleton.new(family: [Branch], egg: SheetPoint) -> Skeleton {
+  proved require is_in_growing_order(family)
+
+  claim result.limbs.size == family.size
+  claim every i, limb in result.limbs { limb.branch == family[i] }
+
+  var joints: List<Joint> = [Joint { drawn: egg, parent: 0, attachment: 0, is_ink: false }]
+  var limbs = List<Limb>()
+  for i, branch in family {
+    invariant limbs.size == i and every n, it in limbs { it.branch == family[n] }
+    invariant every it in limbs { is_built(it, joints) and is_attached(it, limbs) }
+
+    attachment = if branch.parent is :branch(at) { limbs[at.branch].joint_at(at.point) } else { 0 }
+    add_stalk(edit joints, attachment, branch.line[branch.root])
+    limb = Limb { branch, first: joints.size - 1, attachment }
+    add_arms(edit joints, limb)
+    limbs.push(limb)
+  }
+
+  Skeleton { joints, limbs }
+}
+
+// Adds joints from the attachment to the root of a stroke, which is the last of them.
+fn add_stalk(edit joints: List<Joint>, attachment: Size, root: SheetPoint) {
+  claim joints.size > old joints.size and joints[..old joints.size] == old joints
+  claim joints[joints.size - 1].drawn == root and joints[joints.size - 1].attachment == attachment
+
+  stalk = evenly_spaced([joints[attachment].drawn, root])
+  var parent = attachment
+  for i in 1..stalk.size - 1 {
+    joints.push(Joint { drawn: stalk[i], parent, attachment, is_ink: false })
+    parent = joints.size - 1
+  }
+
+  joints.push(Joint { drawn: root, parent, attachment, is_ink: false })
+}
+
+// Adds the rest of a stroke, which reaches two ways if it's rooted in its middle.
+fn add_arms(edit joints: List<Joint>, limb: Limb) {
+  proved require limb.first == joints.size - 1 and limb.first >= 1
+  proved require joints[limb.first].drawn == limb.branch.line[limb.branch.root]
+  proved require joints[limb.first].attachment == limb.attachment
+
+  claim joints.size >= old joints.size and joints[..old joints.size] == old joints
+  claim is_built(limb, joints)
+
+  Limb { branch, attachment, .. } = limb
+  for point in branch.root + 1..branch.line.size {
+    parent = limb.joint_at(point - 1)
+    joints.push(Joint { drawn: branch.line[point], parent, attachment, is_ink: true })
+  }
+
+  for point in reverse 0..branch.root {
+    parent = limb.joint_at(point + 1)
+    joints.push(Joint { drawn: branch.line[point], parent, attachment, is_ink: true })
+  }
+}
+
+// The bone that a joint hangs by, as it was drawn. The egg's has no length.
+pub fn Skeleton.bone(self, joint: Size) -> Point {
+  @joints[joint].drawn - @joints[@joints[joint].parent].drawn
+}
+
+// For each joint, the length of its bone and of everything that hangs from it.
+pub fn Skeleton.loads(self) -> List<F64> {
+  var loads = List.filled_by(@joints.size, i => @bone(i).length())
+  for i in reverse 1..@joints.size { loads[@joints[i].parent] += loads[i] }
+  loads
+}
