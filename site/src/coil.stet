@@ -1,0 +1,119 @@
+// Rolls a skeleton up. Every bone is laid as a chord of a circle, whose radius depends on how much
+// hangs from that bone. So the circles shrink from the egg toward every tip, and each one touches
+// the one before it from the inside. Such circles are nested, which is what tucks a branch inside
+// its parent's curl, and everything inside the first circle.
+import math { pi, tau }
+import ./point { Point }
+import ./skeleton { Limb, Skeleton }
+
+const tightest_radius = 3.0
+
+// The area that each unit of length takes up in a coil, over pi.
+const room_per_length = 1.3
+
+// An arm that bends by more than this, in radians, goes on curling the way that it bends.
+const marked_bend = 1.2
+
+// An arm that leaves its parent at less than this angle just carries on the parent's curl.
+const slight_angle = 0.35
+
+// A stalk of up to this many bones is only a slip of the hand.
+const short_stalk = 4
+
+// For each joint, the radius of its bone's circle, and how far the bone is bent from where it was
+// drawn, relative to the bone before it.
+pub data Coil { radii: List<F64>, bends: List<F64> }
+
+// Clockwise is 1, and the other way is -1.
+type Hand = F64
+
+// A bone that has been laid. `heading` is the way that its circle runs at its far end, and `turn`
+// is the angle from how it was drawn.
+data Laid { heading: F64, hand: Hand, turn: F64 }
+
+pub fn Coil.new(skeleton: Skeleton) -> Coil {
+  radii = skeleton.loads().map(load => (tightest_radius.powi(2) + room_per_length * load).sqrt())
+
+  // Heading right and curling counterclockwise puts the first circle straight above the egg's foot.
+  var laid: List<Laid> = [Laid { heading: 0.0, hand: -1.0, turn: 0.0 }]
+  for limb in skeleton.limbs { lay_limb(edit laid, skeleton, limb, radii) }
+  bends = List.filled_by(laid.size, i => laid[i].turn - laid[skeleton.joints[i].parent].turn)
+  Coil { radii, bends }
+}
+
+fn lay_limb(edit laid: List<Laid>, skeleton: Skeleton, limb: Limb, radii: [F64]) {
+  base = laid[limb.attachment]
+  is_stalk_short = limb.first - laid.size < short_stalk
+  var hand = base.hand
+  for i in laid.size..limb.first + limb.branch.line.size {
+    parent = skeleton.joints[i].parent
+    var near = laid[parent].turn
+    if parent == limb.first {
+      hand = hand_of(arm_from(limb, i), direction_at(skeleton, limb), base.hand)
+
+      // A short stalk may point anywhere. An arm that went by it could swing the long way round.
+      if is_stalk_short { near = base.turn }
+    }
+
+    laid.push(lay_bone(skeleton.bone(i), radii[i], hand, laid[parent], near))
+  }
+}
+
+// Of the turns that put the bone on its circle, this picks the one that's closest to `near`.
+fn lay_bone(bone: Point, radius: F64, hand: Hand, before: Laid, near: F64) -> Laid {
+  // To curl the other way and stay in the same circle, a bone has to set off backward.
+  start = if hand == before.hand { before.heading } else { before.heading + pi }
+  half_sweep = hand * min(bone.length() / (2.0 * radius), 1.0).asin()
+  turn = if bone.length() == 0.0 {
+    near
+  } else {
+    near + wrapped(start + half_sweep - bone.angle() - near)
+  }
+
+  Laid { heading: start + 2.0 * half_sweep, hand, turn }
+}
+
+// The points from a limb's root to a tip, for the arm that begins with this joint.
+fn arm_from(limb: Limb, joint: Int) -> List<Point> {
+  line = limb.branch.line
+  root = limb.branch.root
+  is_forward = root + 1 < line.size and joint == limb.joint_at(root + 1)
+  if is_forward { line[root..].map(point => point) } else { line[..root + 1].reversed() }
+}
+
+// The way that a limb's parent is growing where they join. What grows from the egg is taken to
+// rise.
+fn direction_at(skeleton: Skeleton, limb: Limb) -> F64 {
+  if limb.attachment == 0 { -pi / 2.0 } else { skeleton.bone(limb.attachment).angle() }
+}
+
+// A fairly straight arm curls toward its parent's tip, so a pair of them mirror each other.
+fn hand_of(arm: [Point], parent_direction: F64, parent_hand: Hand) -> Hand {
+  var bend = 0.0
+  for i in 2..arm.size {
+    bend += wrapped((arm[i] - arm[i - 1]).angle() - (arm[i - 1] - arm[i - 2]).angle())
+  }
+
+  if bend.abs() > marked_bend { return bend.sign() }
+  angle = wrapped((arm[min(arm.size - 1, 6)] - arm[0]).angle() - parent_direction)
+  if angle.abs() < slight_angle { parent_hand } else { -angle.sign() }
+}
+
+// The same angle, between -pi and pi.
+fn wrapped(angle: F64) -> F64 { angle - tau * (angle / tau).round() }
+
+// How far each bone is turned from how it was drawn, when each joint has this share of its bend.
+pub fn Coil.turns(self, skeleton: Skeleton, curls: [F64]) -> List<F64> {
+  claim result.size == skeleton.joints.size
+  claim if every curl in curls { curl == 0.0 } {
+    every turn in result { turn == 0.0 }
+  }
+
+  var turns: List<F64> = [0.0]
+  for i in 1..skeleton.joints.size {
+    carried = turns[skeleton.joints[i].parent]
+    turns.push(if curls[i] == 0.0 { carried } else { carried + @bends[i] * curls[i] })
+  }
+
+  turns
+}
