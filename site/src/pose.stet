@@ -10,7 +10,7 @@ pub spec fn is_bone_kept(joints: [Joint], places: [Point], i: Int) -> Bool {
 
 // Whether a bone from `a` to `b` is as long as it was drawn, but for rounding. Their squares differ
 // by at most a millionth.
-spec fn keeps_length(a: Point, b: Point, drawn_a: Point, drawn_b: Point) -> Bool {
+pub spec fn keeps_length(a: Point, b: Point, drawn_a: Point, drawn_b: Point) -> Bool {
   (squared_distance(a, b) - squared_distance(drawn_a, drawn_b)).abs() <= 1e-6
 }
 

@@ -1,0 +1,101 @@
+// A drawing that's ready to hatch, and each frame of its unfolding. The brief's rules come together
+// here, as claims about the frames that the page paints.
+import ./coil { Coil }
+import ./lineage { find_family }
+import ./point { Point }
+import ./pose { keeps_length, pose }
+import ./skeleton { Limb, Skeleton }
+import ./stroke { SheetPoint, Stroke }
+import ./timing { Delay, Schedule, curl_at }
+
+// The egg rocks and cracks from 0 until `hatched`, and the coils open from then until `grown`.
+pub const hatched = 14_000
+pub const grown = 100_000
+pub type Progress = Int where 0 <= it <= grown
+
+pub type Plant {
+  pub readonly skeleton: Skeleton,
+  pub readonly coil: Coil,
+  pub readonly schedule: Schedule,
+}
+  claim @schedule.suits(@skeleton.joints)
+
+pub fn Plant.new(strokes: [Stroke], egg: SheetPoint) -> Plant {
+  // Each stroke is one limb, which has the stroke's own points.
+  spec limbs = result.skeleton.limbs
+  claim limbs.size == strokes.size
+  claim every limb in limbs {
+    limb.branch.stroke < strokes.size and strokes[limb.branch.stroke].is_traced_by(limb.branch.line)
+  }
+
+  claim every number in 0..strokes.size {
+    any limb in limbs { limb.branch.stroke == number }
+  }
+
+  skeleton = Skeleton(find_family(strokes, egg), egg)
+  coil = Coil(skeleton)
+  delays =
+    List.filled_by(skeleton.joints.size, i => delay(skeleton.bone(i).length(), coil.radii[i]))
+  schedule = Schedule(skeleton.joints, delays)
+  Plant { skeleton, coil, schedule }
+}
+
+// The wave slows down in a tight curl, or the tips would spin open in a blur.
+fn delay(length: F64, radius: F64) -> Delay {
+  (length * 60.0 / radius.pow(0.7)).round().to_int_clamped(0, 1000)
+}
+
+// For each joint, where it is and how much of its curl it has left.
+pub data Frame { places: List<Point>, curls: List<F64> }
+
+pub fn Plant.frame(self, progress: Progress) -> Frame {
+  spec limbs = @skeleton.limbs
+  claim result.places.size == @skeleton.joints.size and result.curls.size == @skeleton.joints.size
+
+  // Strokes keep their lengths.
+  claim every limb in limbs { is_unstretched(limb, result.places) }
+
+  // A branch begins opening only after its attachment has uncurled.
+  claim every limb in limbs {
+    limb.attachment == 0 or result.curls[limb.attachment] <= 0.0 or is_coiled(limb, result.curls)
+  }
+
+  // Nothing opens inside the egg, and the last frame is the original drawing.
+  claim if progress <= hatched {
+    every curl in result.curls { curl == 1.0 }
+  }
+
+  claim if progress == grown {
+    every limb in limbs { is_as_drawn(limb, result.places) }
+  }
+
+  time = max(progress - hatched, 0) * @schedule.duration / (grown - hatched)
+  curls = @schedule.starts.map(start => curl_at(time - start))
+  Frame { places: pose(@skeleton.joints, @coil.turns(@skeleton, curls)), curls }
+}
+
+spec fn is_unstretched(limb: Limb, places: [Point]) -> Bool {
+  line = limb.branch.line
+  every i in 1..line.size {
+    (inner, outer) = if i > limb.branch.root { (i - 1, i) } else { (i, i - 1) }
+    keeps_length(
+      places[limb.joint_at(inner)],
+      places[limb.joint_at(outer)],
+      line[inner],
+      line[outer],
+    )
+  }
+}
+
+spec fn is_coiled(limb: Limb, curls: [F64]) -> Bool {
+  every i in 0..limb.branch.line.size { curls[limb.joint_at(i)] == 1.0 }
+}
+
+spec fn is_as_drawn(limb: Limb, places: [Point]) -> Bool {
+  every i in 0..limb.branch.line.size { places[limb.joint_at(i)] == limb.branch.line[i] }
+}
+
+// A limb's stroke, as it lies in this frame.
+pub fn Frame.line(self, limb: Limb) -> List<Point> {
+  List.filled_by(limb.branch.line.size, i => @places[limb.joint_at(i)])
+}

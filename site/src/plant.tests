@@ -1,0 +1,66 @@
+import ./point { length_of }
+import ./sketches { Cell, Scribble, at, on_grid, square, stem, through }
+
+fn sapling() -> Plant {
+  bough = through([(0, -200), (200, -260)])
+  twig = through([(100, -230), (130, -330)])
+  Plant([twig, square(), stem(), bough], at(0, 0))
+}
+
+// The first progress at which a stroke has another shape than it had in the egg. It goes by the
+// distance between the stroke's ends, which being carried along doesn't change.
+fn first_stirring(plant: Plant, stroke: Int) -> Int {
+  limb = plant.skeleton.limbs.first_where(it => it.branch.stroke == stroke) else panic("no limb")
+  for progress in 0..=grown by 250 {
+    if (span(plant.frame(progress).line(limb)) - span(plant.frame(0).line(limb))).abs() > 1e-6 {
+      return progress
+    }
+  }
+
+  panic("the stroke never opened")
+}
+
+fn span(line: [Point]) -> F64 { line[0].distance_to(line[line.size - 1]) }
+
+test "the stem opens first, then its bough, and then the bough's twig" {
+  plant = sapling()
+  expect hatched < first_stirring(plant, 2) < first_stirring(plant, 3) < first_stirring(plant, 0)
+}
+
+test "a stem swings a little past straight before it settles" {
+  plant = Plant([stem()], at(0, 0))
+  tip = plant.skeleton.limbs[0].joint_at(100)
+
+  // It uncurls from the left, so its tip is to the right only while it overshoots.
+  var furthest = 0.0
+  for progress in grown * 3 / 4..=grown by 100 {
+    furthest = max(furthest, plant.frame(progress).places[tip].x)
+  }
+
+  expect 2.0 < furthest < 60.0
+}
+
+test "nothing jumps from one moment to the next, even into the last frame" {
+  plant = sapling()
+  var before = plant.frame(0).places
+  for progress in 50..=grown by 50 {
+    places = plant.frame(progress).places
+    for i, place in places { expect place.distance_to(before[i]) < 3.0 }
+    before = places
+  }
+}
+
+test "any drawing keeps its strokes' lengths, and ends as it was drawn" (
+  scribbles: List<Scribble>,
+  egg: (Cell, Cell),
+  progress: Progress,
+) {
+  strokes = scribbles.map(scribble => scribble.stroke())
+  plant = Plant(strokes, on_grid(egg))
+  (frame, last) = (plant.frame(progress), plant.frame(grown))
+  for limb in plant.skeleton.limbs {
+    stroke = strokes[limb.branch.stroke]
+    expect length_of(frame.line(limb)).is_near(length_of(stroke.points), 1e-6)
+    expect stroke.points.all(point => last.line(limb).has(point))
+  }
+}

@@ -1,0 +1,65 @@
+// When each joint opens, and how. A wave runs out from the egg to the tips, and waits at each fork
+// until the joint there has uncurled. Time is in ticks, which are about a millisecond each.
+import ./skeleton { Joint, Joints }
+
+// A joint takes this long to come straight, and as long again to overshoot and settle.
+pub const opening_time = 600
+const settling_time = 600
+
+// How long after the joint before it a joint starts to open.
+pub type Delay = Int where 0 <= it <= 1000
+
+// The share of its bend that a joint still has, `age` ticks after it started to open. It's 1 when
+// coiled and 0 as drawn, and below 0 while the joint overshoots.
+pub fn curl_at(age: Int) -> F64 {
+  claim -0.15 <= result <= 1.0
+  claim if age <= 0 { result == 1.0 }
+  claim (result <= 0.0) == (age >= opening_time)
+  claim (result < 0.0) == (opening_time < age < opening_time + settling_time)
+
+  if age <= 0 { return 1.0 }
+  if age >= opening_time + settling_time or age == opening_time { return 0.0 }
+
+  // The two curves meet at the same slope, so the joint swings through straight without a jolt.
+  if age < opening_time {
+    done = F64(age) / F64(opening_time)
+    return min((1.0 - done) * (1.0 + done * (1.0 - 1.4 * done)), 1.0)
+  }
+
+  done = F64(age - opening_time) / F64(settling_time)
+  -0.6 * done * (1.0 - done) * (1.0 - done)
+}
+
+// When each joint starts to open, and when the last has settled.
+pub data Schedule { starts: List<Int>, duration: Int }
+
+pub spec fn Schedule.suits(self, joints: [Joint]) -> Bool {
+  @starts.size == joints.size and every i, start in @starts {
+    0 <= start <= @duration - opening_time - settling_time and waits_its_turn(@starts, joints, i)
+  }
+}
+
+spec fn waits_its_turn(starts: [Int], joints: [Joint], i: Int) -> Bool {
+  joint = joints[i]
+  i == 0
+    or (starts[i] >= starts[joint.parent]
+      and (joint.attachment == 0 or starts[i] >= starts[joint.attachment] + opening_time))
+}
+
+pub fn Schedule.new(joints: Joints, delays: [Delay]) -> Schedule {
+  require delays.size == joints.size
+
+  claim result.suits(joints)
+
+  var starts: List<Int> = [0]
+  var latest = 0
+  for i in 1..joints.size {
+    joint = joints[i]
+    freed = if joint.attachment == 0 { 0 } else { starts[joint.attachment] + opening_time }
+    start = max(starts[joint.parent], freed) + delays[i]
+    starts.push(start)
+    latest = max(latest, start)
+  }
+
+  Schedule { starts, duration: latest + opening_time + settling_time }
+}
