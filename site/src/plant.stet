@@ -42,7 +42,7 @@ pub fn Plant.new(strokes: [Stroke], egg: SheetPoint) -> Plant {
 
 // The wave slows down in a tight curl, or the tips would spin open in a blur.
 fn delay(length: F64, radius: F64) -> Delay {
-  (length * 60.0 / radius.pow(0.7)).round().to_int_clamped(0, 1000)
+  (length * 85.0 / radius.pow(0.7)).round().to_int_clamped(0, 1000)
 }
 
 // For each joint, where it is and how much of its curl it has left.

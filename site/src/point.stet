@@ -41,6 +41,13 @@ pub fn Bounds.enclosing(points: [Point]) -> Bounds {
   bounds
 }
 
+pub fn Bounds.width(self) -> F64 { @right - @left }
+pub fn Bounds.height(self) -> F64 { @bottom - @top }
+
+pub fn Bounds.middle(self) -> Point {
+  Point { x: (@left + @right) / 2.0, y: (@top + @bottom) / 2.0 }
+}
+
 pub fn Bounds.joined(self, other: Bounds) -> Bounds {
   Bounds {
     left: min(@left, other.left),

@@ -1,0 +1,67 @@
+// Paints a frame of a plant, in the sheet's own units.
+import browser
+import ./colors { Palette }
+import ./plant { Frame, Plant }
+import ./point { Point }
+import ./skeleton { Limb }
+
+const outline_width = 1.1
+const shades = 10
+
+// Parents are painted last, so that each curl wraps over what's tucked inside it.
+pub fn paint_plant(pen: CanvasRenderingContext2D, plant: Plant, frame: Frame, palette: Palette) {
+  pen.line_cap = :round
+  pen.line_join = :round
+  greens =
+    List.filled_by(shades + 1, i => palette.mature.blend(palette.young, F64(i) / F64(shades)).css())
+  outline = palette.outline.css()
+  for limb in reverse plant.skeleton.limbs {
+    line = frame.line(limb)
+    runs = runs_of(limb, plant, frame)
+    pen.stroke_style = outline
+    for run in runs {
+      paint_line(pen, line[run.from..run.to + 1], run.width + 2.0 * outline_width)
+    }
+
+    for run in runs {
+      pen.stroke_style = greens[run.shade]
+      paint_line(pen, line[run.from..run.to + 1], run.width)
+    }
+  }
+}
+
+// A stretch of a line that's all one width and one shade, and so can be painted in one go.
+data Run { from: Int, to: Int, width: F64, shade: Int }
+
+fn runs_of(limb: Limb, plant: Plant, frame: Frame) -> List<Run> {
+  var runs = List<Run>()
+  for point in 0..limb.branch.line.size {
+    joint = limb.joint_at(point)
+    width = (girth(plant.coil.radii[joint]) * 3.0).round() / 3.0
+    shade = (frame.curls[joint] * F64(shades)).round().to_int_clamped(0, shades)
+    last = runs.size - 1
+    if last >= 0 and runs[last].width == width and runs[last].shade == shade {
+      runs[last].to = point
+    } else {
+      runs.push(Run { from: max(point - 1, 0), to: point, width, shade })
+    }
+  }
+
+  runs
+}
+
+// A stem is thicker the more it carries, which its coil's radius already measures.
+fn girth(radius: F64) -> F64 { 1.2 + 0.8 * radius.sqrt() }
+
+pub fn paint_line(pen: CanvasRenderingContext2D, line: [Point], width: F64) {
+  pen.line_width = width
+  trace_line(pen, line)
+  pen.stroke()
+}
+
+// The line starts with a step of no length, so that a single point is painted as a dot.
+pub fn trace_line(pen: CanvasRenderingContext2D, line: [Point]) {
+  pen.begin_path()
+  pen.move_to(line[0].x, line[0].y)
+  for point in line { pen.line_to(point.x, point.y) }
+}
