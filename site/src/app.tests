@@ -1,11 +1,37 @@
-import test_tabs { open_tab, role, wait }
+import test_tabs { BrowserTab, css, open_blank_tab, open_tab, wait }
 
 with test_tabs
 
-test "the slider rolls the fern down from the top of the sheet" {
+fn stage(tab: BrowserTab) -> Text { tab.texts(css(".stage")).join("") }
+
+test "the page opens by hatching a fern, and comes to rest on the drawing" {
   tab = open_tab("/")
-  sheet = role(:img, "The sheet")
-  expect tab.color_at(sheet, 450.0, 594.0).r < 120
-  tab.type("Unfolding", "0")
-  expect tab.color_at(sheet, 450.0, 200.0).r > 240
+  tab.set_frame_rate(10)
+  expect stage(tab) == "In the egg"
+  wait(5s)
+  expect stage(tab).ends_with(" open")
+  wait(8s)
+  expect stage(tab) == "As drawn" and tab.is_visible("Hatch")
+}
+
+test "nothing moves by itself for someone who has asked for less motion" {
+  tab = open_blank_tab()
+  tab.set_reduced_motion(true)
+  tab.visit("/")
+  expect stage(tab) == "As drawn" and tab.is_visible("Hatch")
+}
+
+test "the slider takes over from the animation, which can then go on from there" {
+  tab = open_tab("/")
+  tab.set_frame_rate(10)
+  tab.type("Unfolding", "50000")
+  wait(1s)
+  expect tab.value("Unfolding") == "50000"
+  tab.click("Go on")
+  wait(1s)
+  tab.click("Pause")
+  paused_at = tab.value("Unfolding")
+  expect 55_000 < (paused_at.to_int() else 0) < 65_000
+  wait(1s)
+  expect tab.value("Unfolding") == paused_at
 }

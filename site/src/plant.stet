@@ -99,3 +99,11 @@ spec fn is_as_drawn(limb: Limb, places: [Point]) -> Bool {
 pub fn Frame.line(self, limb: Limb) -> List<Point> {
   List.filled_by(limb.branch.line.size, i => @places[limb.joint_at(i)])
 }
+
+// How many strokes have come straight all the way to their tips.
+pub fn Plant.open_count(self, frame: Frame) -> Int {
+  @skeleton.limbs.count(limb => {
+    ends = [0, limb.branch.line.size - 1]
+    ends.all(end => frame.curls[limb.joint_at(end)] <= 0.0)
+  })
+}
