@@ -40,6 +40,9 @@ pub fn Plant.new(strokes: [Stroke], egg: SheetPoint) -> Plant {
   Plant { skeleton, coil, schedule }
 }
 
+// Where the egg was placed, which is the one joint that never moves.
+pub fn Plant.foot(self) -> Point { @skeleton.joints[0].drawn }
+
 // The wave slows down in a tight curl, or the tips would spin open in a blur.
 fn delay(length: F64, radius: F64) -> Delay {
   (length * 85.0 / radius.pow(0.7)).round().to_int_clamped(0, 1000)
@@ -69,9 +72,16 @@ pub fn Plant.frame(self, progress: Progress) -> Frame {
     every limb in limbs { is_as_drawn(limb, result.places) }
   }
 
-  time = max(progress - hatched, 0) * @schedule.duration / (grown - hatched)
+  time = time_at(progress, @schedule.duration)
   curls = @schedule.starts.map(start => curl_at(time - start))
   Frame { places: pose(@skeleton.joints, @coil.turns(@skeleton, curls)), curls }
+}
+
+// Time runs slowly at first, while there's one big coil to watch, and faster for the last tips.
+fn time_at(progress: Progress, duration: Int) -> Int {
+  (done, whole) = (max(progress - hatched, 0), grown - hatched)
+  eased = done * (2 * whole + done) / (3 * whole)
+  eased * duration / whole
 }
 
 spec fn is_unstretched(limb: Limb, places: [Point]) -> Bool {

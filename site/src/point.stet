@@ -25,6 +25,7 @@ pub fn length_of(line: [Point]) -> F64 {
 }
 
 pub data Bounds { left: F64, top: F64, right: F64, bottom: F64 }
+pub Bounds is vector
 
 pub fn Bounds.around(middle: Point, reach: F64) -> Bounds {
   Bounds {
@@ -54,6 +55,15 @@ pub fn Bounds.joined(self, other: Bounds) -> Bounds {
     top: min(@top, other.top),
     right: max(@right, other.right),
     bottom: max(@bottom, other.bottom),
+  }
+}
+
+pub fn Bounds.widened(self, margin: F64) -> Bounds {
+  Bounds {
+    left: @left - margin,
+    top: @top - margin,
+    right: @right + margin,
+    bottom: @bottom + margin,
   }
 }
 

@@ -1,15 +1,23 @@
 // The canvas that the drawing is made and hatched on.
 import browser
-import ./camera { Camera, drawing_view }
+import ./camera { Camera, drawing_view, hatching_view }
 import ./colors { herbarium }
-import ./paint_plant { paint_plant }
+import ./paint_egg { paint_hatchling }
 import ./point { Point }
 import ./studio
 
 // The canvas's size in CSS pixels.
 var size = Point { x: 800.0, y: 600.0 }
 
-live camera = Camera.fitting(drawing_view(studio.drawing.bounds()), @size)
+live drawn = studio.drawing.bounds()
+
+live shown = if studio.plant is some(plant) and studio.frame is some(frame) {
+  hatching_view(plant, frame, studio.playback.progress, @drawn)
+} else {
+  drawing_view(@drawn)
+}
+
+live camera = Camera.fitting(@shown, @size)
 
 fn watch_size(canvas: HTMLCanvasElement) {
   ResizeObserver(_ => {
@@ -34,7 +42,7 @@ task repaint {
   pen.scale(density, density)
   pen.transform(@camera.scale, 0, 0, @camera.scale, @camera.origin.x, @camera.origin.y)
   if studio.plant is some(plant) and studio.frame is some(frame) {
-    paint_plant(pen, plant, frame, herbarium)
+    paint_hatchling(pen, plant, frame, studio.playback.progress, herbarium)
   }
 }
 
