@@ -59,6 +59,59 @@ main > header p {
   inset: 0;
   width: 100%;
   height: 100%;
+  cursor: crosshair;
+  touch-action: none;
+}
+
+#sheet.tool-egg {
+  cursor: copy;
+}
+
+#sheet.tool-eraser {
+  cursor: cell;
+}
+
+/* Only the buttons catch the pointer, so that the paper between them can be drawn on. */
+.toolbar {
+  position: absolute;
+  inset: 0.7rem 0.7rem auto;
+  display: flex;
+  justify-content: space-between;
+  gap: 0.5rem;
+  pointer-events: none;
+}
+
+.toolbar > * {
+  pointer-events: auto;
+}
+
+.hint {
+  position: absolute;
+  inset: auto 1rem 0.8rem;
+  margin: 0;
+  color: var(--sheet-ink, #3a3222);
+  font: italic 1.05rem/1.25 var(--font-heading);
+  pointer-events: none;
+  user-select: none;
+}
+
+.hint.alone {
+  inset: 45% 2rem auto;
+  font-size: 1.6rem;
+  text-align: center;
+  opacity: 0.75;
+}
+
+.shelf {
+  grid-area: shelf;
+  display: flex;
+  flex-direction: column;
+  gap: 1.1rem;
+}
+
+.new-sheet {
+  min-height: 2.75rem;
+  font-size: 1.05rem;
 }
 
 .timeline {
@@ -69,7 +122,7 @@ main > header p {
 }
 
 .timeline button {
-  min-width: 7.5rem;
+  min-width: 9.75rem;
   min-height: 2.75rem;
   font-size: 1.05rem;
 }

@@ -1,5 +1,9 @@
+import icons { Icon }
+import widgets/toasts
 import ./sheet { Sheet }
+import ./studio
 import ./timeline { Timeline }
+import ./toolbar { Hint, Toolbar }
 
 view Page() {
   <main>
@@ -7,9 +11,17 @@ view Page() {
       <h1>"Drawings that " <em>"uncurl"</em></h1>
       <p>"Whatever you draw is rolled up into an egg. Then it hatches, branch by branch."</p>
     </header>
+    <aside class="shelf">
+      <button class="new-sheet" on.click={studio.start_new_sheet()}>
+        <Icon name={icons.pencil_line}/>"Draw your own"
+      </button>
+    </aside>
     <section class="desk" aria-label="Your drawing">
       <Sheet/>
+      <Toolbar/>
+      <Hint/>
     </section>
     <Timeline/>
+    <toasts.ToastList/>
   </main>
 }

@@ -1,8 +1,7 @@
-import test_tabs { BrowserTab, css, open_blank_tab, open_tab, wait }
+import test_tabs { open_blank_tab, open_tab, wait }
+import ./hands { stage }
 
 with test_tabs
-
-fn stage(tab: BrowserTab) -> Text { tab.texts(css(".stage")).join("") }
 
 test "the page opens by hatching a fern, and comes to rest on the drawing" {
   tab = open_tab("/")

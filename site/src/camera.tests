@@ -24,7 +24,7 @@ fn view_of(plant: Plant, progress: Progress) -> Bounds {
 
 test "hatching starts close to the egg, and ends on the very view that the drawing was made in" {
   plant = Plant([stem()], at(0, 0))
-  expect view_of(plant, 0).height() < 250.0
+  expect view_of(plant, 0).height() < 280.0
   expect view_of(plant, grown) == Bounds.around(at(0, 0), 500.0)
 }
 

@@ -8,9 +8,6 @@ import ./skeleton { Limb, Skeleton }
 
 const tightest_radius = 3.0
 
-// The area that each unit of length takes up in a coil, over pi.
-const room_per_length = 1.3
-
 // An arm that bends by more than this, in radians, goes on curling the way that it bends.
 const marked_bend = 1.2
 
@@ -20,9 +17,9 @@ const slight_angle = 0.35
 // A stalk of up to this many bones is only a slip of the hand.
 const short_stalk = 4
 
-// For each joint, the radius of its bone's circle, and how far the bone is bent from where it was
-// drawn, relative to the bone before it.
-pub data Coil { radii: List<F64>, bends: List<F64> }
+// For each joint: the length that hangs from it, the radius of its bone's circle, and how far the
+// bone is bent from where it was drawn, relative to the bone before it.
+pub data Coil { loads: List<F64>, radii: List<F64>, bends: List<F64> }
 
 // Clockwise is 1, and the other way is -1.
 type Hand = F64
@@ -32,14 +29,20 @@ type Hand = F64
 data Laid { heading: F64, hand: Hand, turn: F64 }
 
 pub fn Coil.new(skeleton: Skeleton) -> Coil {
-  radii = skeleton.loads().map(load => (tightest_radius.powi(2) + room_per_length * load).sqrt())
+  loads = skeleton.loads()
+  room = room_per_length(loads[0])
+  radii = loads.map(load => (tightest_radius.powi(2) + room * load).sqrt())
 
   // Heading right and curling counterclockwise puts the first circle straight above the egg's foot.
   var laid: List<Laid> = [Laid { heading: 0.0, hand: -1.0, turn: 0.0 }]
   for limb in skeleton.limbs { lay_limb(edit laid, skeleton, limb, radii) }
   bends = List.filled_by(laid.size, i => laid[i].turn - laid[skeleton.joints[i].parent].turn)
-  Coil { radii, bends }
+  Coil { loads, radii, bends }
 }
+
+// The area that each unit of length takes up in a coil, over pi. A sparse drawing is wound loosely
+// so that its turns can be seen, and a dense one tightly so that its egg fits on the sheet.
+fn room_per_length(whole_length: F64) -> F64 { 4.5 * (500.0 / max(whole_length, 500.0)).pow(0.42) }
 
 fn lay_limb(edit laid: List<Laid>, skeleton: Skeleton, limb: Limb, radii: [F64]) {
   base = laid[limb.attachment]

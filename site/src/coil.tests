@@ -29,7 +29,7 @@ test "a stem's coil is tightest at its tip, whichever way it was drawn" {
     places = coiled(skeleton_of([stroke]))
     radii = [2, 30, 60, 98].map(i => circle_through(places[i], places[i + 1], places[i + 2]).1)
     expect radii == radii.sorted().reversed()
-    expect radii[0] > 20.0 and radii[3] < 5.0
+    expect radii[0] > 40.0 and radii[3] < 8.0
   }
 }
 

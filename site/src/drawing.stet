@@ -16,3 +16,21 @@ pub fn Drawing.bounds(self) -> Bounds {
   for stroke in @strokes { bounds = bounds.joined(Bounds.enclosing(stroke.points)) }
   bounds
 }
+
+// It's none if the sheet has no room for the stroke.
+pub fn Drawing.with_stroke(self, stroke: Stroke) -> Drawing? {
+  if @strokes.size == most_strokes or point_count(@strokes) + stroke.points.size > most_points {
+    return none
+  }
+
+  Drawing { ..self, strokes: @strokes + [stroke] }
+}
+
+pub fn Drawing.without(self, is_erased: [Bool]) -> Drawing {
+  var strokes = List<Stroke>()
+  for i, stroke in @strokes {
+    if not is_erased[i] { strokes.push(stroke) }
+  }
+
+  Drawing { ..self, strokes }
+}

@@ -37,7 +37,7 @@ fn runs_of(limb: Limb, plant: Plant, frame: Frame) -> List<Run> {
   var runs = List<Run>()
   for point in 0..limb.branch.line.size {
     joint = limb.joint_at(point)
-    width = (girth(plant.coil.radii[joint]) * 3.0).round() / 3.0
+    width = (girth(plant.coil.loads[joint]) * 3.0).round() / 3.0
     shade = (frame.curls[joint] * F64(shades)).round().to_int_clamped(0, shades)
     last = runs.size - 1
     if last >= 0 and runs[last].width == width and runs[last].shade == shade {
@@ -50,8 +50,8 @@ fn runs_of(limb: Limb, plant: Plant, frame: Frame) -> List<Run> {
   runs
 }
 
-// A stem is thicker the more it carries, which its coil's radius already measures.
-fn girth(radius: F64) -> F64 { 1.2 + 0.8 * radius.sqrt() }
+// A stem is thicker the more it carries.
+fn girth(load: F64) -> F64 { 1.2 + 0.85 * (load + 7.0).sqrt().sqrt() }
 
 pub fn paint_line(pen: CanvasRenderingContext2D, line: [Point], width: F64) {
   pen.line_width = width
@@ -59,9 +59,9 @@ pub fn paint_line(pen: CanvasRenderingContext2D, line: [Point], width: F64) {
   pen.stroke()
 }
 
-// The line starts with a step of no length, so that a single point is painted as a dot.
+// The line starts with a tiny step, or a dot wouldn't be painted at all.
 pub fn trace_line(pen: CanvasRenderingContext2D, line: [Point]) {
   pen.begin_path()
-  pen.move_to(line[0].x, line[0].y)
+  pen.move_to(line[0].x + 0.01, line[0].y)
   for point in line { pen.line_to(point.x, point.y) }
 }

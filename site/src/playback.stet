@@ -43,6 +43,6 @@ pub fn Playback.advance(edit self, ms: F64, duration: Int) {
 }
 
 // A long chain of strokes is hurried along, and a single dash is given time to be seen.
-fn unfolding_ms(duration: Int) -> F64 { (F64(duration) * 1.25).clamp(3000.0, 16_000.0) }
+fn unfolding_ms(duration: Int) -> F64 { min(2200.0 + F64(duration) * 0.7, 12_500.0) }
 
 fn share_of(whole: Int, share: F64) -> Int { (F64(whole) * share).round().to_int_clamped(0, whole) }

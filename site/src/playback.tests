@@ -17,8 +17,8 @@ test "a drawing rolls up, cracks its egg, and unfolds at its own pace" {
 }
 
 test "no unfolding is over in a flash, or drags on" {
-  expect tenths_to_play(Playback { progress: hatched }, 1200) == 30
-  expect tenths_to_play(Playback { progress: hatched }, 900_000) == 160
+  expect tenths_to_play(Playback { progress: hatched }, 1200) == 31
+  expect tenths_to_play(Playback { progress: hatched }, 900_000) == 125
 }
 
 test "after a pause on the way in, it goes on outward" {

@@ -2,9 +2,12 @@
 import browser
 import ./camera { Camera, drawing_view, hatching_view }
 import ./colors { herbarium }
-import ./paint_egg { paint_hatchling }
+import ./scene { paint_scene }
 import ./point { Point }
 import ./studio
+
+// How many pixels are kept clear at the canvas's edge.
+const rim = 4.0
 
 // The canvas's size in CSS pixels.
 var size = Point { x: 800.0, y: 600.0 }
@@ -27,7 +30,7 @@ fn watch_size(canvas: HTMLCanvasElement) {
 }
 
 task repaint {
-  restart on @size, studio.drawing, studio.playback.progress
+  restart on @size, studio.drawing, studio.playback.progress, studio.gesture
 
   await next_draw()
   canvas = document.element("canvas#sheet")
@@ -41,11 +44,27 @@ task repaint {
   pen.fill_rect(0, 0, width, height)
   pen.scale(density, density)
   pen.transform(@camera.scale, 0, 0, @camera.scale, @camera.origin.x, @camera.origin.y)
-  if studio.plant is some(plant) and studio.frame is some(frame) {
-    paint_hatchling(pen, plant, frame, studio.playback.progress, herbarium)
-  }
+  paint_scene(pen, herbarium)
+}
+
+// A press always brings back the drawing, so this goes by the drawing's view, whatever is showing.
+// A pointer that's dragged off the canvas stays at its edge.
+fn point_of(event: PointerEvent) -> Point {
+  x = max(min(event.x, @size.x - rim), rim)
+  y = max(min(event.y, @size.y - rim), rim)
+  Camera.fitting(drawing_view(@drawn), @size).point_under(Point { x, y })
 }
 
 pub view Sheet() {
-  <canvas id="sheet" role="img" aria-label="The sheet" on.mount={watch_size(element)}></canvas>
+  <canvas
+    id="sheet"
+    class="tool-{studio.tool.name}"
+    role="img"
+    aria-label="The sheet"
+    on.mount={watch_size(element)}
+    on.pointerdown={if event.button == 0 { studio.press(event.id, point_of(event)) }}
+    on.pointermove={studio.move(event.id, point_of(event))}
+    on.pointerup={studio.lift(event.id)}
+    on.pointercancel={studio.lose(event.id)}
+  ></canvas>
 }

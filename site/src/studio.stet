@@ -1,10 +1,22 @@
 // The page's state: the drawing, the plant that it makes, and how far that has unfolded.
+import widgets/toasts
+import ./drawing { Drawing }
+import ./gesture { Gesture, Tool }
+import ./point { Point }
 import ./plant { Plant, Progress, grown }
 import ./playback { Playback }
 import ./specimens { Specimen }
 
 pub var drawing = Specimen.fern.drawing(1)
 pub var playback = opening_playback()
+pub var tool = Tool.pen
+pub var gesture: Gesture? = none
+
+// Which pointer is making the gesture, and whether its press cut the unfolding short.
+var pointer = 0
+var has_interrupted = false
+
+pub live is_blank = @drawing == Drawing {}
 
 // There's nothing to hatch until there's both an egg and a stroke.
 pub live plant = if @drawing.egg is some(egg) and not @drawing.strokes.is_empty() {
@@ -22,11 +34,68 @@ fn opening_playback() -> Playback {
 }
 
 pub fn play_or_pause() {
-  if @plant is not none { @playback.toggle() }
+  if @plant is none { return }
+  cancel_gesture()
+  @playback.toggle()
 }
 
 pub fn scrub_to(progress: Int) {
-  if @plant is not none { @playback = Playback { progress: progress.clamp(0, grown) } }
+  if @plant is none { return }
+  cancel_gesture()
+  @playback = Playback { progress: progress.clamp(0, grown) }
+}
+
+pub fn pick_tool(tool: Tool) {
+  @tool = tool
+  show_drawing()
+}
+
+pub fn start_new_sheet() {
+  change_drawing(Drawing {})
+  @tool = :pen
+}
+
+pub fn press(pointer: Int, point: Point) {
+  if @gesture is not none and pointer != @pointer { return }
+  @has_interrupted = @playback != Playback {}
+  show_drawing()
+  @pointer = pointer
+  @gesture = Gesture(@tool, point)
+}
+
+pub fn move(pointer: Int, point: Point) {
+  if pointer == @pointer and edit @gesture is some(gesture) { gesture.move_to(point) }
+}
+
+pub fn lift(pointer: Int) {
+  if pointer != @pointer { return }
+  ended = @gesture.take() else return
+
+  // They couldn't see what they were tapping on, and only wanted the drawing back.
+  if @has_interrupted and ended.is_tap() { return }
+  changed = ended.applied_to(@drawing) else {
+    toasts.show("The egg can't hold that stroke. Erase something to make room.", kind: :warning)
+    return
+  }
+
+  change_drawing(changed)
+  if ended.tool == :egg { @tool = :pen }
+}
+
+pub fn lose(pointer: Int) {
+  if pointer == @pointer { cancel_gesture() }
+}
+
+pub fn cancel_gesture() { @gesture = none }
+
+fn show_drawing() {
+  cancel_gesture()
+  @playback = Playback {}
+}
+
+fn change_drawing(changed: Drawing) {
+  show_drawing()
+  @drawing = changed
 }
 
 task play {

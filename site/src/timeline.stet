@@ -19,15 +19,7 @@ live stage = if studio.plant is some(plant) and studio.frame is some(frame) {
 
 pub view Timeline() {
   <div class="timeline">
-    <button class="primary" disabled={studio.plant is none} on.click={studio.play_or_pause()}>
-      if studio.playback.is_moving() {
-        <Icon name={icons.pause}/>"Pause"
-      } else if 0 < @progress < grown {
-        <Icon name={icons.play}/>"Go on"
-      } else {
-        <Icon name={icons.egg}/>"Hatch"
-      }
-    </button>
+    <MainButton/>
     <input
       type="range"
       aria-label="Unfolding"
@@ -41,4 +33,24 @@ pub view Timeline() {
     />
     <p class="stage">{@stage}</p>
   </div>
+}
+
+view MainButton() {
+  live needs_egg = studio.drawing.egg is none and not studio.drawing.strokes.is_empty()
+
+  <button
+    class="primary"
+    disabled={studio.drawing.strokes.is_empty()}
+    on.click={if @needs_egg { studio.pick_tool(:egg) } else { studio.play_or_pause() }}
+  >
+    if @needs_egg {
+      <Icon name={icons.egg}/>"Place the egg"
+    } else if studio.playback.is_moving() {
+      <Icon name={icons.pause}/>"Pause"
+    } else if 0 < @progress < grown {
+      <Icon name={icons.play}/>"Go on"
+    } else {
+      <Icon name={icons.sprout}/>"Hatch"
+    }
+  </button>
 }

@@ -1,0 +1,64 @@
+// What the page tests do and look at, in the sheet's own units.
+import test_tabs { BrowserTab, TestColor, css, open_blank_tab, role }
+
+const sheet = "The sheet"
+
+// The page as it first opens, but at rest.
+pub fn open_still() -> BrowserTab {
+  tab = open_blank_tab()
+  tab.set_reduced_motion(true)
+  tab.visit("/")
+  tab.set_frame_rate(10)
+  tab
+}
+
+pub fn open_new_sheet() -> BrowserTab {
+  tab = open_still()
+  tab.click("Draw your own")
+  tab
+}
+
+// A stem, a bough on it and a twig on that, drawn in the opposite order, with the egg at the foot.
+pub fn open_sapling() -> BrowserTab {
+  tab = open_new_sheet()
+  draw(tab, [(150, 0), (150, -200)])
+  draw(tab, [(300, 0), (0, 0)])
+  draw(tab, [(0, 300), (0, -300)])
+  tab.click("Place the egg")
+  draw(tab, [(0, 300)])
+  tab
+}
+
+// The canvas shows 500 units each way from its middle, or more along its longer side.
+pub fn pixel_of(tab: BrowserTab, spot: (Int, Int)) -> (F64, F64) {
+  box = tab.bounding_box(role(:img, sheet))
+  scale = min(box.width, box.height) / 1000.0
+  (box.width / 2.0 + F64(spot.0) * scale, box.height / 2.0 + F64(spot.1) * scale)
+}
+
+pub fn point_at(tab: BrowserTab, spot: (Int, Int)) {
+  (x, y) = pixel_of(tab, spot)
+  tab.point_at(role(:img, sheet), x, y)
+}
+
+pub fn start_drawing(tab: BrowserTab, spots: [(Int, Int)]) {
+  point_at(tab, spots[0])
+  tab.pointer_down()
+  for spot in spots[1..] { point_at(tab, spot) }
+}
+
+pub fn draw(tab: BrowserTab, spots: [(Int, Int)]) {
+  start_drawing(tab, spots)
+  tab.pointer_up()
+}
+
+pub fn color_of(tab: BrowserTab, spot: (Int, Int)) -> TestColor {
+  (x, y) = pixel_of(tab, spot)
+  tab.color_at(role(:img, sheet), x, y)
+}
+
+// The paper is pale, and all that's painted on it has less red.
+pub fn is_inked(tab: BrowserTab, spot: (Int, Int)) -> Bool { color_of(tab, spot).r < 225 }
+
+pub fn stage(tab: BrowserTab) -> Text { tab.texts(css(".stage")).join("") }
+pub fn hint(tab: BrowserTab) -> Text { tab.texts(css(".hint")).join("") }

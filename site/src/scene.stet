@@ -1,0 +1,41 @@
+// Paints all that's on the sheet now, in the sheet's own units.
+import browser
+import ./colors { Palette }
+import ./gesture { Gesture }
+import ./paint_egg { paint_hatchling, paint_small_egg }
+import ./paint_plant { paint_line }
+import ./studio
+
+const pencil_width = 3.5
+
+pub fn paint_scene(pen: CanvasRenderingContext2D, palette: Palette) {
+  pen.line_cap = :round
+  pen.line_join = :round
+  if studio.plant is some(plant) and studio.frame is some(frame) {
+    paint_hatchling(pen, plant, frame, studio.playback.progress, palette)
+  } else {
+    // The strokes stay plain until an egg brings them to life.
+    pen.stroke_style = palette.ink.css()
+    for stroke in studio.drawing.strokes { paint_line(pen, stroke.points, pencil_width) }
+    if studio.drawing.egg is some(egg) { paint_small_egg(pen, egg, palette) }
+  }
+
+  if studio.gesture is some(gesture) { paint_gesture(pen, gesture, palette) }
+}
+
+// Shows what lifting the pointer would do.
+fn paint_gesture(pen: CanvasRenderingContext2D, gesture: Gesture, palette: Palette) {
+  match gesture.tool {
+    :pen => {
+      pen.stroke_style = palette.ink.css()
+      paint_line(pen, gesture.stroke().points, pencil_width)
+    }
+    :egg => paint_small_egg(pen, gesture.end(), palette)
+    :eraser => {
+      pen.stroke_style = palette.mark.css(0.6)
+      for i, is_touched in gesture.touched(studio.drawing.strokes) {
+        if is_touched { paint_line(pen, studio.drawing.strokes[i].points, 12.0) }
+      }
+    }
+  }
+}

@@ -1,0 +1,97 @@
+import test_tabs { open_blank_tab, role, wait }
+import ./hands {
+  draw, hint, is_inked, open_new_sheet, open_sapling, open_still, pixel_of, point_at, stage,
+  start_drawing,
+}
+
+with test_tabs
+
+test "the page leads from a blank sheet, through a stroke and an egg, to hatching" {
+  tab = open_new_sheet()
+  expect tab.is_disabled("Hatch") and tab.is_disabled("Unfolding")
+  expect hint(tab) == "Draw a stem, and then branches that touch it."
+  draw(tab, [(100, 300), (100, -300)])
+  expect is_inked(tab, (100, 0)) and not is_inked(tab, (120, 0))
+  expect hint(tab) == "Add branches and loops. Then place the egg."
+
+  tab.click("Place the egg")
+  expect not is_inked(tab, (108, 300))
+  draw(tab, [(100, 300)])
+  expect is_inked(tab, (108, 300))
+  expect tab.attribute("Pen", "aria-pressed") == "true"
+  tab.click("Hatch")
+  wait(2500ms)
+  expect stage(tab) == "In the egg"
+  wait(8s)
+  expect stage(tab) == "As drawn" and is_inked(tab, (100, -295))
+}
+
+test "the egg can go down before anything is drawn" {
+  tab = open_new_sheet()
+  tab.click("Egg")
+  draw(tab, [(0, 300)])
+  expect is_inked(tab, (8, 300)) and tab.is_disabled("Hatch")
+  draw(tab, [(0, 300), (0, 0)])
+  expect tab.is_enabled("Hatch")
+}
+
+test "the strokes open one after another, and the last frame is the drawing" {
+  tab = open_sapling()
+  var stages = List<Text>()
+  for progress in 0..=100_000 by 2500 {
+    tab.type("Unfolding", "{progress}")
+    if stages.last() != stage(tab) { stages.push(stage(tab)) }
+  }
+
+  expect stages
+    == ["In the egg", "0 of 3 open", "1 of 3 open", "2 of 3 open", "3 of 3 open", "As drawn"]
+  for spot in [(0, -298), (0, 150), (298, 0), (80, 0), (150, -198)] { expect is_inked(tab, spot) }
+  for spot in [(0, -312), (312, 0), (150, -212), (80, 12)] { expect not is_inked(tab, spot) }
+}
+
+test "the eraser takes out just the stroke that it rubs" {
+  tab = open_sapling()
+  tab.click("Eraser")
+  draw(tab, [(100, -100), (200, -100)])
+  expect not is_inked(tab, (150, -180)) and is_inked(tab, (250, 0))
+}
+
+test "a tap while it's hatching brings the drawing back, and leaves no dot" {
+  tab = open_sapling()
+  tab.click("Hatch")
+  wait(2s)
+  draw(tab, [(-200, 0)])
+  expect stage(tab) == "As drawn" and not is_inked(tab, (-200, 0))
+  draw(tab, [(-200, 0)])
+  expect is_inked(tab, (-200, 0))
+}
+
+test "a stroke that's begun while it's hatching lands under the pointer" {
+  tab = open_sapling()
+  tab.type("Unfolding", "0")
+  draw(tab, [(0, 100), (-300, 100)])
+  expect is_inked(tab, (-290, 100))
+}
+
+test "a stroke that runs off the sheet stops at its edge, and doesn't move the view" {
+  tab = open_sapling()
+  draw(tab, [(-100, 0), (-100, 530)])
+  expect is_inked(tab, (-100, 480)) and is_inked(tab, (298, 0))
+}
+
+test "a second finger is ignored, and an interrupted touch leaves nothing" {
+  tab = open_blank_tab()
+  tab.add_touch_screen()
+  tab.visit("/")
+  tab.click("Draw your own")
+  sheet = role(:img, "The sheet")
+  (x, y) = pixel_of(tab, (0, 0))
+  tab.finger_down(sheet, x, y)
+  tab.finger_down(sheet, x + 100.0, y, finger: 2)
+  tab.finger_move(sheet, x + 100.0, y - 150.0, finger: 2)
+  tab.finger_up(finger: 2)
+  tab.finger_move(sheet, x, y - 150.0)
+  expect is_inked(tab, (0, -100)) and not is_inked(tab, (141, -100))
+  tab.cancel_touch()
+  expect not is_inked(tab, (0, -100)) and tab.is_disabled("Hatch")
+}

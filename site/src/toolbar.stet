@@ -1,0 +1,33 @@
+// The tools, and the line that says what to do next.
+import icons { Icon }
+import ./gesture { Tool }
+import ./studio
+
+live hint = match studio.tool {
+  :egg => "Press at the base of your figure. Everything grows from there."
+  :eraser => "Rub over a stroke to take it out."
+  :pen if studio.drawing.strokes.is_empty() => "Draw a stem, and then branches that touch it."
+  :pen if studio.drawing.egg is none => "Add branches and loops. Then place the egg."
+  :pen => ""
+}
+
+pub view Toolbar() {
+  <div class="toolbar">
+    <div class="segmented" role="group" aria-label="Tools">
+      <ToolButton tool={:pen} label="Pen"><Icon name={icons.pen_tool}/></ToolButton>
+      <ToolButton tool={:egg} label="Egg"><Icon name={icons.egg}/></ToolButton>
+      <ToolButton tool={:eraser} label="Eraser"><Icon name={icons.eraser}/></ToolButton>
+    </div>
+  </div>
+}
+
+view ToolButton(tool: Tool, label: Str, children: view()) {
+  <button aria-pressed={studio.tool == tool} on.click={studio.pick_tool(tool)}>
+    children()
+    <span>{label}</span>
+  </button>
+}
+
+pub view Hint() {
+  <p class="hint" class.alone={studio.is_blank and studio.gesture is none} role="status">{@hint}</p>
+}
