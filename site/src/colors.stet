@@ -20,6 +20,7 @@ pub data Palette {
   outline: Color,
   young: Color,
   mature: Color,
+  blade: Color,
   shell: Color,
   mark: Color,
 }
@@ -30,6 +31,7 @@ pub const herbarium = Palette {
   outline: rgb(0x203a22),
   young: rgb(0xd3dc6a),
   mature: rgb(0x4f8a45),
+  blade: rgb(0x9fbf62),
   shell: rgb(0xb9d6cf),
   mark: rgb(0xc2452d),
 }

@@ -34,3 +34,11 @@ pub fn Drawing.without(self, is_erased: [Bool]) -> Drawing {
 
   Drawing { ..self, strokes }
 }
+
+pub fn Drawing.with_cut(self, stroke: Size, point: Size) -> Drawing {
+  var strokes = @strokes
+  strokes[stroke].cut = point
+  Drawing { ..self, strokes }
+}
+
+pub fn Drawing.has_loop(self) -> Bool { @strokes.any(stroke => stroke.is_loop()) }

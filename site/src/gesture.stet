@@ -6,11 +6,12 @@ import ./stroke { Stroke, evenly_spaced, on_sheet }
 // A move of less than this is a tremor, or a mouse's whole pixels.
 const least_move = 3.0
 const eraser_reach = 12.0
+const knife_reach = 60.0
 
 // A quick hand leaves corners between the pointer's reports. At most this much is cut off each.
 const most_rounding = 8.0
 
-pub type Tool = pen | egg | eraser
+pub type Tool = pen | egg | eraser | knife
 
 pub type Gesture { pub readonly tool: Tool, trail: List<Point> }
   claim @trail.size >= 1
@@ -52,11 +53,31 @@ pub fn Gesture.touched(self, strokes: [Stroke]) -> List<Bool> {
   })
 }
 
+// The point of a loop that's nearest to the pointer, as the numbers of its stroke and of the point.
+pub fn Gesture.cut_in(self, strokes: [Stroke]) -> (Size, Size)? {
+  var cut: (Size, Size)? = none
+  var nearest = knife_reach
+  for number, stroke in strokes {
+    if not stroke.is_loop() { continue }
+    for i, point in stroke.points {
+      if point.distance_to(@end()) < nearest {
+        (cut, nearest) = (some((number, i)), point.distance_to(@end()))
+      }
+    }
+  }
+
+  cut
+}
+
 // The drawing once the pointer is lifted. It's none if there's no room for another stroke.
 pub fn Gesture.applied_to(self, drawing: Drawing) -> Drawing? {
   match @tool {
     :pen => drawing.with_stroke(@stroke())
     :egg => Drawing { ..drawing, egg: on_sheet(@end()) }
     :eraser => drawing.without(@touched(drawing.strokes))
+    :knife => {
+      (number, point) = @cut_in(drawing.strokes) else return drawing
+      drawing.with_cut(number, point)
+    }
   }
 }

@@ -1,5 +1,5 @@
 import ./drawing { most_points, most_strokes }
-import ./sketches { at, stem, through }
+import ./sketches { at, square, stem, through }
 
 fn drag(tool: Tool, corners: [(Int, Int)]) -> Gesture {
   var gesture = Gesture(tool, at(corners[0].0, corners[0].1))
@@ -38,4 +38,11 @@ test "a sheet takes strokes up to each of its limits, and no further" {
   line = drag(:pen, [(0, 0), (396, 0)])
   lines = Drawing { strokes: List.filled(most_points / 100 - 1, line.stroke()) }
   expect dot.applied_to(line.applied_to(lines) else panic("there was room")) is none
+}
+
+test "the knife cuts the nearest loop where it's let go, and does nothing far from one" {
+  drawing = Drawing { strokes: [stem(), square()] }
+  cut = drag(:knife, [(0, -300), (50, -440)]).applied_to(drawing)
+  expect cut == Drawing { strokes: [stem(), Stroke { ..square(), cut: 30 }] }
+  expect drag(:knife, [(0, -300)]).applied_to(drawing) == drawing
 }

@@ -3,6 +3,7 @@ import browser
 import math { tau }
 import random
 import ./colors { Color, Palette }
+import ./paint_marks { paint_blades, paint_openings, paint_stalks }
 import ./paint_plant { paint_line, paint_plant, trace_line }
 import ./plant { Frame, Plant, Progress }
 import ./point { Point }
@@ -24,7 +25,10 @@ pub fn paint_hatchling(
   pen.save()
   turn_about(pen, shell.bottom(), rocking(progress))
   paint_halves(pen, shell, progress, palette, 1.0)
+  paint_blades(pen, plant, frame, palette)
+  paint_stalks(pen, plant, frame, palette)
   paint_plant(pen, plant, frame, palette)
+  paint_openings(pen, plant, frame, palette)
   paint_halves(pen, shell, progress, palette, 0.25)
   if fallen(progress) == 0.0 { paint_crack(pen, shell, cracked(progress), palette) }
   pen.global_alpha = fallen(progress).powi(3)

@@ -2,6 +2,7 @@
 // here, as claims about the frames that the page paints.
 import ./coil { Coil }
 import ./lineage { find_family }
+import ./openings { Opening, find_openings }
 import ./point { Point }
 import ./pose { keeps_length, pose }
 import ./skeleton { Limb, Skeleton }
@@ -17,6 +18,7 @@ pub type Plant {
   pub readonly skeleton: Skeleton,
   pub readonly coil: Coil,
   pub readonly schedule: Schedule,
+  pub readonly openings: List<Opening>,
 }
   claim @schedule.suits(@skeleton.joints)
 
@@ -37,7 +39,8 @@ pub fn Plant.new(strokes: [Stroke], egg: SheetPoint) -> Plant {
   delays =
     List.filled_by(skeleton.joints.size, i => delay(skeleton.bone(i).length(), coil.radii[i]))
   schedule = Schedule(skeleton.joints, delays)
-  Plant { skeleton, coil, schedule }
+  openings = find_openings(skeleton)
+  Plant { skeleton, coil, schedule, openings }
 }
 
 // Where the egg was placed, which is the one joint that never moves.

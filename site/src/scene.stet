@@ -3,6 +3,7 @@ import browser
 import ./colors { Palette }
 import ./gesture { Gesture }
 import ./paint_egg { paint_hatchling, paint_small_egg }
+import ./paint_marks { paint_bead }
 import ./paint_plant { paint_line }
 import ./studio
 
@@ -36,6 +37,9 @@ fn paint_gesture(pen: CanvasRenderingContext2D, gesture: Gesture, palette: Palet
       for i, is_touched in gesture.touched(studio.drawing.strokes) {
         if is_touched { paint_line(pen, studio.drawing.strokes[i].points, 12.0) }
       }
+    }
+    :knife => if gesture.cut_in(studio.drawing.strokes) is some((stroke, point)) {
+      paint_bead(pen, studio.drawing.strokes[stroke].points[point], palette, radius: 9.0)
     }
   }
 }

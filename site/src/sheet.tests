@@ -1,7 +1,7 @@
 import test_tabs { open_blank_tab, role, wait }
 import ./hands {
-  draw, hint, is_inked, open_new_sheet, open_sapling, open_still, pixel_of, point_at, stage,
-  start_drawing,
+  draw, hint, is_bead, is_inked, open_new_sheet, open_sapling, open_still, pixel_of, point_at,
+  stage, start_drawing,
 }
 
 with test_tabs
@@ -54,6 +54,18 @@ test "the eraser takes out just the stroke that it rubs" {
   tab.click("Eraser")
   draw(tab, [(100, -100), (200, -100)])
   expect not is_inked(tab, (150, -180)) and is_inked(tab, (250, 0))
+}
+
+test "a loop gets a bead opposite its stem, which the knife moves" {
+  tab = open_sapling()
+  tab.click("Knife")
+  expect hint(tab).starts_with("Draw a closed loop")
+  tab.click("Pen")
+  draw(tab, [(0, -300), (80, -300), (80, -460), (-80, -460), (-80, -300), (0, -300)])
+  expect is_bead(tab, (0, -460)) and is_inked(tab, (0, -380))
+  tab.click("Knife")
+  draw(tab, [(-95, -380)])
+  expect is_bead(tab, (-80, -380)) and not is_bead(tab, (0, -460))
 }
 
 test "a tap while it's hatching brings the drawing back, and leaves no dot" {

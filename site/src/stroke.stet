@@ -63,7 +63,8 @@ pub fn evenly_spaced(line: [Point]) -> List<Point> {
   spaced
 }
 
-pub fn Stroke.is_loop(self) -> Bool { @points.size > 3 and @points[0] == @points[@points.size - 1] }
+pub fn is_closed(line: [SheetPoint]) -> Bool { line.size > 3 and line[0] == line[line.size - 1] }
+pub fn Stroke.is_loop(self) -> Bool { is_closed(@points) }
 
 // The same loop, as a line that begins and ends at its point number `cut`.
 pub fn Stroke.opened_at(self, cut: Int) -> List<SheetPoint> {

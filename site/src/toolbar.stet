@@ -6,6 +6,11 @@ import ./studio
 live hint = match studio.tool {
   :egg => "Press at the base of your figure. Everything grows from there."
   :eraser => "Rub over a stroke to take it out."
+  :knife if not studio.drawing.has_loop() =>
+    "Draw a closed loop in one stroke, and you can choose where it opens."
+  :knife if studio.drawing.egg is none =>
+    "Press on a loop to choose where it opens. The egg will show its bead."
+  :knife => "A loop opens at its bead. Press on the loop to move it."
   :pen if studio.drawing.strokes.is_empty() => "Draw a stem, and then branches that touch it."
   :pen if studio.drawing.egg is none => "Add branches and loops. Then place the egg."
   :pen => ""
@@ -17,6 +22,7 @@ pub view Toolbar() {
       <ToolButton tool={:pen} label="Pen"><Icon name={icons.pen_tool}/></ToolButton>
       <ToolButton tool={:egg} label="Egg"><Icon name={icons.egg}/></ToolButton>
       <ToolButton tool={:eraser} label="Eraser"><Icon name={icons.eraser}/></ToolButton>
+      <ToolButton tool={:knife} label="Knife"><Icon name={icons.slice}/></ToolButton>
     </div>
   </div>
 }
