@@ -1,12 +1,17 @@
 import icons { Icon }
+import widgets/shortcuts
 import widgets/toasts
+import widgets/tooltips
+import ./commands { commands, run }
 import ./sheet { Sheet }
 import ./studio
 import ./timeline { Timeline }
 import ./toolbar { Hint, Toolbar }
 
 view Page() {
-  <main>
+  var listener = shortcuts.Listener()
+
+  <main on.keydown={if @listener.press(event, commands) is some(order) { run(order) }}>
     <header>
       <h1>"Drawings that " <em>"uncurl"</em></h1>
       <p>"Whatever you draw is rolled up into an egg. Then it hatches, branch by branch."</p>
@@ -23,5 +28,6 @@ view Page() {
     </section>
     <Timeline/>
     <toasts.ToastList/>
+    <tooltips.Tooltips/>
   </main>
 }

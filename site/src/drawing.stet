@@ -1,4 +1,5 @@
 // What someone has drawn: the strokes, and the egg once it has been placed.
+import json { Json }
 import ./point { Bounds, Point }
 import ./stroke { SheetPoint, Stroke }
 
@@ -8,6 +9,8 @@ pub const most_points = 12_000
 
 pub data Drawing { strokes: List<Stroke> = [], egg: SheetPoint? = none }
   where strokes.size <= most_strokes and point_count(strokes) <= most_points
+
+pub Drawing is Json
 
 fn point_count(strokes: [Stroke]) -> Int { strokes.sum(stroke => Int(stroke.points.size)) }
 

@@ -1,7 +1,9 @@
 // Points and boxes on the sheet. Its middle is the origin, and y points down.
+import json { Json }
 
 pub data Point { x: F64 = 0.0, y: F64 = 0.0 }
 pub Point is vector
+pub Point is Json
 
 // The point at a distance of 1 from the origin, at an angle that turns clockwise from the right.
 pub fn Point.toward(angle: F64) -> Point { Point { x: angle.cos(), y: angle.sin() } }

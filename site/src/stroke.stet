@@ -1,4 +1,5 @@
 // One line of ink, as a row of points that are close enough together to bend smoothly.
+import json { Json }
 import ./point { Point, length_of }
 
 // How far apart a stroke's points are put.
@@ -23,6 +24,7 @@ pub fn are_neighbors(a: Point, b: Point) -> Bool {
 
 // A stroke of one point is a dot. `cut` is the point at which someone has asked to open a loop.
 pub data Stroke { points: Line, cut: Size? = none }
+pub Stroke is Json
 
 // The stroke that follows a trail of the pointer, however far apart the trail's points are.
 pub fn Stroke.along(trail: [Point]) -> Stroke {

@@ -1,4 +1,6 @@
 // The page's state: the drawing, the plant that it makes, and how far that has unfolded.
+import storage
+import extra/undo { History }
 import widgets/toasts
 import ./drawing { Drawing }
 import ./gesture { Gesture, Tool }
@@ -7,8 +9,23 @@ import ./plant { Plant, Progress, grown }
 import ./playback { Playback }
 import ./specimens { Specimen }
 
-pub var drawing = Specimen.fern.drawing(1)
+live saved = storage.slot("drawing", Specimen.fern.drawing(1), on.outside_change: forget_history())
+pub live drawing = @saved.value
+
+var history = History<Drawing>.new(max_steps: 100)
+pub live can_undo = @history.can_undo()
+pub live can_redo = @history.can_redo()
+
+// There's nothing to hatch until there's both an egg and a stroke.
+pub live plant = if @drawing.egg is some(egg) and not @drawing.strokes.is_empty() {
+  some(Plant(@drawing.strokes, egg))
+} else {
+  none
+}
+
 pub var playback = opening_playback()
+pub live frame = @plant.map(plant => plant.frame(@playback.progress))
+
 pub var tool = Tool.pen
 pub var gesture: Gesture? = none
 
@@ -18,18 +35,12 @@ var has_interrupted = false
 
 pub live is_blank = @drawing == Drawing {}
 
-// There's nothing to hatch until there's both an egg and a stroke.
-pub live plant = if @drawing.egg is some(egg) and not @drawing.strokes.is_empty() {
-  some(Plant(@drawing.strokes, egg))
-} else {
-  none
-}
-
-pub live frame = @plant.map(plant => plant.frame(@playback.progress))
-
 // The page opens by hatching what's on it, unless its reader has asked for less motion.
 fn opening_playback() -> Playback {
-  if Window.matches_media("(prefers-reduced-motion: reduce)") { return Playback {} }
+  if @plant is none or Window.matches_media("(prefers-reduced-motion: reduce)") {
+    return Playback {}
+  }
+
   Playback { progress: 0, motion: :unfolding }
 }
 
@@ -95,7 +106,29 @@ fn show_drawing() {
 
 fn change_drawing(changed: Drawing) {
   show_drawing()
-  @drawing = changed
+  if changed == @drawing { return }
+  @history.record(@drawing)
+  @saved.set(changed)
+}
+
+// In the middle of a gesture, it's the gesture that's undone.
+pub fn undo() {
+  if @gesture is not none { return cancel_gesture() }
+  show_drawing()
+  var earlier = copy @drawing
+  if @history.undo(edit earlier) { @saved.set(earlier) }
+}
+
+pub fn redo() {
+  show_drawing()
+  var later = copy @drawing
+  if @history.redo(edit later) { @saved.set(later) }
+}
+
+// Another tab has changed the drawing, and Undo would throw its work away.
+fn forget_history() {
+  @history.clear()
+  @playback = Playback {}
 }
 
 task play {

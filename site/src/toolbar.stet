@@ -19,16 +19,42 @@ live hint = match studio.tool {
 pub view Toolbar() {
   <div class="toolbar">
     <div class="segmented" role="group" aria-label="Tools">
-      <ToolButton tool={:pen} label="Pen"><Icon name={icons.pen_tool}/></ToolButton>
-      <ToolButton tool={:egg} label="Egg"><Icon name={icons.egg}/></ToolButton>
-      <ToolButton tool={:eraser} label="Eraser"><Icon name={icons.eraser}/></ToolButton>
-      <ToolButton tool={:knife} label="Knife"><Icon name={icons.slice}/></ToolButton>
+      <ToolButton tool={:pen} label="Pen" shortcut="P"><Icon name={icons.pen_tool}/></ToolButton>
+      <ToolButton tool={:egg} label="Egg" shortcut="G"><Icon name={icons.egg}/></ToolButton>
+      <ToolButton tool={:eraser} label="Eraser" shortcut="E">
+        <Icon name={icons.eraser}/>
+      </ToolButton>
+      <ToolButton tool={:knife} label="Knife" shortcut="K"><Icon name={icons.slice}/></ToolButton>
+    </div>
+    <div class="segmented" role="group" aria-label="History">
+      <button
+        aria-label="Undo"
+        data-tip="Undo"
+        disabled={not studio.can_undo}
+        on.click={studio.undo()}
+      >
+        <Icon name={icons.undo_2}/>
+      </button>
+      <button
+        aria-label="Redo"
+        data-tip="Redo"
+        disabled={not studio.can_redo}
+        on.click={studio.redo()}
+      >
+        <Icon name={icons.redo_2}/>
+      </button>
     </div>
   </div>
 }
 
-view ToolButton(tool: Tool, label: Str, children: view()) {
-  <button aria-pressed={studio.tool == tool} on.click={studio.pick_tool(tool)}>
+view ToolButton(tool: Tool, label: Str, shortcut: Str, children: view()) {
+  <button
+    aria-label={label}
+    data-tip={label}
+    data-tip-keys={shortcut}
+    aria-pressed={studio.tool == tool}
+    on.click={studio.pick_tool(tool)}
+  >
     children()
     <span>{label}</span>
   </button>

@@ -1,0 +1,92 @@
+import test_tabs { open_tab, wait }
+import ./hands { draw, is_inked, open_new_sheet, open_sapling, point_at, stage, start_drawing }
+
+with test_tabs
+
+test "Undo takes back the egg and then the strokes, and Redo returns them" {
+  tab = open_sapling()
+  expect tab.is_disabled("Redo")
+  tab.click("Undo")
+  expect tab.is_visible("Place the egg") and is_inked(tab, (0, 150))
+  tab.press("ctrl+z")
+  expect not is_inked(tab, (0, 150)) and is_inked(tab, (250, 0))
+  tab.click("Redo")
+  tab.press("ctrl+shift+z")
+  expect is_inked(tab, (0, 150)) and tab.is_enabled("Hatch") and tab.is_disabled("Redo")
+}
+
+test "a new sheet can be undone in one step, even if it was asked for twice" {
+  tab = open_sapling()
+  tab.click("Draw your own")
+  tab.click("Draw your own")
+  expect not is_inked(tab, (250, 0))
+  tab.click("Undo")
+  expect is_inked(tab, (250, 0))
+}
+
+test "Escape or Undo in the middle of a stroke drops that stroke, and no other" {
+  tab = open_sapling()
+  start_drawing(tab, [(0, 100), (-200, 100)])
+  expect is_inked(tab, (-100, 100))
+  tab.press(each("escape", "ctrl+z"))
+  point_at(tab, (-300, 100))
+  tab.pointer_up()
+  expect not is_inked(tab, (-100, 100)) and not is_inked(tab, (-300, 100))
+  expect tab.is_enabled("Hatch")
+}
+
+test "undoing the egg while it's hatching stops the hatching" {
+  tab = open_sapling()
+  tab.press("h")
+  wait(2s)
+  expect stage(tab) == "In the egg"
+  tab.click("Undo")
+  tab.press("h")
+  wait(1s)
+  expect stage(tab) == "Nothing to hatch yet"
+  tab.click("Redo")
+  expect stage(tab) == "As drawn"
+}
+
+test "each tool has its key" {
+  tab = open_new_sheet()
+  for (key, tool) in [("g", "Egg"), ("e", "Eraser"), ("k", "Knife"), ("p", "Pen")] {
+    tab.press(key)
+    expect tab.attribute(tool, "aria-pressed") == "true"
+  }
+}
+
+test "a drawing is still there after a reload, with or without its egg" {
+  tab = open_sapling()
+  tab.reload()
+  expect is_inked(tab, (250, 0)) and tab.is_enabled("Hatch")
+  tab.click("Draw your own")
+  draw(tab, [(-200, 0), (-200, 200)])
+  tab.set_reduced_motion(false)
+  tab.reload()
+  expect is_inked(tab, (-200, 100)) and tab.is_visible("Place the egg")
+  expect tab.value("Unfolding") == "100000"
+}
+
+test "another tab's stroke shows here, and Undo can't wipe it out" {
+  tab = open_sapling()
+  other = open_tab("/")
+  draw(other, [(0, 100), (-200, 100)])
+  wait(200ms)
+  expect is_inked(tab, (-100, 100)) and tab.is_disabled("Undo")
+}
+
+test "a saved drawing that breaks the rules gives way to the fern" {
+  tab = open_new_sheet()
+  tab.store(:local, "drawing", `{"strokes":[{"points":[{"x":0,"y":0},{"x":900,"y":0}]}]}`)
+  tab.reload()
+  expect tab.is_enabled("Hatch")
+}
+
+test "drawing goes on when the browser's storage is full" {
+  tab = open_new_sheet()
+  tab.set_storage_full(true)
+  draw(tab, [(0, 0), (0, 200)])
+  draw(tab, [(0, 0), (200, 0)])
+  expect is_inked(tab, (0, 100)) and is_inked(tab, (100, 0))
+}
