@@ -5,6 +5,7 @@
 :root {
   --font-heading: "Iowan Old Style", "Palatino Linotype", Palatino, Georgia, "Liberation Serif", serif;
   --radius: 10px;
+  --tile: light-dark(#f4eddb, #22271f);
 }
 
 body {
@@ -139,4 +140,39 @@ main > header p {
   font: italic 1.05rem var(--font-heading);
   font-variant-numeric: tabular-nums;
   white-space: nowrap;
+}
+
+.shelf h2 {
+  margin: 0 0 0.4rem;
+  font: italic 400 1rem var(--font-heading);
+}
+
+.specimens {
+  display: grid;
+  grid-template-columns: repeat(4, minmax(0, 1fr));
+  gap: 0.4rem;
+}
+
+.specimens button {
+  display: grid;
+  gap: 0.1rem;
+  padding: 0.3rem 0.1rem;
+  border-radius: var(--radius);
+  background: var(--tile);
+  font-size: 0.8rem;
+  text-align: center;
+}
+
+.specimens button:hover {
+  background: var(--card);
+}
+
+.specimens svg {
+  width: 100%;
+  height: auto;
+  max-height: 4rem;
+  fill: none;
+  stroke: var(--primary-text);
+  stroke-width: 16;
+  stroke-linecap: round;
 }

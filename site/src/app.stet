@@ -1,10 +1,9 @@
-import icons { Icon }
 import widgets/shortcuts
 import widgets/toasts
 import widgets/tooltips
 import ./commands { commands, run }
 import ./sheet { Sheet }
-import ./studio
+import ./shelf { Shelf }
 import ./timeline { Timeline }
 import ./toolbar { Hint, Toolbar }
 
@@ -16,11 +15,7 @@ view Page() {
       <h1>"Drawings that " <em>"uncurl"</em></h1>
       <p>"Whatever you draw is rolled up into an egg. Then it hatches, branch by branch."</p>
     </header>
-    <aside class="shelf">
-      <button class="new-sheet" on.click={studio.start_new_sheet()}>
-        <Icon name={icons.pencil_line}/>"Draw your own"
-      </button>
-    </aside>
+    <Shelf/>
     <section class="desk" aria-label="Your drawing">
       <Sheet/>
       <Toolbar/>

@@ -1,5 +1,5 @@
 import test_tabs { open_blank_tab, open_tab, wait }
-import ./hands { stage }
+import ./hands { is_inked, open_sapling, stage }
 
 with test_tabs
 
@@ -18,6 +18,16 @@ test "nothing moves by itself for someone who has asked for less motion" {
   tab.set_reduced_motion(true)
   tab.visit("/")
   expect stage(tab) == "As drawn" and tab.is_visible("Hatch")
+}
+
+test "a specimen arrives in its egg, and Undo brings back what was on the sheet" {
+  set_time_limit(120s)
+  tab = open_sapling()
+  tab.set_reduced_motion(false)
+  tab.click(each("Fern", "Fungus", "Vine", "Umbel"))
+  expect stage(tab) == "In the egg" and tab.is_visible("Pause")
+  tab.click("Undo")
+  expect stage(tab) == "As drawn" and is_inked(tab, (298, 0))
 }
 
 test "the slider takes over from the animation, which can then go on from there" {

@@ -83,7 +83,7 @@ pub fn Plant.frame(self, progress: Progress) -> Frame {
 // Time runs slowly at first, while there's one big coil to watch, and faster for the last tips.
 fn time_at(progress: Progress, duration: Int) -> Int {
   (done, whole) = (max(progress - hatched, 0), grown - hatched)
-  eased = done * (2 * whole + done) / (3 * whole)
+  eased = done * (4 * whole + done) / (5 * whole)
   eased * duration / whole
 }
 

@@ -4,6 +4,7 @@ import math { pi }
 import random { Rng }
 import ./drawing { Drawing }
 import ./point { Point }
+import ./shoot { Shoot, Trail }
 import ./stroke { Stroke, on_sheet }
 
 const up = -pi / 2.0
@@ -11,40 +12,21 @@ const ground = Point { y: 430.0 }
 
 pub table Specimen | label: Str {
   fern             | "Fern"
+  toadstools       | "Fungus"
+  vine             | "Vine"
+  umbel            | "Umbel"
 }
 
 pub fn Specimen.drawing(self, seed: Int) -> Drawing {
   var rng = random.new(seed)
   trails = match self {
     :fern => fern(edit rng)
+    :toadstools => toadstools(edit rng)
+    :vine => vine(edit rng)
+    :umbel => umbel(edit rng)
   }
 
   Drawing { strokes: trails.map(trail => Stroke.along(trail)), egg: on_sheet(ground) }
-}
-
-type Trail = List<Point>
-
-// A curve that turns by `bend` in all, mostly near its end, as a growing shoot does.
-data Shoot { start: Point, heading: F64, length: F64, bend: F64 }
-
-fn Shoot.heading_at(self, share: F64) -> F64 { @heading + @bend * share * (0.4 + 0.6 * share) }
-
-fn Shoot.trail_to(self, share: F64) -> Trail {
-  var trail: Trail = [@start]
-  for i in 0..48 {
-    heading = @heading_at(share * (F64(i) + 0.5) / 48.0)
-    trail.push(trail[i] + Point.toward(heading) * (@length * share / 48.0))
-  }
-
-  trail
-}
-
-fn Shoot.trail(self) -> Trail { @trail_to(1.0) }
-fn Shoot.point_at(self, share: F64) -> Point { @trail_to(share)[48] }
-
-// A shoot that leaves this one at an angle, `share` of the way along it.
-fn Shoot.offshoot(self, share: F64, angle: F64, length: F64, bend: F64) -> Shoot {
-  Shoot { start: @point_at(share), heading: @heading_at(share) + angle, length, bend }
 }
 
 fn between(edit rng: Rng, low: F64, high: F64) -> F64 { low + (high - low) * rng.float() }
@@ -77,6 +59,102 @@ fn pinna(rib: Shoot) -> List<Trail> {
     along = 26.0 + 11.0 * F64(i)
     length = 6.0 + 1.9 * (rib.length - along).sqrt()
     trails.push(rib.offshoot(along / rib.length, side * 1.0, length, -side * 0.5).trail())
+  }
+
+  trails
+}
+
+fn toadstools(edit rng: Rng) -> List<Trail> {
+  side = either_side(edit rng)
+  var trails = List<Trail>()
+  for (lean, length) in [(0.1, 700.0), (-0.6, 520.0), (0.85, 460.0), (-1.45, 340.0), (1.6, 330.0)] {
+    stem = Shoot {
+      start: ground,
+      heading: up + side * lean,
+      length: length * between(edit rng, 0.94, 1.04),
+      bend: -side * lean * between(edit rng, 0.6, 0.8),
+    }
+
+    trails.append(toadstool(stem, edit rng))
+  }
+
+  trails
+}
+
+// A stem with a cap, ribs that fan out inside the cap, and a frill below it.
+fn toadstool(stem: Shoot, edit rng: Rng) -> List<Trail> {
+  height = stem.length * between(edit rng, 0.19, 0.22)
+  var trails: List<Trail> = [stem.trail(), stem.offshoot(1.0, 0.0, height, 0.0).cap(height * 2.3)]
+  for angle in [-1.2, -0.7, -0.23, 0.23, 0.7, 1.2] {
+    trails.push(stem.offshoot(1.0, angle, height * 0.8, angle * 0.5).trail())
+  }
+
+  for side in [-1.0, 1.0] {
+    trails.push(stem.offshoot(0.84, side * 2.7, height * 0.45, -side * 1.6).trail())
+  }
+
+  trails
+}
+
+fn vine(edit rng: Rng) -> List<Trail> {
+  first_side = either_side(edit rng)
+  lean = first_side * between(edit rng, 0.5, 0.8)
+  stem = Shoot { start: ground, heading: up - lean * 0.35, length: 740.0, bend: lean }
+  var trails: List<Trail> = [stem.trail()]
+  for i in 0..6 {
+    side = if i % 2 == 0 { first_side } else { -first_side }
+    (share, size) = (0.14 + 0.145 * F64(i), (1.0 - 0.08 * F64(i)) * between(edit rng, 0.92, 1.05))
+    stalk = stem.offshoot(share, side * 0.8, 150.0 * size, side * 0.4)
+    trails.push(stalk.trail())
+    trails.append(veined_leaf(stalk.offshoot(1.0, 0.0, 250.0 * size, side * 0.5)))
+    if i % 3 != 1 {
+      trails.push(tendril(stem.offshoot(share, -side * 1.1, 70.0 * size, -side * 0.2)))
+    }
+  }
+
+  trails + veined_leaf(stem.offshoot(1.0, 0.0, 140.0, lean))
+}
+
+fn tendril(stalk: Shoot) -> Trail {
+  stalk.trail() + stalk.offshoot(1.0, 0.0, stalk.length * 2.6, stalk.bend.sign() * 8.0).trail()
+}
+
+fn veined_leaf(rib: Shoot) -> List<Trail> {
+  var trails: List<Trail> = [
+    rib.leaf(rib.length * 0.56),
+    Shoot { ..rib, length: rib.length * 0.82, bend: rib.bend * 0.74 }.trail(),
+  ]
+  for share in [0.15, 0.33, 0.51] {
+    for side in [-1.0, 1.0] {
+      trails.push(
+        rib.offshoot(share, side * 0.95, rib.length * (0.29 - 0.2 * share), -side * 0.5).trail()
+      )
+    }
+  }
+
+  trails
+}
+
+fn umbel(edit rng: Rng) -> List<Trail> {
+  side = either_side(edit rng)
+  stem = Shoot { start: ground, heading: up - side * 0.12, length: 570.0, bend: side * 0.3 }
+  bough = stem.offshoot(0.22, -side * 0.95, 300.0, side * 0.6)
+  frond = stem.offshoot(0.12, side * 0.8, 340.0, side * 0.6)
+  rays(stem, 9, 250.0, edit rng) + rays(bough, 5, 105.0, edit rng) + pinna(frond)
+}
+
+// A stem that ends in a fan of rays, each of which ends in a small fan of its own.
+fn rays(stem: Shoot, count: Int, length: F64, edit rng: Rng) -> List<Trail> {
+  var trails: List<Trail> = [stem.trail()]
+  for i in 0..count {
+    angle = 0.34 * (F64(i) - F64(count - 1) / 2.0) * (1.0 + 12.0 / length)
+    ray = stem.offshoot(1.0, angle, length * between(edit rng, 0.88, 1.08), -angle * 0.4)
+    trails.push(ray.trail())
+    for spread in [-1.0, -0.5, 0.0, 0.5, 1.0] {
+      trails.push(
+        ray.offshoot(1.0, spread, length * between(edit rng, 0.17, 0.22), -spread * 0.7).trail()
+      )
+    }
   }
 
   trails

@@ -35,7 +35,7 @@ var has_interrupted = false
 
 pub live is_blank = @drawing == Drawing {}
 
-// The page opens by hatching what's on it, unless its reader has asked for less motion.
+// A drawing arrives in its egg and hatches, unless the reader has asked for less motion.
 fn opening_playback() -> Playback {
   if @plant is none or Window.matches_media("(prefers-reduced-motion: reduce)") {
     return Playback {}
@@ -64,6 +64,11 @@ pub fn pick_tool(tool: Tool) {
 pub fn start_new_sheet() {
   change_drawing(Drawing {})
   @tool = :pen
+}
+
+pub fn hatch_specimen(specimen: Specimen) {
+  change_drawing(specimen.drawing(Random.below(1_000_000)))
+  @playback = opening_playback()
 }
 
 pub fn press(pointer: Int, point: Point) {
