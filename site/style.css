@@ -5,12 +5,13 @@
 :root {
   --font-heading: "Iowan Old Style", "Palatino Linotype", Palatino, Georgia, "Liberation Serif", serif;
   --radius: 10px;
+  --backdrop: light-dark(#e9e0c9, #171a16);
   --tile: light-dark(#f4eddb, #22271f);
 }
 
 body {
   margin: 0;
-  background: light-dark(#e9e0c9, #171a16);
+  background: var(--backdrop);
 }
 
 /* The sheet takes all the room that the side column and the timeline leave. */
@@ -52,7 +53,7 @@ main > header p {
   position: relative;
   overflow: hidden;
   border-radius: 6px;
-  box-shadow: 0 0 0 1px rgb(60 45 10 / 0.14), 0 6px 22px rgb(60 45 10 / 0.16);
+  box-shadow: 0 0 0 1px light-dark(#3c2d0a24, #ffffff26), 0 6px 22px light-dark(#3c2d0a29, #00000066);
 }
 
 #sheet {
@@ -86,11 +87,14 @@ main > header p {
   pointer-events: auto;
 }
 
+.toolbar .segmented {
+  background: var(--backdrop);
+}
+
 .hint {
   position: absolute;
   inset: auto 1rem 0.8rem;
   margin: 0;
-  color: var(--sheet-ink, #3a3222);
   font: italic 1.05rem/1.25 var(--font-heading);
   pointer-events: none;
   user-select: none;
@@ -111,6 +115,9 @@ main > header p {
 }
 
 .new-sheet {
+  border: 1.5px solid var(--primary-text);
+  background: var(--tile);
+  color: var(--primary-text);
   min-height: 2.75rem;
   font-size: 1.05rem;
 }
@@ -175,4 +182,49 @@ main > header p {
   stroke: var(--primary-text);
   stroke-width: 16;
   stroke-linecap: round;
+}
+
+.inks {
+  display: grid;
+  grid-template-columns: repeat(3, minmax(0, 1fr));
+  gap: 0.4rem;
+}
+
+.inks button {
+  padding: 0.55rem 0;
+  border-radius: var(--radius);
+  box-shadow: inset 0 0 0 1px rgb(128 120 100 / 0.35);
+  font-size: 0.85rem;
+  text-align: center;
+}
+
+.inks [aria-pressed="true"] {
+  box-shadow: 0 0 0 2px var(--backdrop), 0 0 0 4px var(--primary-text);
+}
+
+.census {
+  margin: 0 0 0.4rem;
+  font-size: 0.85rem;
+}
+
+.family .row {
+  --gap: 0.2rem 0.6rem;
+  font-size: 0.85rem;
+}
+
+.key {
+  display: flex;
+  gap: 2px;
+  margin: 0;
+  padding: 0;
+  list-style: none;
+}
+
+.key li {
+  width: 1rem;
+  margin: 0;
+  border-bottom: 4px solid;
+  font-size: 0.75rem;
+  line-height: 1.2;
+  text-align: center;
 }

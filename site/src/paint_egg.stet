@@ -2,14 +2,14 @@
 import browser
 import math { tau }
 import random
-import ./colors { Color, Palette }
-import ./paint_marks { paint_blades, paint_openings, paint_stalks }
+import ./inks { Rgb, Palette }
+import ./paint_marks { paint_blades, paint_openings, paint_roots, paint_stalks }
 import ./paint_plant { paint_line, paint_plant, trace_line }
 import ./plant { Frame, Plant, Progress }
 import ./point { Point }
 import ./shell { Shell, cracked, fallen, rocking, tilt, withered }
 
-const white = Color { red: 255.0, green: 255.0, blue: 255.0 }
+const white = Rgb { red: 255.0, green: 255.0, blue: 255.0 }
 const small_egg_radius = 15.0
 
 // The plant with whatever is left of its shell. The shell is painted behind it, and then thinly in
@@ -28,6 +28,7 @@ pub fn paint_hatchling(
   paint_blades(pen, plant, frame, palette)
   paint_stalks(pen, plant, frame, palette)
   paint_plant(pen, plant, frame, palette)
+  if palette.shows_family { paint_roots(pen, plant, frame, palette) }
   paint_openings(pen, plant, frame, palette)
   paint_halves(pen, shell, progress, palette, 0.25)
   if fallen(progress) == 0.0 { paint_crack(pen, shell, cracked(progress), palette) }

@@ -1,7 +1,7 @@
 // Paints what the page has worked out about a drawing, in the sheet's own units.
 import browser
 import math { tau }
-import ./colors { Palette }
+import ./inks { Palette }
 import ./paint_plant { paint_line, trace_line }
 import ./plant { Frame, Plant }
 import ./point { Point }
@@ -28,6 +28,17 @@ pub fn paint_stalks(pen: CanvasRenderingContext2D, plant: Plant, frame: Frame, p
   }
 
   pen.fill()
+}
+
+// A pin shows where each stroke is rooted.
+pub fn paint_roots(pen: CanvasRenderingContext2D, plant: Plant, frame: Frame, palette: Palette) {
+  pen.fill_style = palette.paper.css()
+  pen.stroke_style = palette.ink.css()
+  pen.line_width = 1.1
+  pen.begin_path()
+  for limb in plant.skeleton.limbs { trace_dot(pen, frame.places[limb.first], 2.8) }
+  pen.fill()
+  pen.stroke()
 }
 
 // Each side of an opening has a bead, and the two become one as the loop closes.

@@ -1,6 +1,6 @@
 // Paints a frame of a plant, in the sheet's own units.
 import browser
-import ./colors { Palette }
+import ./inks { Palette }
 import ./plant { Frame, Plant }
 import ./point { Point }
 import ./skeleton { Limb }
@@ -12,8 +12,7 @@ const shades = 10
 pub fn paint_plant(pen: CanvasRenderingContext2D, plant: Plant, frame: Frame, palette: Palette) {
   pen.line_cap = :round
   pen.line_join = :round
-  greens =
-    List.filled_by(shades + 1, i => palette.mature.blend(palette.young, F64(i) / F64(shades)).css())
+  paint_halo(pen, plant, frame, palette)
   outline = palette.outline.css()
   for limb in reverse plant.skeleton.limbs {
     line = frame.line(limb)
@@ -23,11 +22,26 @@ pub fn paint_plant(pen: CanvasRenderingContext2D, plant: Plant, frame: Frame, pa
       paint_line(pen, line[run.from..run.to + 1], run.width + 2.0 * outline_width)
     }
 
+    ripe = palette.ripe(limb.branch.generation)
     for run in runs {
-      pen.stroke_style = greens[run.shade]
+      pen.stroke_style = ripe.blend(palette.young, F64(run.shade) / F64(shades)).css()
       paint_line(pen, line[run.from..run.to + 1], run.width)
     }
   }
+}
+
+// It's all one path, so that it's no darker where strokes overlap.
+fn paint_halo(pen: CanvasRenderingContext2D, plant: Plant, frame: Frame, palette: Palette) {
+  pen.begin_path()
+  for limb in plant.skeleton.limbs {
+    line = frame.line(limb)
+    pen.move_to(line[line.size - 1].x, line[line.size - 1].y)
+    for i in reverse 0..line.size by 3 { pen.line_to(line[i].x, line[i].y) }
+  }
+
+  pen.stroke_style = palette.halo.css(0.16)
+  pen.line_width = 22
+  pen.stroke()
 }
 
 // A stretch of a line that's all one width and one shade, and so can be painted in one go.

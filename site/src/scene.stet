@@ -1,6 +1,6 @@
 // Paints all that's on the sheet now, in the sheet's own units.
 import browser
-import ./colors { Palette }
+import ./inks { Palette }
 import ./gesture { Gesture }
 import ./paint_egg { paint_hatchling, paint_small_egg }
 import ./paint_marks { paint_bead }

@@ -1,7 +1,7 @@
 // The canvas that the drawing is made and hatched on.
 import browser
 import ./camera { Camera, drawing_view, hatching_view }
-import ./colors { herbarium }
+import ./looks
 import ./scene { paint_scene }
 import ./point { Point }
 import ./studio
@@ -30,7 +30,7 @@ fn watch_size(canvas: HTMLCanvasElement) {
 }
 
 task repaint {
-  restart on @size, studio.drawing, studio.playback.progress, studio.gesture
+  restart on @size, studio.drawing, studio.playback.progress, studio.gesture, looks.palette
 
   await next_draw()
   canvas = document.element("canvas#sheet")
@@ -40,11 +40,11 @@ task repaint {
   if canvas.height != height { canvas.height = height }
   pen = canvas.get_context("2d") else return
   pen.reset_transform()
-  pen.fill_style = herbarium.paper.css()
+  pen.fill_style = looks.palette.paper.css()
   pen.fill_rect(0, 0, width, height)
   pen.scale(density, density)
   pen.transform(@camera.scale, 0, 0, @camera.scale, @camera.origin.x, @camera.origin.y)
-  paint_scene(pen, herbarium)
+  paint_scene(pen, looks.palette)
 }
 
 // A press always brings back the drawing, so this goes by the drawing's view, whatever is showing.

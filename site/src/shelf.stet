@@ -1,5 +1,8 @@
-// The side column: a new sheet, and the specimens to start from.
+// The side column: a new sheet, the specimens to start from, and the ways to see a plant.
 import icons { Icon }
+import ./census { Census }
+import ./inks { Ink, generation_colors }
+import ./looks
 import ./drawing { Drawing }
 import ./specimens { Specimen }
 import ./studio
@@ -22,7 +25,57 @@ pub view Shelf() {
         }
       </div>
     </section>
+    <Inks/>
+    <Family/>
   </aside>
+}
+
+view Inks() {
+  <section aria-labelledby="inks">
+    <h2 id="inks">"Ink"</h2>
+    <div class="inks">
+      for ink in Ink.all {
+        <button
+          class="plain"
+          style.background-color={ink.palette().paper.for_style()}
+          style.color={ink.palette().ink.for_style()}
+          aria-pressed={looks.ink == ink}
+          on.click={looks.pick_ink(ink)}
+        >
+          {ink.label}
+        </button>
+      }
+    </div>
+  </section>
+}
+
+view Family() {
+  live census = studio.plant.map(Census.of)
+
+  <section class="family" aria-labelledby="family">
+    <h2 id="family">"What grows from what"</h2>
+    <p class="census">
+      {@census?.summary() else "It's worked out once there are strokes and an egg."}
+    </p>
+    <div class="row">
+      <label>
+        <input
+          type="checkbox"
+          role="switch"
+          checked={looks.shows_family}
+          on.change={looks.show_family(checked)}
+        />
+        "Color by generation"
+      </label>
+      if looks.shows_family and @census is some(census) {
+        <ol class="key" aria-label="Generations">
+          for generation in 1..=min(census.generations, generation_colors) {
+            <li style.border-color={looks.palette.ripe(generation).for_style()}>"{generation}"</li>
+          }
+        </ol>
+      }
+    </div>
+  </section>
 }
 
 // The drawing as an SVG path, with few of its points, since it's shown so small.

@@ -1,6 +1,7 @@
 // The tools, and the line that says what to do next.
 import icons { Icon }
 import ./gesture { Tool }
+import ./looks
 import ./studio
 
 live hint = match studio.tool {
@@ -61,5 +62,12 @@ view ToolButton(tool: Tool, label: Str, shortcut: Str, children: view()) {
 }
 
 pub view Hint() {
-  <p class="hint" class.alone={studio.is_blank and studio.gesture is none} role="status">{@hint}</p>
+  <p
+    class="hint"
+    style.color={looks.palette.ink.for_style()}
+    class.alone={studio.is_blank and studio.gesture is none}
+    role="status"
+  >
+    {@hint}
+  </p>
 }
