@@ -7,10 +7,10 @@ import ./stroke { SheetPoint, Stroke }
 pub const touching_gap = 8.0
 const egg_touching_gap = 24.0
 
-// A join's cost is its gap, plus these. Any join that touches beats one that's well apart. Among
-// those that touch, people mostly begin a stroke at its parent, and seldom cross it. Two twigs that
-// start from one spot on a stem touch each other too, so an older parent is preferred.
-const cost_of_open_air = 20.0
+// A join's cost is its gap, plus these. Any join that touches beats any that doesn't. People mostly
+// begin a stroke at its parent, and seldom cross it. Two twigs that start from one spot on a stem
+// touch each other too, so among joins that touch, an older parent is preferred.
+const cost_of_open_air = 1e6
 const cost_of_last_point = 4.0
 const cost_of_middle_point = 12.0
 const cost_of_generation = 9.0
@@ -105,7 +105,7 @@ fn join_to_egg(stroke: Stroke, number: Size, egg: Point) -> Join {
 
   var best = Join { stroke: number, root: 0, parent: :egg, cost: F64.infinity() }
   for root, point in stroke.points {
-    cost = gap_cost(point.distance_to(egg), egg_touching_gap) + root_cost(stroke, root)
+    cost = gap_cost(point.distance_to(egg), egg_touching_gap, 0) + root_cost(stroke, root)
     if cost < best.cost { best = Join { ..best, root, cost } }
   }
 
@@ -120,12 +120,12 @@ fn reconsidered(join: Join, stroke: Stroke, bounds: Bounds, family: [Branch]) ->
   claim result.parent == join.parent or is_within(result.parent, family)
 
   newest = family[family.size - 1]
-  base_cost = cost_of_generation * F64(min(newest.generation, 3))
   var best = join
   for at, spot in newest.line {
-    if base_cost + gap_cost(bounds.distance_to(spot), touching_gap) >= best.cost { continue }
+    if gap_cost(bounds.distance_to(spot), touching_gap, newest.generation) >= best.cost { continue }
     for root, point in stroke.points {
-      cost = base_cost + gap_cost(point.distance_to(spot), touching_gap) + root_cost(stroke, root)
+      gap = point.distance_to(spot)
+      cost = gap_cost(gap, touching_gap, newest.generation) + root_cost(stroke, root)
       if cost < best.cost {
         parent = Parent.branch(Attachment { branch: family.size - 1, point: at })
         best = Join { ..best, root, parent, cost }
@@ -136,7 +136,11 @@ fn reconsidered(join: Join, stroke: Stroke, bounds: Bounds, family: [Branch]) ->
   best
 }
 
-fn gap_cost(gap: F64, touching: F64) -> F64 { gap + cost_of_open_air * max(gap - touching, 0.0) }
+// The parent is touched by anything within its `reach`.
+fn gap_cost(gap: F64, reach: F64, parent_generation: Int) -> F64 {
+  if gap > reach { return cost_of_open_air + gap }
+  gap * touching_gap / reach + cost_of_generation * F64(parent_generation)
+}
 
 // A loop has no ends, so any of its points will do.
 fn root_cost(stroke: Stroke, root: Int) -> F64 {

@@ -41,6 +41,17 @@ test "two twigs from one spot are both the stem's, though they're nearer to each
   expect parents([stem()] + twigs, at(0, 0)) == [none, 0, 0]
 }
 
+test "twin twigs stay twins, however many generations up they are" {
+  chain = List.filled_by(8, i => through([(0, -50 * i), (0, -50 * i - 50)]))
+  twigs = [through([(4, -376), (100, -400)]), through([(4, -376), (100, -350)])]
+  expect parents(chain + twigs, at(0, 0))[8..] == [some(7), some(7)]
+}
+
+test "stems that start together at the edge of the egg both grow from the egg" {
+  stems = [through([(0, -20), (-100, -200)]), through([(0, -20), (100, -200)])]
+  expect parents(stems, at(0, 0)) == [none, none]
+}
+
 test "a stroke that touches nothing belongs to whatever is nearest" {
   beside_the_tip = through([(60, -400), (200, -400)])
   beside_the_egg = through([(90, 100), (200, 100)])
@@ -68,7 +79,7 @@ test "a stroke never reaches over open air if it could have touched the family" 
     touches = family[..i].any(older => older.line.any(spot => branch.line.has(spot)))
     if touches and branch.parent is :branch(attachment) {
       spot = family[attachment.branch].line[attachment.point]
-      expect spot.distance_to(branch.line[branch.root]) < 10.0
+      expect spot.distance_to(branch.line[branch.root]) <= touching_gap
     }
   }
 }
