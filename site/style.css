@@ -142,7 +142,7 @@ main > header p {
 }
 
 .stage {
-  width: 9rem;
+  width: 9.5rem;
   margin: 0;
   font: italic 1.05rem var(--font-heading);
   font-variant-numeric: tabular-nums;

@@ -8,7 +8,7 @@ test "the page opens by hatching a fern, and comes to rest on the drawing" {
   tab.set_frame_rate(10)
   expect stage(tab) == "In the egg"
   wait(5s)
-  expect stage(tab).ends_with(" open")
+  expect stage(tab).ends_with(" unfurling")
   wait(8s)
   expect stage(tab) == "As drawn" and tab.is_visible("Hatch")
 }

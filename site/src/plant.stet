@@ -113,10 +113,7 @@ pub fn Frame.line(self, limb: Limb) -> List<Point> {
   List.filled_by(limb.branch.line.size, i => @places[limb.joint_at(i)])
 }
 
-// How many strokes have come straight all the way to their tips.
-pub fn Plant.open_count(self, frame: Frame) -> Int {
-  @skeleton.limbs.count(limb => {
-    ends = [0, limb.branch.line.size - 1]
-    ends.all(end => frame.curls[limb.joint_at(end)] <= 0.0)
-  })
+// How many strokes have begun to open.
+pub fn Plant.stirring_count(self, frame: Frame) -> Int {
+  @skeleton.limbs.count(limb => frame.curls[limb.first] < 1.0)
 }

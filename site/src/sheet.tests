@@ -44,7 +44,7 @@ test "the strokes open one after another, and the last frame is the drawing" {
   }
 
   expect stages
-    == ["In the egg", "0 of 3 open", "1 of 3 open", "2 of 3 open", "3 of 3 open", "As drawn"]
+    == ["In the egg", "1 of 3 unfurling", "2 of 3 unfurling", "3 of 3 unfurling", "As drawn"]
   for spot in [(0, -298), (0, 150), (298, 0), (80, 0), (150, -198)] { expect is_inked(tab, spot) }
   for spot in [(0, -312), (312, 0), (150, -212), (80, 12)] { expect not is_inked(tab, spot) }
 }

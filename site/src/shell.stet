@@ -16,7 +16,8 @@ const gone = hatched * 2
 pub data Shell { middle: Point, radius: F64 }
 
 pub fn Shell.around(plant: Plant) -> Shell {
-  coil_radius = plant.coil.radii[0]
+  // Several stems from one egg coil over each other, so they need no more room than the largest.
+  coil_radius = plant.coil.radii[1..].max() else 0.0
   radius = coil_radius * 1.04 + lining
   Shell { middle: plant.foot() - Point { y: coil_radius }, radius }
 }

@@ -11,7 +11,7 @@ live stage = if studio.plant is some(plant) and studio.frame is some(frame) {
   } else if @progress <= hatched {
     "In the egg"
   } else {
-    "{plant.open_count(frame)} of {plant.skeleton.limbs.size} open"
+    "{plant.stirring_count(frame)} of {plant.skeleton.limbs.size} unfurling"
   }
 } else {
   "Nothing to hatch yet"
