@@ -228,3 +228,77 @@ main > header p {
   line-height: 1.2;
   text-align: center;
 }
+
+.plate-button {
+  margin-top: auto;
+  min-height: 2.75rem;
+}
+
+.plate-button.plain {
+  display: grid;
+  overflow: hidden;
+  border-radius: var(--radius);
+  background: var(--tile);
+  box-shadow: 0 0 0 1px rgb(128 120 100 / 0.35);
+}
+
+.plate-button.plain:hover {
+  background: var(--card);
+}
+
+.plate-button canvas {
+  width: 100%;
+  height: auto;
+}
+
+.plate-button span {
+  display: flex;
+  align-items: center;
+  justify-content: center;
+  gap: 0.5rem;
+  height: 2.75rem;
+  font-weight: 500;
+}
+
+dialog.press {
+  width: min(72rem, 100vw - 2rem);
+  max-width: none;
+  background: var(--backdrop);
+}
+
+/* Its height is fixed, so that the buttons stay put as the plate changes shape. */
+.mount {
+  display: flex;
+  align-items: center;
+  justify-content: center;
+  height: min(100dvh - 13rem, 55vw, 36rem);
+}
+
+#plate {
+  max-width: 100%;
+  max-height: 100%;
+  box-shadow: 0 3px 14px rgb(0 0 0 / 0.25);
+}
+
+.press form {
+  display: flex;
+  flex-flow: row wrap;
+  align-items: end;
+  gap: 0.75rem;
+  max-width: none;
+  margin-top: 1rem;
+}
+
+.press form > * {
+  align-self: end;
+}
+
+.press .title {
+  flex: 1 1 14rem;
+}
+
+.press .segmented span {
+  align-self: center;
+  padding: 0 0.5rem;
+  font-size: 0.85rem;
+}

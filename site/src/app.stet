@@ -2,6 +2,7 @@ import widgets/shortcuts
 import widgets/toasts
 import widgets/tooltips
 import ./commands { commands, run }
+import ./press { PlateDialog }
 import ./sheet { Sheet }
 import ./shelf { Shelf }
 import ./timeline { Timeline }
@@ -22,6 +23,7 @@ view Page() {
       <Hint/>
     </section>
     <Timeline/>
+    if press.is_open { <PlateDialog/> }
     <toasts.ToastList/>
     <tooltips.Tooltips/>
   </main>

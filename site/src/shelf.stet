@@ -3,6 +3,7 @@ import icons { Icon }
 import ./census { Census }
 import ./inks { Ink, generation_colors }
 import ./looks
+import ./press { PlateButton }
 import ./drawing { Drawing }
 import ./specimens { Specimen }
 import ./studio
@@ -27,6 +28,7 @@ pub view Shelf() {
     </section>
     <Inks/>
     <Family/>
+    <PlateButton/>
   </aside>
 }
 

@@ -1,0 +1,120 @@
+// The plate's preview in the side column, and the dialog that names and saves it.
+import browser
+import icons { Icon }
+import widgets/dialog
+import widgets/toasts
+import ./census { Census }
+import ./looks
+import ./paint_plate { paint_plate }
+import ./plate { StageCount, fewest_stages, most_stages, plate_width }
+import ./studio
+
+const preview_width = 600.0
+
+pub var is_open = false
+var count: StageCount = 6
+var chosen_title = ""
+
+live latin_name = studio.plant.map(plant => Census.of(plant).latin_name()) else ""
+live title = if @chosen_title.is_blank() { @latin_name } else { @chosen_title.trim() }
+
+fn paint(canvas: HTMLCanvasElement, width: F64) {
+  if studio.plant is some(plant) {
+    paint_plate(canvas, width, plant, @count, @title, looks.palette)
+  }
+}
+
+pub view PlateButton() {
+  if studio.plant is not none {
+    <button class="plain plate-button" on.click={@is_open = true}>
+      <Preview/>
+      <span><Icon name={icons.image_down}/>"Make a botanical plate"</span>
+    </button>
+  } else {
+    <button class="plate-button" disabled>
+      <Icon name={icons.image_down}/>"Make a botanical plate"
+    </button>
+  }
+}
+
+view Preview() {
+  task repaint {
+    // A row of stages takes a while to paint, so this waits for a lull in the drawing.
+    run while studio.gesture is none
+    restart on studio.drawing, @count, @title, looks.palette
+
+    await sleep(200ms)
+    paint(document.element("canvas#plate-preview"), preview_width)
+  }
+
+  <canvas id="plate-preview" width="600" height="240" aria-hidden="true"></canvas>
+}
+
+pub view PlateDialog() {
+  // Another tab can take the plant away while this is open.
+  task close_if_empty {
+    run while studio.plant is none
+
+    @is_open = false
+  }
+
+  task repaint {
+    restart on studio.drawing, @count, @title, looks.palette
+
+    await next_draw()
+    paint(document.element("canvas#plate"), plate_width)
+  }
+
+  <dialog.Dialog class="press" aria-label="Botanical plate" on.close={@is_open = false}>
+    <div class="mount">
+      <canvas id="plate" role="img" aria-label="{@title}, in {@count} stages"></canvas>
+    </div>
+    <form on.submit={save()}>
+      <label class="title">
+        "Title" <input maxlength="60" placeholder={@latin_name} value={edit @chosen_title}/>
+      </label>
+      <div class="segmented" role="group" aria-label="Stages">
+        <span aria-hidden="true">"Stages"</span>
+        for choice in fewest_stages..=most_stages {
+          <button
+            type="button"
+            aria-label="{choice} stages"
+            aria-pressed={@count == choice}
+            on.click={@count = choice}
+          >
+            "{choice}"
+          </button>
+        }
+      </div>
+      <button type="button" on.click={@is_open = false}>"Close"</button>
+      <button class="primary" autofocus disabled={save.running}>
+        <Icon name={icons.download}/>"Save as PNG"
+      </button>
+    </form>
+  </dialog.Dialog>
+}
+
+action save() {
+  skip if running
+
+  canvas = document.element("canvas#plate")
+  name = file_name(@title)
+  picture = await canvas.blob("image/png")
+    else return toasts.show("This browser couldn't make the picture.", kind: :error)
+
+  Files.download(File([picture], name, type: "image/png"))
+}
+
+// The title's letters and digits, with a dash for each gap between them.
+fn file_name(title: Str) -> Text {
+  var spaced = ""
+  for char in title.lower_ascii().chars {
+    spaced.push_char(if char is 'a'..='z' | '0'..='9' | 'À'..='\u{d7ff}' { char } else { ' ' })
+  }
+
+  "{(spaced + " plate").words().list().join("-")}.png"
+}
+
+expect file_name("Filix ramosa") == "filix-ramosa-plate.png"
+expect file_name(" ../Zoë's 2nd: fern?") == "zoë-s-2nd-fern-plate.png"
+expect file_name("?!") == "plate.png"
