@@ -25,7 +25,7 @@ main {
   gap: 0.9rem 1.5rem;
   box-sizing: border-box;
   height: 100dvh;
-  min-height: 32rem;
+  min-height: 18rem;
   padding: 1.1rem 1.25rem 1rem 1.5rem;
 }
 
@@ -301,4 +301,94 @@ dialog.press {
   align-self: center;
   padding: 0 0.5rem;
   font-size: 0.85rem;
+}
+
+/* In a low window the plate's preview gives way, and then the side column scrolls. */
+@media (min-width: 761px) {
+  .shelf {
+    overflow-y: auto;
+    margin: -5px;
+    padding: 5px;
+  }
+
+  .shelf > * {
+    flex: none;
+  }
+
+  @media (max-height: 730px) {
+    .plate-button canvas {
+      display: none;
+    }
+  }
+
+  @media (max-height: 480px) {
+    h1 {
+      font-size: 1.6rem;
+    }
+
+    main > header p {
+      display: none;
+    }
+  }
+}
+
+@media (max-width: 860px) {
+  .toolbar span {
+    display: none;
+  }
+}
+
+/* On a phone the sheet and its slider fill the first screen, and the side column goes below. */
+@media (max-width: 760px) {
+  main {
+    grid-template:
+      "header" auto
+      "desk" max(17rem, min(100svh - 17rem, 135vw))
+      "timeline" auto
+      "shelf" auto
+      / minmax(0, 1fr);
+    gap: 0.7rem;
+    height: auto;
+    padding: 0.6rem 0.75rem 1.5rem;
+  }
+
+  h1 {
+    margin-bottom: 0.3rem;
+    font-size: 1.8rem;
+  }
+
+  main > header p {
+    font-size: 0.95rem;
+  }
+
+  .toolbar [aria-pressed="true"] span {
+    display: inline;
+  }
+
+  .timeline {
+    display: grid;
+    grid-template-columns: auto minmax(0, 1fr);
+    gap: 0 0.8rem;
+  }
+
+  .timeline button {
+    grid-row: span 2;
+    min-width: 8rem;
+  }
+
+  .timeline input {
+    height: 1.9rem;
+  }
+
+  .stage {
+    font-size: 0.9rem;
+  }
+
+  .press .segmented {
+    flex-basis: 100%;
+  }
+
+  .press form > button {
+    flex: 1;
+  }
 }

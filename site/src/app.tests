@@ -1,5 +1,5 @@
-import test_tabs { open_blank_tab, open_tab, wait }
-import ./hands { is_inked, open_sapling, stage }
+import test_tabs { css, open_blank_tab, open_tab, wait }
+import ./hands { draw, is_inked, open_sapling, open_still, stage }
 
 with test_tabs
 
@@ -43,4 +43,23 @@ test "the slider takes over from the animation, which can then go on from there"
   expect 55_000 < (paused_at.to_int() else 0) < 65_000
   wait(1s)
   expect tab.value("Unfolding") == paused_at
+}
+
+test "on a phone, the sheet, its buttons and a new sheet are all on the first screen" {
+  tab = open_still()
+  tab.resize(360, 740)
+  expect not tab.overflows_horizontally(css("html"))
+  for target in ["Redo", "Hatch", "Unfolding", "Draw your own"] {
+    box = tab.bounding_box(target)
+    expect box.x + box.width <= 360.0 and box.y + box.height <= 740.0
+  }
+
+  tab.click("Draw your own")
+  draw(tab, [(-400, 0), (400, 0)])
+  expect is_inked(tab, (390, 0))
+}
+
+test "no run of clicks and keys breaks the page" {
+  set_time_limit(120s)
+  open_sapling().run_random_steps(40)
 }

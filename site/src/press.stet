@@ -62,7 +62,8 @@ pub view PlateDialog() {
     restart on studio.drawing, @count, @title, looks.palette
 
     await next_draw()
-    paint(document.element("canvas#plate"), plate_width)
+    width = document.element("div.mount").client_width
+    paint(document.element("canvas#plate"), (F64(width) * window.device_pixel_ratio).ceil())
   }
 
   <dialog.Dialog class="press" aria-label="Botanical plate" on.close={@is_open = false}>
@@ -97,7 +98,8 @@ pub view PlateDialog() {
 action save() {
   skip if running
 
-  canvas = document.element("canvas#plate")
+  canvas = document.create_element("canvas")
+  paint(canvas, plate_width)
   name = file_name(@title)
   picture = await canvas.blob("image/png")
     else return toasts.show("This browser couldn't make the picture.", kind: :error)

@@ -8,9 +8,11 @@ pub const step = 4.0
 // Nothing can be drawn further than this from the middle of the sheet, across or down.
 pub const sheet_reach = 4000.0
 
-// A line that ends this near to where it began is closed up into a loop, unless it's very short.
-const closing_gap = 14.0
+// A line that ends near to where it began is closed up into a loop, unless it's very short.
 const shortest_loop = 44.0
+
+// It's harder to meet the start of a big loop, above all with a finger.
+fn closing_gap(length: F64) -> F64 { (length * 0.06).clamp(14.0, 36.0) }
 
 pub type SheetPoint = Point where it.x.abs() <= sheet_reach and it.y.abs() <= sheet_reach
 
@@ -31,8 +33,9 @@ pub fn Stroke.along(trail: [Point]) -> Stroke {
   require trail.size >= 1
 
   var line: List<Point> = trail.map(on_sheet)
-  is_nearly_closed = line[0].distance_to(line[line.size - 1]) <= closing_gap
-  if is_nearly_closed and length_of(line) >= shortest_loop { line.push(line[0]) }
+  length = length_of(line)
+  is_nearly_closed = line[0].distance_to(line[line.size - 1]) <= closing_gap(length)
+  if is_nearly_closed and length >= shortest_loop { line.push(line[0]) }
   Stroke { points: evenly_spaced(line).map(on_sheet) }
 }
 

@@ -17,6 +17,11 @@ test "a line that comes back to its start is closed, and one that stops short of
   expect not Stroke.along(trail([(0, 0), (50, 0), (50, 50), (0, 50), (0, 15)])).is_loop()
 }
 
+test "a big loop may miss its start by more" {
+  expect Stroke.along(trail([(0, 0), (300, 0), (300, 300), (0, 300), (0, 36)])).is_loop()
+  expect not Stroke.along(trail([(0, 0), (300, 0), (300, 300), (0, 300), (0, 37)])).is_loop()
+}
+
 test "a short dash isn't taken for a loop, though its ends are close" {
   expect not Stroke.along(trail([(0, 0), (12, 0)])).is_loop()
 }
