@@ -4,7 +4,7 @@ import math { tau }
 import random
 import ./inks { Rgb, Palette }
 import ./paint_marks { paint_blades, paint_openings, paint_roots, paint_stalks }
-import ./paint_plant { paint_line, paint_plant, trace_line }
+import ./paint_plant { paint_halo, paint_line, paint_plant, trace_line }
 import ./plant { Frame, Plant, Progress }
 import ./point { Point }
 import ./shell { Shell, cracked, fallen, rocking, tilt, withered }
@@ -23,7 +23,10 @@ pub fn paint_hatchling(
 ) {
   shell = Shell.around(plant)
   pen.save()
+  pen.line_cap = :round
+  pen.line_join = :round
   turn_about(pen, shell.bottom(), rocking(progress))
+  paint_halo(pen, plant, frame, palette)
   paint_halves(pen, shell, progress, palette, 1.0)
   paint_blades(pen, plant, frame, palette)
   paint_stalks(pen, plant, frame, palette)

@@ -43,25 +43,19 @@ pub fn paint_roots(pen: CanvasRenderingContext2D, plant: Plant, frame: Frame, pa
 
 // Each side of an opening has a bead, and the two become one as the loop closes.
 pub fn paint_openings(pen: CanvasRenderingContext2D, plant: Plant, frame: Frame, palette: Palette) {
-  for opening in plant.openings {
-    paint_bead(pen, frame.places[opening.other], palette)
-    paint_bead(pen, frame.places[opening.joint], palette)
-  }
+  joints = plant.openings.flat_map(opening => [opening.joint, opening.other])
+  paint_beads(pen, joints.map(joint => frame.places[joint]), 4.5, palette)
 }
 
-pub fn paint_bead(
-  pen: CanvasRenderingContext2D,
-  middle: Point,
-  palette: Palette,
-  radius: F64 = 4.5,
-) {
-  pen.fill_style = palette.mark.css()
-  pen.stroke_style = palette.outline.css()
-  pen.line_width = 1.1
-  pen.begin_path()
-  trace_dot(pen, middle, radius)
-  pen.fill()
-  pen.stroke()
+pub fn paint_beads(pen: CanvasRenderingContext2D, middles: [Point], radius: F64, palette: Palette) {
+  for (color, size) in [(palette.outline, radius + 0.6), (palette.mark, radius - 0.5)] {
+    pen.fill_style = color.css()
+    for middle in middles {
+      pen.begin_path()
+      pen.arc(middle.x, middle.y, size, 0, tau)
+      pen.fill()
+    }
+  }
 }
 
 fn trace_dot(pen: CanvasRenderingContext2D, middle: Point, radius: F64) {

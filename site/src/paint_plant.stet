@@ -10,9 +10,6 @@ const shades = 10
 
 // Parents are painted last, so that each curl wraps over what's tucked inside it.
 pub fn paint_plant(pen: CanvasRenderingContext2D, plant: Plant, frame: Frame, palette: Palette) {
-  pen.line_cap = :round
-  pen.line_join = :round
-  paint_halo(pen, plant, frame, palette)
   outline = palette.outline.css()
   for limb in reverse plant.skeleton.limbs {
     line = frame.line(limb)
@@ -30,18 +27,14 @@ pub fn paint_plant(pen: CanvasRenderingContext2D, plant: Plant, frame: Frame, pa
   }
 }
 
-// It's all one path, so that it's no darker where strokes overlap.
-fn paint_halo(pen: CanvasRenderingContext2D, plant: Plant, frame: Frame, palette: Palette) {
-  pen.begin_path()
+// The halo is opaque, so that it's no darker where strokes overlap. It's too faint to need every
+// point of a line.
+pub fn paint_halo(pen: CanvasRenderingContext2D, plant: Plant, frame: Frame, palette: Palette) {
+  pen.stroke_style = palette.paper.blend(palette.halo, 0.15).css()
   for limb in plant.skeleton.limbs {
     line = frame.line(limb)
-    pen.move_to(line[line.size - 1].x, line[line.size - 1].y)
-    for i in reverse 0..line.size by 3 { pen.line_to(line[i].x, line[i].y) }
+    paint_line(pen, List.filled_by(line.size / 4 + 2, i => line[min(4 * i, line.size - 1)]), 22.0)
   }
-
-  pen.stroke_style = palette.halo.css(0.16)
-  pen.line_width = 22
-  pen.stroke()
 }
 
 // A stretch of a line that's all one width and one shade, and so can be painted in one go.

@@ -3,7 +3,7 @@ import browser
 import ./inks { Palette }
 import ./gesture { Gesture }
 import ./paint_egg { paint_hatchling, paint_small_egg }
-import ./paint_marks { paint_bead }
+import ./paint_marks { paint_beads }
 import ./paint_plant { paint_line }
 import ./studio
 
@@ -39,7 +39,7 @@ fn paint_gesture(pen: CanvasRenderingContext2D, gesture: Gesture, palette: Palet
       }
     }
     :knife => if gesture.cut_in(studio.drawing.strokes) is some((stroke, point)) {
-      paint_bead(pen, studio.drawing.strokes[stroke].points[point], palette, radius: 9.0)
+      paint_beads(pen, [studio.drawing.strokes[stroke].points[point]], 9.0, palette)
     }
   }
 }

@@ -1,4 +1,8 @@
+import json
 import test_tabs { open_blank_tab, role, wait }
+import ./drawing { Drawing }
+import ./sketches { through }
+import ./stroke { Stroke }
 import ./hands {
   draw, hint, is_bead, is_inked, open_new_sheet, open_sapling, open_still, pixel_of, point_at,
   stage, start_drawing,
@@ -106,4 +110,32 @@ test "a second finger is ignored, and an interrupted touch leaves nothing" {
   expect is_inked(tab, (0, -100)) and not is_inked(tab, (141, -100))
   tab.cancel_touch()
   expect not is_inked(tab, (0, -100)) and tab.is_disabled("Hatch")
+}
+
+// Long waves across and down the sheet, which cross each other hundreds of times. They leave room
+// for one more stroke of 100 points, but not for two.
+fn tangle() -> Text {
+  var strokes = List<Stroke>()
+  for i in 0..54 {
+    offset = -420 + 31 * (i / 2)
+    corners = List.filled_by(9, n => (-400 + 100 * n, offset + 43 * (n % 2)))
+    strokes.push(through(if i % 2 == 0 { corners } else { corners.map(((x, y)) => (y, x)) }))
+  }
+
+  json.encode(Drawing { strokes, egg: Point { x: -400.0, y: 386.0 } })
+}
+
+test "a full sheet hatches, and says when it can't take another stroke" {
+  set_time_limit(120s)
+  tab = open_still()
+  tab.store(:local, "drawing", tangle())
+  tab.reload()
+  draw(tab, [(-480, 0), (-480, 400)])
+  expect is_inked(tab, (-480, 200))
+  draw(tab, [(480, 0), (480, 400)])
+  expect not is_inked(tab, (480, 200))
+  expect tab.is_visible("The egg can't hold that stroke. Erase something to make room.")
+  tab.click("Hatch")
+  wait(8s)
+  expect stage(tab).ends_with(" of 55 unfurling")
 }
