@@ -6,6 +6,7 @@ import ./point { Point }
 import ./skeleton { Limb }
 
 const outline_width = 1.1
+const dot_width = 9.0
 const shades = 10
 
 // Parents are painted last, so that each curl wraps over what's tucked inside it.
@@ -42,9 +43,10 @@ data Run { from: Int, to: Int, width: F64, shade: Int }
 
 fn runs_of(limb: Limb, plant: Plant, frame: Frame) -> List<Run> {
   var runs = List<Run>()
+  is_dot = limb.branch.line.size == 1
   for point in 0..limb.branch.line.size {
     joint = limb.joint_at(point)
-    width = (girth(plant.coil.loads[joint]) * 3.0).round() / 3.0
+    width = if is_dot { dot_width } else { (girth(plant.coil.loads[joint]) * 3.0).round() / 3.0 }
     shade = (frame.curls[joint] * F64(shades)).round().to_int_clamped(0, shades)
     last = runs.size - 1
     if last >= 0 and runs[last].width == width and runs[last].shade == shade {

@@ -66,6 +66,9 @@ pub fn Plant.frame(self, progress: Progress) -> Frame {
     limb.attachment == 0 or result.curls[limb.attachment] <= 0.0 or is_coiled(limb, result.curls)
   }
 
+  // A joint overshoots by at most a fifth of its curl.
+  claim every curl in result.curls { -0.2 <= curl <= 1.0 }
+
   // Nothing opens inside the egg, and the last frame is the original drawing.
   claim if progress <= hatched {
     every curl in result.curls { curl == 1.0 }

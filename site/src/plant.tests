@@ -37,7 +37,7 @@ test "a stem swings a little past straight before it settles" {
     furthest = max(furthest, plant.frame(progress).places[tip].x)
   }
 
-  expect 2.0 < furthest < 60.0
+  expect 10.0 < furthest < 40.0
 }
 
 test "nothing jumps from one moment to the next, even into the last frame" {

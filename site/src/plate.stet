@@ -29,7 +29,7 @@ pub fn stages(count: StageCount) -> List<Progress> {
   // The busy part of the unfolding is split into equal spells, with a stage in the middle of each.
   spells = count - 3
   var moments: List<Progress> = [0, hatched]
-  for i in 0..spells { moments.push(28_000 + 48_000 * (2 * i + 1) / (2 * spells)) }
+  for i in 0..spells { moments.push(28_000 + 45_000 * (2 * i + 1) / (2 * spells)) }
   moments.push(grown)
   moments
 }

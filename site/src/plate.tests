@@ -1,7 +1,7 @@
 import ./sketches { Cell, Scribble, on_grid }
 
-expect stages(4) == [0, 14_000, 52_000, 100_000]
-expect stages(5) == [0, 14_000, 40_000, 64_000, 100_000]
+expect stages(4) == [0, 14_000, 50_500, 100_000]
+expect stages(5) == [0, 14_000, 39_250, 61_750, 100_000]
 
 test "the figures are in order and apart, inside the margins, at one scale and on one level" (
   scribbles: List<Scribble>,

@@ -2,9 +2,9 @@
 // until the joint there has uncurled. Time is in ticks, which are about a millisecond each.
 import ./skeleton { Joint, Joints }
 
-// A joint takes this long to come straight, and as long again to overshoot and settle.
+// A joint takes this long to come straight, and then this long to overshoot and settle.
 pub const opening_time = 600
-const settling_time = 600
+const settling_time = 1100
 
 // How long after the joint before it a joint starts to open.
 pub type Delay = Int where 0 <= it <= 1000
@@ -12,7 +12,7 @@ pub type Delay = Int where 0 <= it <= 1000
 // The share of its bend that a joint still has, `age` ticks after it started to open. It's 1 when
 // coiled and 0 as drawn, and below 0 while the joint overshoots.
 pub fn curl_at(age: Int) -> F64 {
-  claim -0.15 <= result <= 1.0
+  claim -0.2 <= result <= 1.0
   claim if age <= 0 { result == 1.0 }
   claim (result <= 0.0) == (age >= opening_time)
   claim (result < 0.0) == (opening_time < age < opening_time + settling_time)
@@ -27,7 +27,7 @@ pub fn curl_at(age: Int) -> F64 {
   }
 
   done = F64(age - opening_time) / F64(settling_time)
-  -0.6 * done * (1.0 - done) * (1.0 - done)
+  -1.1 * done * (1.0 - done) * (1.0 - done)
 }
 
 // When each joint starts to open, and when the last has settled.
