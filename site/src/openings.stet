@@ -30,7 +30,7 @@ pub fn find_openings(skeleton: Skeleton) -> List<Opening> {
   openings
 }
 
-fn cut_of(limb: Limb) -> Opening {
+pub fn cut_of(limb: Limb) -> Opening {
   Opening { joint: limb.joint_at(0), other: limb.joint_at(limb.branch.line.size - 1) }
 }
 

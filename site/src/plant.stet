@@ -2,7 +2,7 @@
 // here, as claims about the frames that the page paints.
 import ./coil { Coil }
 import ./lineage { find_family }
-import ./openings { Opening, find_openings }
+import ./openings { Opening, cut_of, find_openings }
 import ./point { Point }
 import ./pose { keeps_length, pose }
 import ./skeleton { Limb, Skeleton }
@@ -32,6 +32,18 @@ pub fn Plant.new(strokes: [Stroke], egg: SheetPoint) -> Plant {
 
   claim every number in 0..strokes.size {
     any limb in limbs { limb.branch.stroke == number }
+  }
+
+  // Every line of parents ends at the egg, which is where it was placed.
+  claim every i, limb in limbs {
+    if limb.branch.parent is :branch(at) { at.branch < i }
+  }
+
+  claim result.foot() == egg
+
+  // Every stroke that's a loop has a mark on its two ends.
+  claim every limb in limbs {
+    not strokes[limb.branch.stroke].is_loop() or result.openings.has(cut_of(limb))
   }
 
   skeleton = Skeleton(find_family(strokes, egg), egg)
@@ -113,6 +125,9 @@ spec fn is_as_drawn(limb: Limb, places: [Point]) -> Bool {
 
 // A limb's stroke, as it lies in this frame.
 pub fn Frame.line(self, limb: Limb) -> List<Point> {
+  claim result.size == limb.branch.line.size
+  claim every i, place in result { identical(place, @places[limb.joint_at(i)]) }
+
   List.filled_by(limb.branch.line.size, i => @places[limb.joint_at(i)])
 }
 

@@ -64,3 +64,14 @@ test "any drawing keeps its strokes' lengths, and ends as it was drawn" (
     expect stroke.points.all(point => last.line(limb).has(point))
   }
 }
+
+test "a loop's two ends are far apart as it opens, and meet again at its mark" {
+  plant = sapling()
+  [opening] = plant.openings else panic("the sapling has one loop")
+  gaps = List.filled_by(21, i => {
+    places = plant.frame(i * grown / 20).places
+    places[opening.joint].distance_to(places[opening.other])
+  })
+
+  expect gaps.any(gap => gap > 60.0) and gaps.last() == 0.0
+}

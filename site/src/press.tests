@@ -44,6 +44,25 @@ test "the plate has as many stages as were asked for, and ends with the whole dr
   expect tab.is_visible(role(:img, "Virgula simplex, in 4 stages"))
 }
 
+test "the title is lettered on the plate" {
+  set_time_limit(120s)
+  tab = open_plate_of_stem()
+  tab.type("Title", "█   █   █")
+  expect count_across(tab, 1275.0) == 3
+}
+
+test "the preview follows the drawing" {
+  tab = open_plate_of_stem()
+  tab.click("Close")
+  wait(1s)
+  expect tab.attribute(css("#plate-preview"), "height") == "367"
+
+  // Wider figures have to be smaller to fit in a row.
+  draw(tab, [(0, 450), (600, 450)])
+  wait(1s)
+  expect (tab.attribute(css("#plate-preview"), "height")?.to_int() else 367) < 340
+}
+
 test "a plate is saved under its Latin name, or the title that it's given" {
   tab = open_plate_of_stem()
   tab.click("Save as PNG")

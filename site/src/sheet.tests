@@ -1,11 +1,11 @@
 import json
-import test_tabs { open_blank_tab, role, wait }
+import test_tabs { BrowserTab, TestColor, open_blank_tab, role, wait }
 import ./drawing { Drawing }
 import ./sketches { through }
 import ./stroke { Stroke }
 import ./hands {
-  draw, hint, is_bead, is_inked, open_new_sheet, open_sapling, open_still, pixel_of, point_at,
-  stage, start_drawing,
+  draw, hint, color_of, is_bead, is_inked, open_new_sheet, open_sapling, open_still, pixel_of,
+  point_at, stage, start_drawing,
 }
 
 with test_tabs
@@ -53,6 +53,24 @@ test "the strokes open one after another, and the last frame is the drawing" {
   for spot in [(0, -312), (312, 0), (150, -212), (80, 12)] { expect not is_inked(tab, spot) }
 }
 
+test "the sheet shows the egg from close by, and later an open stem whose twig is still coiled" {
+  tab = open_sapling()
+  tab.type("Unfolding", "0")
+  shell = color_of(tab, (0, -250))
+  expect shell.b > shell.r and not is_inked(tab, (0, -450))
+
+  tab.type("Unfolding", "60000")
+  expect is_inked(tab, (0, 150)) and is_inked(tab, (40, 0))
+  expect not is_inked(tab, (150, -150)) and not is_inked(tab, (298, 0))
+}
+
+test "the eraser shows what it's about to take" {
+  tab = open_sapling()
+  tab.click("Eraser")
+  start_drawing(tab, [(100, -100), (200, -100)])
+  expect color_of(tab, (150, -180)).r > 130 and color_of(tab, (0, 150)).r < 100
+}
+
 test "the eraser takes out just the stroke that it rubs" {
   tab = open_sapling()
   tab.click("Eraser")
@@ -70,6 +88,21 @@ test "a loop gets a bead opposite its stem, which the knife moves" {
   tab.click("Knife")
   draw(tab, [(-95, -380)])
   expect is_bead(tab, (-80, -380)) and not is_bead(tab, (0, -460))
+}
+
+// How many times something is met, on the way across the sheet at this height.
+fn count_along(tab: BrowserTab, y: Int, from: Int, to: Int, is_met: fn(TestColor) -> Bool) -> Int {
+  met = List.filled_by((to - from) / 2, i => is_met(color_of(tab, (from + 2 * i, y))))
+  List.filled_by(met.size - 1, i => met[i + 1] and not met[i]).count(is_new => is_new)
+}
+
+test "a stroke that touches nothing hangs by a dotted thread" {
+  set_time_limit(120s)
+  tab = open_sapling()
+  draw(tab, [(-120, 100), (-300, 100)])
+
+  // There's a dot every 8 units.
+  expect count_along(tab, 100, -100, -20, color => color.r < 215) is 9..=10
 }
 
 test "a tap while it's hatching brings the drawing back, and leaves no dot" {

@@ -40,6 +40,8 @@ view MainButton() {
 
   <button
     class="primary"
+    data-tip={if @needs_egg { "Take the egg" } else { "Hatch or pause" }}
+    data-tip-keys={if @needs_egg { "G" } else { "H" }}
     disabled={studio.drawing.strokes.is_empty()}
     on.click={if @needs_egg { studio.pick_tool(:egg) } else { studio.play_or_pause() }}
   >
