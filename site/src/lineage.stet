@@ -89,13 +89,7 @@ fn joins_to_egg(strokes: [Stroke], egg: Point) -> List<Join> {
   claim every number in 0..strokes.size { result.count(it => it.stroke == number) == 1 }
 
   var joins = List<Join>()
-  for i, stroke in strokes {
-    invariant every number: Int {
-      joins.count(it => it.stroke == number) == if 0 <= number < i { 1 } else { 0 }
-    }
-
-    joins.push(join_to_egg(stroke, i, egg))
-  }
+  for i, stroke in strokes { joins.push(join_to_egg(stroke, i, egg)) }
 
   joins
 }
