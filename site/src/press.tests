@@ -61,6 +61,9 @@ test "the preview follows the drawing" {
   draw(tab, [(0, 450), (600, 450)])
   wait(1s)
   expect (tab.attribute(css("#plate-preview"), "height")?.to_int() else 367) < 340
+  tab.click("Undo")
+  wait(1s)
+  expect tab.attribute(css("#plate-preview"), "height") == "367"
 }
 
 test "a plate is saved under its Latin name, or the title that it's given" {

@@ -1,7 +1,7 @@
 // Paints all that's on the sheet now, in the sheet's own units.
 import browser
-import ./inks { Palette }
 import ./gesture { Gesture }
+import ./inks { Palette }
 import ./paint_egg { paint_hatchling, paint_small_egg }
 import ./paint_marks { paint_beads }
 import ./paint_plant { paint_line }

@@ -2,8 +2,8 @@
 import browser
 import ./camera { Camera, drawing_view, hatching_view }
 import ./looks
-import ./scene { paint_scene }
 import ./point { Point }
+import ./scene { paint_scene }
 import ./studio
 
 // How many pixels are kept clear at the canvas's edge.

@@ -1,12 +1,12 @@
 import json
 import test_tabs { BrowserTab, TestColor, open_blank_tab, role, wait }
 import ./drawing { Drawing }
+import ./hands {
+  color_of, draw, hint, is_bead, is_inked, open_new_sheet, open_sapling, open_still, pixel_of,
+  stage, start_drawing,
+}
 import ./sketches { through }
 import ./stroke { Stroke }
-import ./hands {
-  draw, hint, color_of, is_bead, is_inked, open_new_sheet, open_sapling, open_still, pixel_of,
-  point_at, stage, start_drawing,
-}
 
 with test_tabs
 

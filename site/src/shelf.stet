@@ -1,10 +1,10 @@
 // The side column: a new sheet, the specimens to start from, and the ways to see a plant.
 import icons { Icon }
 import ./census { Census }
+import ./drawing { Drawing }
 import ./inks { Ink, generation_colors }
 import ./looks
 import ./press { PlateButton }
-import ./drawing { Drawing }
 import ./specimens { Specimen }
 import ./studio
 

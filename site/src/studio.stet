@@ -4,9 +4,9 @@ import extra/undo { History }
 import widgets/toasts
 import ./drawing { Drawing }
 import ./gesture { Gesture, Tool }
-import ./point { Point }
 import ./plant { Plant, Progress, grown }
 import ./playback { Playback }
+import ./point { Point }
 import ./specimens { Specimen }
 
 live saved = storage.slot("drawing", Specimen.fern.drawing(1), on.outside_change: forget_history())
