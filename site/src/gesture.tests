@@ -1,10 +1,17 @@
+import ./census { Census }
 import ./drawing { most_points, most_strokes }
-import ./sketches { at, square, stem, through }
+import ./plant { Plant }
+import ./point { length_of }
+import ./sketches { at, circling, square, stem, through }
+
+fn follow(tool: Tool, reports: [Point]) -> Gesture {
+  var gesture = Gesture(tool, reports[0])
+  for report in reports { gesture.move_to(report) }
+  gesture
+}
 
 fn drag(tool: Tool, corners: [(Int, Int)]) -> Gesture {
-  var gesture = Gesture(tool, at(corners[0].0, corners[0].1))
-  for (x, y) in corners { gesture.move_to(at(x, y)) }
-  gesture
+  follow(tool, corners.map(((x, y)) => at(x, y)))
 }
 
 test "the pen keeps a stroke's ends, and only takes the very point off a corner" {
@@ -45,4 +52,59 @@ test "the knife cuts the nearest loop where it's let go, and does nothing far fr
   cut = drag(:knife, [(0, -300), (50, -440)]).applied_to(drawing)
   expect cut == Drawing { strokes: [stem(), Stroke { ..square(), cut: 30 }] }
   expect drag(:knife, [(0, -300)]).applied_to(drawing) == drawing
+}
+
+// What the pen leaves on a sheet that has a stem from the egg up to the origin.
+fn on_stem(pen: Gesture) -> Drawing {
+  stalk = Drawing { strokes: [through([(0, 400), (0, 0)])], egg: at(0, 400) }
+  pen.applied_to(stalk) else panic("there was room")
+}
+
+fn plant_of(drawing: Drawing) -> Plant { Plant(drawing.strokes, drawing.egg else panic("no egg")) }
+
+fn beads(drawing: Drawing) -> List<Point> {
+  plant = plant_of(drawing)
+  plant.openings.map(opening => plant.skeleton.joints[opening.joint].drawn)
+}
+
+fn has_one_bead_at(drawing: Drawing, spot: Point) -> Bool {
+  beads(drawing) is [bead] and bead.distance_to(spot) <= 8.0
+}
+
+fn has_length(stroke: Stroke, length: F64) -> Bool {
+  length_of(stroke.points).is_near(length, length / 100.0)
+}
+
+test "a circle is one plain loop, whether it stops short of its start, meets it or runs past it" {
+  drawing = on_stem(follow(:pen, circling(each(350, 360, 375))))
+  expect drawing.strokes[1].is_loop() and has_length(drawing.strokes[1], 754.0)
+  expect has_one_bead_at(drawing, at(0, -240))
+  expect Census.of(plant_of(drawing)).summary() == "2 strokes in 2 generations, with 1 loop opened"
+}
+
+test "a circle that runs past the outside of its start is closed by one small step inward" {
+  drawing = on_stem(follow(:pen, circling(372, last_radius: 128.0)))
+  circle = drawing.strokes[1]
+  expect circle.is_loop() and has_length(circle, 786.0) and beads(drawing).size == 1
+  ending = circle.points[circle.points.size - 3..]
+  expect ending.all(point => point.y.is_near(-120.0, 1.0)) and ending[0].x > ending[1].x > 120.0
+}
+
+test "a circle that ends too far past its start stays open, with all its ink" {
+  drawing = on_stem(follow(:pen, circling(390)))
+  expect not drawing.strokes[1].is_loop() and has_length(drawing.strokes[1], 817.0)
+  expect beads(drawing).size == 1
+}
+
+test "a square that runs past its start between two reports is one loop" {
+  corners = [(100, -100), (100, 0), (-100, 0), (-100, -200), (100, -200), (100, -70)]
+  drawing = on_stem(drag(:pen, corners))
+  expect drawing.strokes[1].is_loop() and has_one_bead_at(drawing, at(0, -200))
+  expect Census.of(plant_of(drawing)).loops == 1
+}
+
+test "the knife moves the only bead of a circle that ran past its start" {
+  drawing = on_stem(follow(:pen, circling(375)))
+  cut = drag(:knife, [(-120, -120)]).applied_to(drawing) else panic("a cut needs no room")
+  expect has_one_bead_at(cut, at(-120, -120))
 }

@@ -62,6 +62,7 @@ pub fn is_inked(tab: BrowserTab, spot: (Int, Int)) -> Bool { color_of(tab, spot)
 
 pub fn stage(tab: BrowserTab) -> Text { tab.texts(css(".stage")).join("") }
 pub fn hint(tab: BrowserTab) -> Text { tab.texts(css(".hint")).join("") }
+pub fn census(tab: BrowserTab) -> List<Text> { tab.texts(css(".census")) }
 
 pub fn is_bead(tab: BrowserTab, spot: (Int, Int)) -> Bool {
   color = color_of(tab, spot)

@@ -1,9 +1,7 @@
-import test_tabs { BrowserTab, TestColor, css }
-import ./hands { color_of, draw, open_new_sheet, open_sapling }
+import test_tabs { TestColor, css }
+import ./hands { census, color_of, draw, open_new_sheet, open_sapling }
 
 with test_tabs
-
-fn census(tab: BrowserTab) -> List<Text> { tab.texts(css(".census")) }
 
 test "the census counts the strokes, their generations and their loops" {
   tab = open_sapling()

@@ -2,10 +2,10 @@ import json
 import test_tabs { BrowserTab, TestColor, open_blank_tab, role, wait }
 import ./drawing { Drawing }
 import ./hands {
-  color_of, draw, hint, is_bead, is_inked, open_new_sheet, open_sapling, open_still, pixel_of,
-  stage, start_drawing,
+  census, color_of, draw, hint, is_bead, is_inked, open_new_sheet, open_sapling, open_still,
+  pixel_of, stage, start_drawing,
 }
-import ./sketches { through }
+import ./sketches { circling, through }
 import ./stroke { Stroke }
 
 with test_tabs
@@ -88,6 +88,43 @@ test "a loop gets a bead opposite its stem, which the knife moves" {
   tab.click("Knife")
   draw(tab, [(-95, -380)])
   expect is_bead(tab, (-80, -380)) and not is_bead(tab, (0, -460))
+}
+
+// Draws a stem with the egg at its foot, and then the trail, and leaves the pointer down.
+fn hold_on_stem(trail: [Point]) -> BrowserTab {
+  tab = open_new_sheet()
+  draw(tab, [(0, 400), (0, 0)])
+  tab.click("Place the egg")
+  draw(tab, [(0, 400)])
+  start_drawing(
+    tab,
+    trail.map(it => (it.x.round().to_int_clamped(), it.y.round().to_int_clamped())),
+  )
+  tab
+}
+
+test "a circle that runs past its start is filled and counted once, and has one bead to move" {
+  set_time_limit(120s)
+  tab = hold_on_stem(circling(375))
+  tab.pointer_up()
+  expect census(tab) == ["2 strokes in 2 generations, with 1 loop opened"]
+  expect is_inked(tab, (0, -120)) and is_bead(tab, (0, -240)) and not is_bead(tab, (116, -92))
+  tab.click("Knife")
+  draw(tab, [(-120, -120)])
+  expect is_bead(tab, (-120, -120)) and not is_bead(tab, (0, -240))
+  expect census(tab) == ["2 strokes in 2 generations, with 1 loop opened"]
+}
+
+// The overrun is well outside the start, so that a hook couldn't hide under the circle's own ink.
+test "a circle shows no hook while the pointer is held past its start, nor once it's lifted" {
+  set_time_limit(120s)
+  tab = hold_on_stem(circling(370, last_radius: 140.0))
+  before_start = (138, -140)
+  step_inward = (130, -121)
+  overrun = (138, -99)
+  expect is_inked(tab, before_start) and is_inked(tab, step_inward) and not is_inked(tab, overrun)
+  tab.pointer_up()
+  expect is_inked(tab, before_start) and is_inked(tab, step_inward) and not is_inked(tab, overrun)
 }
 
 // How many times something is met, on the way across the sheet at this height.

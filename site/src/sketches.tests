@@ -1,4 +1,5 @@
 // Drawings for the other tests to use.
+import math { pi }
 import ./lineage { find_family }
 import ./point { Point }
 import ./skeleton { Skeleton }
@@ -14,6 +15,17 @@ pub fn stem() -> Stroke { through([(0, 0), (0, -400)]) }
 // A square loop that stands on the tip of the stem, and was begun at a top corner.
 pub fn square() -> Stroke {
   through([(-40, -480), (40, -480), (40, -400), (-40, -400), (-40, -480)])
+}
+
+// The pointer's reports, about 5 degrees apart, as it goes clockwise round a circle that stands on
+// the origin. It starts at (120, -120), and its radius goes evenly from 120 to `last_radius`.
+pub fn circling(degrees: Int, last_radius: F64 = 120.0) -> List<Point> {
+  moves = degrees.ceil_div(5)
+  List.filled_by(moves + 1, i => {
+    share = F64(i) / F64(moves)
+    radius = 120.0 + (last_radius - 120.0) * share
+    at(0, -120) + Point.toward(F64(degrees) * share * pi / 180.0) * radius
+  })
 }
 
 // A generated stroke. Its corners are on a coarse grid, so that strokes often touch, cross and lie
