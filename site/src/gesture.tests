@@ -1,3 +1,4 @@
+import math { pi, tau }
 import ./census { Census }
 import ./drawing { most_points, most_strokes }
 import ./plant { Plant }
@@ -107,4 +108,65 @@ test "the knife moves the only bead of a circle that ran past its start" {
   drawing = on_stem(follow(:pen, circling(375)))
   cut = drag(:knife, [(-120, -120)]).applied_to(drawing) else panic("a cut needs no room")
   expect has_one_bead_at(cut, at(-120, -120))
+}
+
+type Percent = Int where -100 <= it <= 100
+type Radius = Int where 12 <= it <= 400
+type Degrees = Int where 0 <= it < 360
+type ReportDegrees = Int where 1 <= it <= 12
+
+// A round loop on top of the stem, drawn by a hand that ends near enough for the pen to close it.
+// It ends past its start or short of it by `overrun`, and outside or inside it by `drift`.
+data HandCircle {
+  radius: Radius,
+  start: Degrees,
+  is_clockwise: Bool,
+  between_reports: ReportDegrees,
+  overrun: Percent,
+  drift: Percent,
+  wobble: Percent,
+}
+
+fn HandCircle.middle(self) -> Point { at(0, -@radius) }
+
+fn HandCircle.direction(self) -> F64 {
+  if @is_clockwise { 1.0 } else { -1.0 }
+}
+
+fn HandCircle.reports(self) -> List<Point> {
+  radius = F64(@radius)
+  closing_distance = (0.06 * tau * radius).clamp(14.0, 36.0)
+  sweep = tau + 0.007 * F64(@overrun) * closing_distance / radius
+  drift = 0.01 * F64(@drift) * min(0.3 * closing_distance, 0.1 * radius)
+  wobble = 0.01 * F64(@wobble) * min(0.03 * radius, 6.0)
+  moves = 360 / @between_reports
+  List.filled_by(moves + 1, i => {
+    share = F64(i) / F64(moves)
+    angle = F64(@start) * pi / 180.0 + @direction() * sweep * share
+    @middle() + Point.toward(angle) * (radius + drift * share + wobble * (3.0 * angle).sin())
+  })
+}
+
+test "any round loop goes once round without turning back, and has one bead wherever it's cut" (
+  circle: HandCircle,
+  knife: Degrees,
+) {
+  drawing = on_stem(follow(:pen, circle.reports()))
+  expect drawing.strokes[1].is_loop()
+
+  // A step in or out to the start may lean back a little, but not by a line's width.
+  spokes = drawing.strokes[1].points.map(point => point - circle.middle())
+  var onward = 0.0, backward = 0.0
+  for i in 1..spokes.size {
+    (from, to) = (spokes[i - 1], spokes[i])
+    turn = (from.x * to.y - from.y * to.x).atan2(from.x * to.x + from.y * to.y) * circle.direction()
+    if turn > 0.0 { onward += turn } else { backward -= turn }
+  }
+
+  expect backward * F64(circle.radius) < 2.0 and (onward - backward).is_near(tau, 1e-6)
+  expect beads(drawing).size == 1
+
+  spot = circle.middle() + Point.toward(F64(knife) * pi / 180.0) * F64(circle.radius)
+  cut = follow(:knife, [spot]).applied_to(drawing) else panic("a cut needs no room")
+  expect cut.strokes[1].cut is not none and beads(cut).size == 1
 }

@@ -34,9 +34,24 @@ pub fn Stroke.along(trail: [Point]) -> Stroke {
 
   var line: List<Point> = trail.map(on_sheet)
   length = length_of(line)
-  is_nearly_closed = line[0].distance_to(line[line.size - 1]) <= closing_gap(length)
-  if is_nearly_closed and length >= shortest_loop { line.push(line[0]) }
+  gap = closing_gap(length)
+  is_nearly_closed = line[0].distance_to(line[line.size - 1]) <= gap
+  if is_nearly_closed and length >= shortest_loop { line = closed_up(line, gap) }
   Stroke { points: evenly_spaced(line).map(on_sheet) }
+}
+
+// The loop for a line that ends within `gap` of its start.
+fn closed_up(line: [Point], gap: F64) -> List<Point> {
+  require line.size >= 1
+
+  // No point that's further from the start than the gap is dropped, nor any point before one.
+  claim every i, point in line {
+    if point.distance_to(line[0]) > gap {
+      i < result.size and identical(result[..i + 1], line[..i + 1])
+    }
+  }
+
+  line + [line[0]]
 }
 
 // Tenths are finer than anyone can see, and keep a saved drawing small.

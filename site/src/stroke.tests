@@ -46,3 +46,45 @@ test "no two points of a stroke are much more than a step apart" (
   points = Stroke.along(trail(corners)).points
   for i in 1..points.size { expect points[i - 1].distance_to(points[i]) <= step + 0.15 }
 }
+
+// Two of these, across and down, are within the least closing distance of the origin.
+type Near = Int where -9 <= it <= 9
+
+test "whatever the pen does close by, once it has come back to its start, leaves no trace" (
+  wander: List<(i8, i8)>,
+  overrun: List<(Near, Near)>,
+) {
+  out_and_back = [(0, 0)] + wander.map(((x, y)) => (Int(x), Int(y))) + [(70, -50), (0, 0)]
+  ran_past = out_and_back + overrun.map(((x, y)) => (Int(x), Int(y)))
+  expect Stroke.along(trail(ran_past)) == Stroke.along(trail(out_and_back))
+}
+
+test "the ink that closes any line never turns back by more than a right angle" (
+  wander: List<(i8, i8)>,
+  ending: List<(Near, Near)>,
+  end: (Near, Near),
+) {
+  corners = [(0, 0), (70, -50)] + wander.map(((x, y)) => (Int(x), Int(y)))
+  line = trail(corners + (ending + [end]).map(((x, y)) => (Int(x), Int(y))))
+  closed = closed_up(line, 14.0)
+  last_drawn = closed[closed.size - 2]
+  before = closed[..closed.size - 2].last_where(point => point != last_drawn) else panic("no ink")
+  (drawn, added) = (last_drawn - before, closed[closed.size - 1] - last_drawn)
+  expect drawn.x * added.x + drawn.y * added.y >= -1e-6
+}
+
+test "a line is closed just if it ends near its start, and keeps all its ink that's further off" (
+  wander: List<(i8, i8)>,
+  ending: List<(Near, Near)>,
+) {
+  corners = wander.map(((x, y)) => (Int(x), Int(y))) + ending.map(((x, y)) => (3 * x, 3 * y))
+  line = trail([(0, 0)] + corners)
+  stroke = Stroke.along(line)
+  distance = (0.06 * length_of(line)).clamp(14.0, 36.0)
+  is_near = line[line.size - 1].length() <= distance
+  if length_of(line) >= 44.0 { expect stroke.is_loop() == is_near }
+  for spot in evenly_spaced(line) {
+    if is_near and spot.length() <= distance { continue }
+    expect stroke.points.any(point => point.distance_to(spot) <= step / 2.0 + 0.1)
+  }
+}
