@@ -40,6 +40,20 @@ These are only tested, on examples and some of them on generated drawings too:
 - Loops that are made of several strokes, or by a stroke that crosses itself, are found and marked.
 - The pen, and all the painting, controls, counts and saving. The page tests read pixels back from the sheet and the plate.
 
+## How the pen closes a line
+
+A line is closed into a loop if it's at least 44 units long and ends within the **closing distance** of its start. That's 6% of the length that was drawn, but at least 14 units and at most 36. A new sheet shows 1,000 units along its shorter side. A line that ends further off stays open, with all its ink.
+
+- **A line that stops short** is joined straight to its start.
+- **A line that has run past its start** is closed from the point where its last approach came nearest to the start, and the ink after that point is dropped. The last approach is all that was drawn since the line was last further off than the closing distance.
+- **A scribble** that never gets further off than that keeps all its ink, and is joined from its end.
+
+The line that shows while you draw is the one that stays. A saved drawing is never closed again, so it opens with every point where it was.
+
+It's proved, in site/src/stroke.stet, that closing drops no point of the trail that's further from the start than the closing distance. The rest is only tested: the distance itself, the point that's picked, the ink between the trail's points, that closing doesn't turn back on the approach, and that a round loop has one bead.
+
+Only a line's end is ever trimmed. So if the last approach crosses the line's beginning, as in a loop with crossed tails, the join to the start lies along the first tail, and a long tail gets a bead of its own.
+
 ## Where the brief was silent
 
 - **The drawing is what the pen leaves.** It smooths the pointer's trail a little, and closes a line that ends near its start. You see both as you draw. Thickness and color are the page's own: a stem is thicker the more it carries.

@@ -20,6 +20,15 @@ pub fn Point.distance_to(self, other: Point) -> F64 {
 // The point that's `share` of the way from this one to the other.
 pub fn Point.blend(self, other: Point, share: F64) -> Point { self + (other - self) * share }
 
+// Where the straight line from one point to another comes nearest to the target.
+pub fn nearest_between(from: Point, to: Point, target: Point) -> Point {
+  (way, offset) = (to - from, target - from)
+  along = way.x * offset.x + way.y * offset.y
+  if along <= 0.0 { return from }
+  if along >= way.length_squared() { return to }
+  from.blend(to, along / way.length_squared())
+}
+
 pub fn length_of(line: [Point]) -> F64 {
   var length = 0.0
   for i in 1..line.size { length += line[i - 1].distance_to(line[i]) }

@@ -1,6 +1,6 @@
 // One line of ink, as a row of points that are close enough together to bend smoothly.
 import json { Json }
-import ./point { Point, length_of }
+import ./point { Point, length_of, nearest_between }
 
 // How far apart a stroke's points are put.
 pub const step = 4.0
@@ -40,7 +40,9 @@ pub fn Stroke.along(trail: [Point]) -> Stroke {
   Stroke { points: evenly_spaced(line).map(on_sheet) }
 }
 
-// The loop for a line that ends within `gap` of its start.
+// The loop for a line that ends within `gap` of its start. Its last approach is all that was drawn
+// since it was last further off than that. It's closed from where that came nearest to the start,
+// since joining up from any later point would run back along the line.
 fn closed_up(line: [Point], gap: F64) -> List<Point> {
   require line.size >= 1
 
@@ -51,7 +53,20 @@ fn closed_up(line: [Point], gap: F64) -> List<Point> {
     }
   }
 
-  line + [line[0]]
+  start = line[0]
+
+  // A scribble that never left its start has made no approach.
+  last_far =
+    line.find_last_where(point => point.distance_to(start) > gap) else return line + [start]
+  var kept = last_far + 1, nearest = line[last_far]
+  for i in last_far + 1..line.size {
+    invariant last_far < kept <= line.size
+
+    spot = nearest_between(line[i - 1], line[i], start)
+    if spot.distance_to(start) < nearest.distance_to(start) { (kept, nearest) = (i, spot) }
+  }
+
+  line[..kept] + [nearest, start]
 }
 
 // Tenths are finer than anyone can see, and keep a saved drawing small.

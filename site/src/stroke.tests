@@ -22,6 +22,37 @@ test "a big loop may miss its start by more" {
   expect not Stroke.along(trail([(0, 0), (300, 0), (300, 300), (0, 300), (0, 37)])).is_loop()
 }
 
+test "a line that runs past its start is closed from where it came nearest, even between points" {
+  around = [(0, 0), (0, 200), (200, 200), (200, -10)]
+  expect Stroke.along(trail(around + [(-20, -10)]))
+    == Stroke.along(trail(around + [(0, -10), (0, 0)]))
+}
+
+test "an overrun is dropped even if it turns toward the start again" {
+  around = [(0, 0), (0, 200), (200, 200), (200, -10)]
+  expect Stroke.along(trail(around + [(-30, -10), (-15, 0)]))
+    == Stroke.along(trail(around + [(0, -10), (0, 0)]))
+}
+
+test "a figure of eight keeps both lobes, though it passed nearer to its start halfway" {
+  eight = [(0, 0), (80, 60), (80, -60), (-80, 60), (-80, -10)]
+  stroke = Stroke.along(trail(eight + [(15, -10)]))
+  expect stroke.points == evenly_spaced(trail(eight + [(0, -10), (0, 0)])).map(on_sheet)
+}
+
+test "a scribble that never gets further from its start than the closing distance keeps its ink" {
+  scribble = [(0, 0), (14, 0), (-10, 0), (0, 10), (0, -10)]
+  expect Stroke.along(trail(scribble)).points
+    == evenly_spaced(trail(scribble + [(0, 0)])).map(on_sheet)
+}
+
+test "the closing distance goes by all that was drawn, with the overrun" {
+  // These are 425 and 426 long, so that the distance is between 25 and 26.
+  around = [(0, 0), (100, 0), (100, 100), (0, 100)]
+  expect Stroke.along(trail(around + [(0, -25)])) == Stroke.along(trail(around + [(0, 0)]))
+  expect Stroke.along(trail(around + [(0, -26)])).points.last() == Point { y: -26.0 }
+}
+
 test "a short dash isn't taken for a loop, though its ends are close" {
   expect not Stroke.along(trail([(0, 0), (12, 0)])).is_loop()
 }

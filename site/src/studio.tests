@@ -1,5 +1,8 @@
+import json
 import test_tabs { open_tab, wait }
 import ./hands { draw, is_inked, open_new_sheet, open_sapling, point_at, stage, start_drawing }
+import ./sketches { at, circling }
+import ./stroke { Stroke, evenly_spaced, on_sheet }
 
 with test_tabs
 
@@ -66,6 +69,21 @@ test "a drawing is still there after a reload, with or without its egg" {
   tab.reload()
   expect is_inked(tab, (-200, 100)) and tab.is_visible("Place the egg")
   expect tab.value("Unfolding") == "100000"
+}
+
+test "a saved loop keeps every point, even one with an overrun that the pen would drop" {
+  hooked = evenly_spaced(circling(370, last_radius: 140.0) + [at(120, -120)]).map(on_sheet)
+  earlier = Drawing { strokes: [Stroke { points: hooked }], egg: at(0, 0) }
+  tab = open_new_sheet()
+  tab.store(:local, "drawing", json.encode(earlier))
+  tab.reload()
+  expect is_inked(tab, (138, -99))
+
+  // Another stroke makes the page save all that it opened.
+  draw(tab, [(0, 0), (0, 200)])
+  wait(1s)
+  saved_again = json.decode<Drawing>(tab.stored(:local, "drawing") else panic("nothing was saved"))
+  expect saved_again.strokes.size == 2 and saved_again.strokes[0] == earlier.strokes[0]
 }
 
 test "another tab's stroke shows here, and Undo can't wipe it out" {
