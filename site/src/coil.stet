@@ -4,7 +4,7 @@
 // its parent's curl, and everything inside the first circle.
 import math { pi, tau }
 import ./point { Point }
-import ./skeleton { Limb, Skeleton }
+import ./skeleton { Joints, Limb, Skeleton }
 
 const tightest_radius = 3.0
 
@@ -29,6 +29,8 @@ type Hand = F64
 data Laid { heading: F64, hand: Hand, turn: F64 }
 
 pub fn Coil.new(skeleton: Skeleton) -> Coil {
+  claim result.bends.size == skeleton.joints.size
+
   loads = skeleton.loads()
   room = room_per_length(loads[0])
   radii = loads.map(load => (tightest_radius.powi(2) + room * load).sqrt())
@@ -36,7 +38,8 @@ pub fn Coil.new(skeleton: Skeleton) -> Coil {
   // Heading right and curling counterclockwise puts the first circle straight above the egg's foot.
   var laid: List<Laid> = [Laid { heading: 0.0, hand: -1.0, turn: 0.0 }]
   for limb in skeleton.limbs { lay_limb(edit laid, skeleton, limb, radii) }
-  bends = List.filled_by(laid.size, i => laid[i].turn - laid[skeleton.joints[i].parent].turn)
+  bends =
+    List.filled_by(skeleton.joints.size, i => laid[i].turn - laid[skeleton.joints[i].parent].turn)
   Coil { loads, radii, bends }
 }
 
@@ -105,9 +108,25 @@ fn hand_of(arm: [Point], parent_direction: F64, parent_hand: Hand) -> Hand {
 // The same angle, between -pi and pi.
 fn wrapped(angle: F64) -> F64 { angle - tau * (angle / tau).round() }
 
+// Whether each bone is turned as far as the one that it hangs from, and then by its joint's share
+// of its bend. The egg isn't turned.
+pub spec fn Coil.is_bent_by(self, curls: [F64], joints: Joints, turns: [F64]) -> Bool {
+  opaque
+
+  require curls.size == joints.size, turns.size == joints.size, @bends.size == joints.size
+
+  turns[0] == 0.0 and every i in 1..joints.size {
+    carried = turns[joints[i].parent]
+    identical(turns[i], if curls[i] == 0.0 { carried } else { carried + @bends[i] * curls[i] })
+  }
+}
+
 // How far each bone is turned from how it was drawn, when each joint has this share of its bend.
 pub fn Coil.turns(self, skeleton: Skeleton, curls: [F64]) -> List<F64> {
+  require curls.size == skeleton.joints.size, @bends.size == skeleton.joints.size
+
   claim result.size == skeleton.joints.size
+  claim @is_bent_by(curls, skeleton.joints, result)
   claim if every curl in curls { curl == 0.0 } {
     every turn in result { turn == 0.0 }
   }

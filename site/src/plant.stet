@@ -4,8 +4,8 @@ import ./coil { Coil }
 import ./lineage { find_family }
 import ./openings { Opening, cut_of, find_openings }
 import ./point { Point }
-import ./pose { keeps_length, pose }
-import ./skeleton { Limb, Skeleton }
+import ./pose { is_bone_kept, is_bone_turned, keeps_length, pose }
+import ./skeleton { Joints, Limb, Skeleton, is_built }
 import ./stroke { SheetPoint, Stroke }
 import ./timing { Delay, Schedule, curl_at }
 
@@ -21,6 +21,7 @@ pub type Plant {
   pub readonly openings: List<Opening>,
 }
   claim @schedule.suits(@skeleton.joints)
+  claim @coil.bends.size == @skeleton.joints.size
 
 pub fn Plant.new(strokes: [Stroke], egg: SheetPoint) -> Plant {
   // Each stroke is one limb, which has the stroke's own points.
@@ -73,6 +74,11 @@ pub fn Plant.frame(self, progress: Progress) -> Frame {
   // Strokes keep their lengths.
   claim every limb in limbs { is_unstretched(limb, result.places) }
 
+  // What's painted is bent by just these curls, so what's claimed of them is true of the places.
+  spec turns = @coil.turns(@skeleton, result.curls)
+  claim @coil.is_bent_by(result.curls, @skeleton.joints, turns)
+  claim every i in 1..turns.size { is_bone_turned(@skeleton.joints, result.places, i, turns[i]) }
+
   // A branch begins opening only after its attachment has uncurled.
   claim every limb in limbs {
     limb.attachment == 0 or result.curls[limb.attachment] <= 0.0 or is_coiled(limb, result.curls)
@@ -86,20 +92,35 @@ pub fn Plant.frame(self, progress: Progress) -> Frame {
     every curl in result.curls { curl == 1.0 }
   }
 
+  claim if progress <= hatched { identical(result.places, @places_in_egg()) }
+
   claim if progress == grown {
     every limb in limbs { is_as_drawn(limb, result.places) }
   }
 
   time = time_at(progress, @schedule.duration)
   curls = @schedule.starts.map(start => curl_at(time - start))
-  Frame { places: pose(@skeleton.joints, @coil.turns(@skeleton, curls)), curls }
+  places = pose(@skeleton.joints, @coil.turns(@skeleton, curls))
+  prove every limb in limbs { is_unstretched(limb, places) } by {
+    bones_make_strokes(limb, @skeleton.joints, places)
+  }
+
+  Frame { places, curls }
 }
 
 // Time runs slowly at first, while there's one big coil to watch, and faster for the last tips.
 fn time_at(progress: Progress, duration: Int) -> Int {
+  claim if progress <= hatched { result == 0 }
+  claim if progress == grown { result == duration }
+
   (done, whole) = (max(progress - hatched, 0), grown - hatched)
   eased = done * (4 * whole + done) / (5 * whole)
   eased * duration / whole
+}
+
+// This doesn't depend on the progress, so no point moves while it's in the egg.
+spec fn Plant.places_in_egg(self) -> [Point] {
+  pose(@skeleton.joints, @coil.turns(@skeleton, List.filled(@skeleton.joints.size, 1.0)))
 }
 
 spec fn is_unstretched(limb: Limb, places: [Point]) -> Bool {
@@ -113,6 +134,13 @@ spec fn is_unstretched(limb: Limb, places: [Point]) -> Bool {
       line[outer],
     )
   }
+}
+
+proof fn bones_make_strokes(limb: Limb, joints: Joints, places: [Point]) {
+  require is_built(limb, joints), places.size == joints.size
+  require every i in 1..joints.size { is_bone_kept(joints, places, i) }
+
+  claim is_unstretched(limb, places)
 }
 
 spec fn is_coiled(limb: Limb, curls: [F64]) -> Bool {

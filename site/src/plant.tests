@@ -1,5 +1,5 @@
 import ./point { length_of }
-import ./sketches { Cell, Scribble, at, on_grid, square, stem, through }
+import ./sketches { Cell, Scribble, angle_at, at, on_grid, square, stem, through }
 
 fn sapling() -> Plant {
   bough = through([(0, -200), (200, -260)])
@@ -25,6 +25,49 @@ fn span(line: [Point]) -> F64 { line[0].distance_to(line[line.size - 1]) }
 test "the stem opens first, then its bough, and then the bough's twig" {
   plant = sapling()
   expect hatched < first_stirring(plant, 2) < first_stirring(plant, 3) < first_stirring(plant, 0)
+}
+
+// Whether one row of points is the other, carried along and turned but not bent.
+fn is_same_shape(line: [Point], other: [Point]) -> Bool {
+  ends = [0, line.size / 3, line.size - 1]
+  every i in 0..line.size {
+    ends.all(end => line[i].distance_to(line[end]).is_near(other[i].distance_to(other[end]), 1e-6))
+  }
+}
+
+test "on the sheet, a stroke has the very shape that it had in the egg until it's said to stir" (
+  scribbles: List<Scribble>,
+  egg: (Cell, Cell),
+) {
+  plant = Plant(scribbles.map(scribble => scribble.stroke()), on_grid(egg))
+  in_egg = plant.frame(0)
+  for progress in 0..=grown by 5000 {
+    frame = plant.frame(progress)
+    var stirring = 0
+    for limb in plant.skeleton.limbs {
+      if frame.curls[limb.first] < 1.0 {
+        stirring += 1
+      } else {
+        expect is_same_shape(frame.line(limb), in_egg.line(limb))
+      }
+    }
+
+    expect plant.stirring_count(frame) == stirring
+  }
+}
+
+test "on the sheet, each point of a stem turns from its bend in the egg by just its curl" {
+  plant = Plant([stem()], at(0, 0))
+  limb = plant.skeleton.limbs[0]
+  in_egg = plant.frame(0).line(limb)
+  for progress in 0..=grown by 1000 {
+    frame = plant.frame(progress)
+    line = frame.line(limb)
+    for point in 1..100 {
+      share = angle_at(line, point) / angle_at(in_egg, point)
+      expect share.is_near(frame.curls[limb.joint_at(point + 1)], 1e-9)
+    }
+  }
 }
 
 test "a stem swings a little past straight before it settles" {

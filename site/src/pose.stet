@@ -18,11 +18,34 @@ spec fn squared_distance(a: Point, b: Point) -> F64 {
   (b.x - a.x) * (b.x - a.x) + (b.y - a.y) * (b.y - a.y)
 }
 
+// Whether a joint's bone is the one that was drawn, turned clockwise by this angle.
+pub spec fn is_bone_turned(joints: [Joint], places: [Point], i: Int, turn: F64) -> Bool {
+  parent = joints[i].parent
+  is_turned(places[parent], places[i], joints[parent].drawn, joints[i].drawn, turn)
+}
+
+// It may be a millionth out, across and down. `size` is 1 but for rounding, though the prover
+// doesn't know that of a sine and a cosine.
+spec fn is_turned(a: Point, b: Point, drawn_a: Point, drawn_b: Point, turn: F64) -> Bool {
+  opaque
+
+  if turn == 0.0 and a == drawn_a { return b == drawn_b }
+  size = (turn.cos() * turn.cos() + turn.sin() * turn.sin()).sqrt()
+  (cos, sin) = (turn.cos() / size, turn.sin() / size)
+  (x, y) = (drawn_b.x - drawn_a.x, drawn_b.y - drawn_a.y)
+  is_step(a, b, x * cos - y * sin, x * sin + y * cos)
+}
+
+spec fn is_step(a: Point, b: Point, across: F64, down: F64) -> Bool {
+  (b.x - a.x - across).abs() <= 1e-6 and (b.y - a.y - down).abs() <= 1e-6
+}
+
 pub fn pose(joints: Joints, turns: [F64]) -> List<Point> {
   require turns.size == joints.size
 
   claim result.size == joints.size and result[0] == joints[0].drawn
   claim every i in 1..joints.size { is_bone_kept(joints, result, i) }
+  claim every i in 1..joints.size { is_bone_turned(joints, result, i, turns[i]) }
   claim if every turn in turns { turn == 0.0 } {
     every i, joint in joints { result[i] == joint.drawn }
   }
@@ -31,6 +54,7 @@ pub fn pose(joints: Joints, turns: [F64]) -> List<Point> {
   for i in 1..joints.size {
     invariant places.size == i and every n, place in places { is_in_reach(place, n) }
     invariant every n in 1..i { is_bone_kept(joints, places, n) }
+    invariant every n in 1..i { is_bone_turned(joints, places, n, turns[n]) }
 
     parent = joints[i].parent
     places.push(swing(places[parent], joints[parent].drawn, joints[i].drawn, turns[i]))
@@ -50,6 +74,7 @@ fn swing(start: Point, drawn_start: SheetPoint, drawn_end: SheetPoint, turn: F64
   proved require start.x.abs() <= 1e7 and start.y.abs() <= 1e7
 
   claim keeps_length(start, result, drawn_start, drawn_end)
+  claim is_turned(start, result, drawn_start, drawn_end, turn)
   claim (result.x - start.x).abs() <= 7.5 and (result.y - start.y).abs() <= 7.5
   claim if turn == 0.0 and start == drawn_start { result == drawn_end }
 
@@ -64,6 +89,7 @@ fn moved(start: Point, bone: Point) -> Point {
   proved require bone.x.abs() <= 7.2 and bone.y.abs() <= 7.2
 
   claim (squared_distance(start, result) - bone.length_squared()).abs() <= 5e-7
+  claim is_step(start, result, bone.x, bone.y)
 
   end = Point { x: start.x + bone.x, y: start.y + bone.y }
   proof near_squares(end.x - start.x, end.y - start.y, bone)

@@ -45,7 +45,7 @@ pub spec fn is_built(limb: Limb, joints: [Joint]) -> Bool {
     and limb.first >= 1
     and every point in 0..limb.branch.line.size {
       joint = joints[limb.joint_at(point)]
-      joint.drawn == limb.branch.line[point]
+      identical(joint.drawn, limb.branch.line[point])
         and joint.attachment == limb.attachment
         and (point <= limb.branch.root or joint.parent == limb.joint_at(point - 1))
         and (point >= limb.branch.root or joint.parent == limb.joint_at(point + 1))
@@ -84,8 +84,9 @@ pub fn Skeleton.new(family: [Branch], egg: SheetPoint) -> Skeleton {
 
 // Adds joints from the attachment to the root of a stroke, which is the last of them.
 fn add_stalk(edit joints: List<Joint>, attachment: Size, root: SheetPoint) {
-  claim joints.size > old joints.size and joints[..old joints.size] == old joints
-  claim joints[joints.size - 1].drawn == root and joints[joints.size - 1].attachment == attachment
+  claim joints.size > old joints.size and identical(joints[..old joints.size], old joints)
+  claim identical(joints[joints.size - 1].drawn, root)
+  claim joints[joints.size - 1].attachment == attachment
 
   stalk = evenly_spaced([joints[attachment].drawn, root])
   var parent = attachment
@@ -100,10 +101,10 @@ fn add_stalk(edit joints: List<Joint>, attachment: Size, root: SheetPoint) {
 // Adds the rest of a stroke, which reaches two ways if it's rooted in its middle.
 fn add_arms(edit joints: List<Joint>, limb: Limb) {
   proved require limb.first == joints.size - 1 and limb.first >= 1
-  proved require joints[limb.first].drawn == limb.branch.line[limb.branch.root]
+  proved require identical(joints[limb.first].drawn, limb.branch.line[limb.branch.root])
   proved require joints[limb.first].attachment == limb.attachment
 
-  claim joints.size >= old joints.size and joints[..old joints.size] == old joints
+  claim joints.size >= old joints.size and identical(joints[..old joints.size], old joints)
   claim is_built(limb, joints)
 
   Limb { branch, attachment, .. } = limb

@@ -28,6 +28,12 @@ pub fn circling(degrees: Int, last_radius: F64 = 120.0) -> List<Point> {
   })
 }
 
+// How far a line turns clockwise at one of its points, from -pi to pi.
+pub fn angle_at(line: [Point], point: Int) -> F64 {
+  (from, to) = (line[point] - line[point - 1], line[point + 1] - line[point])
+  (from.x * to.y - from.y * to.x).atan2(from.x * to.x + from.y * to.y)
+}
+
 // A generated stroke. Its corners are on a coarse grid, so that strokes often touch, cross and lie
 // on top of each other.
 pub type Cell = Int where -6 <= it <= 6
