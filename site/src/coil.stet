@@ -49,9 +49,9 @@ fn room_per_length(whole_length: F64) -> F64 { 4.5 * (500.0 / max(whole_length, 
 
 fn lay_limb(edit laid: List<Laid>, skeleton: Skeleton, limb: Limb, radii: [F64]) {
   base = laid[limb.attachment]
-  is_stalk_short = limb.first - laid.size < short_stalk
+  is_stalk_short = limb.first - limb.stalk < short_stalk
   var hand = base.hand
-  for i in laid.size..limb.first + limb.branch.line.size {
+  for i in limb.stalk..limb.end() {
     parent = skeleton.joints[i].parent
     var near = laid[parent].turn
     if parent == limb.first {

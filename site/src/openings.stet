@@ -50,7 +50,7 @@ fn find_contacts(skeleton: Skeleton) -> List<Opening> {
     // A branch touches its parent all the way from its root to where they part, and that's no ring.
     var has_parted = false
     var was_touching = false
-    for joint in limb.first + 1..limb.first + limb.branch.line.size {
+    for joint in limb.first + 1..limb.end() {
       if skeleton.joints[joint].parent == limb.first { (has_parted, was_touching) = (false, false) }
       neighbors = joints_near(grid, skeleton, joint)
       has_parted = has_parted or neighbors.all(other => other >= limb.first)

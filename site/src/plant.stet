@@ -5,8 +5,8 @@ import ./lineage { find_family }
 import ./openings { Opening, cut_of, find_openings }
 import ./point { Point }
 import ./pose { is_bone_kept, is_bone_turned, keeps_length, pose }
-import ./skeleton { Joints, Limb, Skeleton, is_built }
-import ./stroke { SheetPoint, Stroke }
+import ./skeleton { Joint, Joints, Limb, Skeleton, is_built }
+import ./stroke { SheetPoint, Stroke, step }
 import ./timing { Delay, Schedule, curl_at }
 
 // The egg rocks and cracks from 0 until `hatched`, and the coils open from then until `grown`.
@@ -73,6 +73,12 @@ pub fn Plant.frame(self, progress: Progress) -> Frame {
 
   // Strokes keep their lengths.
   claim every limb in limbs { is_unstretched(limb, result.places) }
+
+  // The egg stays put, and each branch hangs from its attachment by a thread that keeps its length.
+  // A longer thread coils as a stroke does, but a root that was within a step keeps its distance.
+  claim result.places[0] == @foot()
+  claim every limb in limbs { is_hung(limb, @skeleton.joints, result.places) }
+  claim every limb in limbs { is_held(limb, @skeleton.joints, result.places) }
 
   // What's painted is bent by just these curls, so what's claimed of them is true of the places.
   spec turns = @coil.turns(@skeleton, result.curls)
@@ -141,6 +147,22 @@ proof fn bones_make_strokes(limb: Limb, joints: Joints, places: [Point]) {
   require every i in 1..joints.size { is_bone_kept(joints, places, i) }
 
   claim is_unstretched(limb, places)
+}
+
+spec fn is_hung(limb: Limb, joints: [Joint], places: [Point]) -> Bool {
+  every i in limb.stalk..=limb.first {
+    inner = if i == limb.stalk { limb.attachment } else { i - 1 }
+    keeps_length(places[inner], places[i], joints[inner].drawn, joints[i].drawn)
+  }
+}
+
+spec fn is_held(limb: Limb, joints: [Joint], places: [Point]) -> Bool {
+  (spot, root) = (joints[limb.attachment].drawn, limb.branch.line[limb.branch.root])
+  if spot.distance_to(root) <= step {
+    keeps_length(places[limb.attachment], places[limb.first], spot, root)
+  } else {
+    true
+  }
 }
 
 spec fn is_coiled(limb: Limb, curls: [F64]) -> Bool {

@@ -108,6 +108,47 @@ test "any drawing keeps its strokes' lengths, and ends as it was drawn" (
   }
 }
 
+// Where a limb's dotted thread lies, from its attachment to its root.
+fn thread(frame: Frame, limb: Limb) -> List<Point> {
+  [frame.places[limb.attachment]] + frame.places[limb.stalk..limb.first + 1]
+}
+
+test "a thread runs from the parent's own point to the root, and is as long as the gap was drawn" (
+  scribbles: List<Scribble>,
+  egg: (Cell, Cell),
+  progress: Progress,
+) {
+  plant = Plant(scribbles.map(scribble => scribble.stroke()), on_grid(egg))
+  (limbs, frame) = (plant.skeleton.limbs, plant.frame(progress))
+  for limb in limbs {
+    (drawn, now) = match limb.branch.parent {
+      :egg => (on_grid(egg), on_grid(egg))
+      :branch(it) => {
+        (limbs[it.branch].branch.line[it.point], frame.line(limbs[it.branch])[it.point])
+      }
+    }
+
+    gap = drawn.distance_to(limb.branch.line[limb.branch.root])
+    root = frame.line(limb)[limb.branch.root]
+    expect thread(frame, limb).first() == now and thread(frame, limb).last() == root
+    expect length_of(thread(frame, limb)).is_near(gap, 1e-6)
+    expect now.distance_to(root) <= gap + 1e-6
+  }
+}
+
+test "a root that just misses its stem keeps its distance, and a long thread coils up" {
+  near = through([(3, -100), (100, -100)])
+  far = through([(-200, -300), (-300, -300)])
+  plant = Plant([stem(), near, far], at(0, 0))
+  [_, held, hung] = plant.skeleton.limbs else panic("there are three strokes")
+  for progress in 0..=grown by 5000 {
+    expect span(thread(plant.frame(progress), held)).is_near(3.0, 1e-9)
+  }
+
+  expect span(thread(plant.frame(0), hung)) < 70.0
+  expect span(thread(plant.frame(grown), hung)) == 200.0
+}
+
 test "a loop's two ends are far apart as it opens, and meet again at its mark" {
   plant = sapling()
   [opening] = plant.openings else panic("the sapling has one loop")

@@ -30,6 +30,8 @@ pub fn nearest_between(from: Point, to: Point, target: Point) -> Point {
 }
 
 pub fn length_of(line: [Point]) -> F64 {
+  claim if line is [from, to] and from.distance_to(to) >= 0.0 { result == from.distance_to(to) }
+
   var length = 0.0
   for i in 1..line.size { length += line[i - 1].distance_to(line[i]) }
   length

@@ -2,7 +2,7 @@
 // earlier one by a short, stiff bone. Coiling only ever turns bones, so no stroke can stretch.
 import ./lineage { Branch, is_in_growing_order }
 import ./point { Point }
-import ./stroke { SheetPoint, are_neighbors, evenly_spaced }
+import ./stroke { SheetPoint, are_neighbors, evenly_spaced, step }
 
 // A full sheet has far fewer. The limit is what bounds the rounding in a pose.
 pub const most_joints = 1_000_000
@@ -12,9 +12,12 @@ pub const most_joints = 1_000_000
 // its parent.
 pub data Joint { drawn: SheetPoint, parent: Size, attachment: Size, is_ink: Bool }
 
-// A branch's joints are together. The one at its root is `first`, and then come those from there to
-// the end of its line, and those from there back to the start.
-pub data Limb { branch: Branch, first: Size, attachment: Size }
+// A branch's joints are together. Its stalk's run from `stalk` to `first`, which is the one at its
+// root. Then come those from there to the end of its line, and those from there back to the start.
+pub data Limb { branch: Branch, stalk: Size, first: Size, attachment: Size }
+
+// The joint that comes after the limb's last.
+pub fn Limb.end(self) -> Int { @first + @branch.line.size }
 
 pub fn Limb.joint_at(self, point: Size) -> Int {
   if point >= @branch.root {
@@ -37,6 +40,8 @@ fn hangs_well(joints: [Joint], i: Int) -> Bool {
 pub type Skeleton { pub readonly joints: Joints, pub readonly limbs: List<Limb> }
   claim every limb in @limbs { is_built(limb, @joints) }
   claim every limb in @limbs { is_attached(limb, @limbs) }
+  claim every limb in @limbs { is_tethered(limb, @joints) }
+  claim are_end_to_end(@limbs, @joints.size)
 
 // Each point of the limb's line is a joint, and is joined by a bone to the next point toward the
 // root.
@@ -47,6 +52,7 @@ pub spec fn is_built(limb: Limb, joints: [Joint]) -> Bool {
       joint = joints[limb.joint_at(point)]
       identical(joint.drawn, limb.branch.line[point])
         and joint.attachment == limb.attachment
+        and joint.is_ink == (point != limb.branch.root)
         and (point <= limb.branch.root or joint.parent == limb.joint_at(point - 1))
         and (point >= limb.branch.root or joint.parent == limb.joint_at(point + 1))
     }
@@ -60,6 +66,28 @@ pub spec fn is_attached(limb: Limb, limbs: [Limb]) -> Bool {
   }
 }
 
+// The limb's stalk is a chain from its attachment to its root. It's a single bone if they're no
+// more than a step apart.
+pub spec fn is_tethered(limb: Limb, joints: [Joint]) -> Bool {
+  limb.attachment < limb.stalk <= limb.first < joints.size
+    and (limb.stalk == limb.first
+      or not (joints[limb.attachment].drawn.distance_to(joints[limb.first].drawn) <= step))
+    and every i in limb.stalk..=limb.first {
+      not joints[i].is_ink
+        and joints[i].attachment == limb.attachment
+        and joints[i].parent == if i == limb.stalk { limb.attachment } else { i - 1 }
+    }
+}
+
+// Every joint but the egg belongs to one limb, so nothing is painted that isn't a stroke or a
+// stalk.
+pub spec fn are_end_to_end(limbs: [Limb], joint_count: Int) -> Bool {
+  joint_count == (if limbs.is_empty() { 1 } else { limbs[limbs.size - 1].end() })
+    and every i, limb in limbs {
+      limb.stalk == if i == 0 { 1 } else { limbs[i - 1].end() }
+    }
+}
+
 pub fn Skeleton.new(family: [Branch], egg: SheetPoint) -> Skeleton {
   proved require is_in_growing_order(family)
 
@@ -71,10 +99,13 @@ pub fn Skeleton.new(family: [Branch], egg: SheetPoint) -> Skeleton {
   for i, branch in family {
     invariant limbs.size == i and every n, it in limbs { it.branch == family[n] }
     invariant every it in limbs { is_built(it, joints) and is_attached(it, limbs) }
+    invariant every it in limbs { is_tethered(it, joints) }
+    invariant are_end_to_end(limbs, joints.size)
 
     attachment = if branch.parent is :branch(at) { limbs[at.branch].joint_at(at.point) } else { 0 }
+    stalk = joints.size
     add_stalk(edit joints, attachment, branch.line[branch.root])
-    limb = Limb { branch, first: joints.size - 1, attachment }
+    limb = Limb { branch, stalk, first: joints.size - 1, attachment }
     add_arms(edit joints, limb)
     limbs.push(limb)
   }
@@ -86,7 +117,13 @@ pub fn Skeleton.new(family: [Branch], egg: SheetPoint) -> Skeleton {
 fn add_stalk(edit joints: List<Joint>, attachment: Size, root: SheetPoint) {
   claim joints.size > old joints.size and identical(joints[..old joints.size], old joints)
   claim identical(joints[joints.size - 1].drawn, root)
-  claim joints[joints.size - 1].attachment == attachment
+  claim every i in old joints.size..joints.size {
+    not joints[i].is_ink
+      and joints[i].attachment == attachment
+      and joints[i].parent == if i == old joints.size { attachment } else { i - 1 }
+  }
+
+  claim if joints[attachment].drawn.distance_to(root) <= step { joints.size == old joints.size + 1 }
 
   stalk = evenly_spaced([joints[attachment].drawn, root])
   var parent = attachment
@@ -102,10 +139,10 @@ fn add_stalk(edit joints: List<Joint>, attachment: Size, root: SheetPoint) {
 fn add_arms(edit joints: List<Joint>, limb: Limb) {
   proved require limb.first == joints.size - 1 and limb.first >= 1
   proved require identical(joints[limb.first].drawn, limb.branch.line[limb.branch.root])
-  proved require joints[limb.first].attachment == limb.attachment
+  proved require joints[limb.first].attachment == limb.attachment and not joints[limb.first].is_ink
 
   claim joints.size >= old joints.size and identical(joints[..old joints.size], old joints)
-  claim is_built(limb, joints)
+  claim is_built(limb, joints) and joints.size == limb.end()
 
   Limb { branch, attachment, .. } = limb
   for point in branch.root + 1..branch.line.size {

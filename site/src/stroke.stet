@@ -79,13 +79,20 @@ pub fn on_sheet(point: Point) -> SheetPoint {
 
 // Points at equal distances along the line, at most a step apart, with the same two ends.
 pub fn evenly_spaced(line: [Point]) -> List<Point> {
+  claim if line is [from, to] and from.distance_to(to) <= step { result.size <= 2 }
+
   length = length_of(line)
   steps = (length / step).ceil().to_int_clamped(0)
+  prove if length <= step { steps <= 1 }
   var spaced: List<Point> = [line[0]]
   var walked = 0.0
   for i in 1..line.size {
+    invariant spaced.size <= max(steps, 1)
+
     stretch = line[i - 1].distance_to(line[i])
     while spaced.size < steps {
+      invariant spaced.size <= max(steps, 1)
+
       due = length * F64(spaced.size) / F64(steps)
       if due > walked + stretch { break }
       spaced.push(line[i - 1].blend(line[i], (due - walked) / stretch))
