@@ -5,9 +5,11 @@ import ./lineage { find_family }
 import ./openings { Opening, cut_of, find_openings }
 import ./point { Point }
 import ./pose { is_bone_kept, is_bone_turned, keeps_length, pose }
-import ./skeleton { Joint, Joints, Limb, Skeleton, is_built }
+import ./skeleton { Joint, Joints, Limb, Skeleton, is_built, is_tethered }
 import ./stroke { SheetPoint, Stroke, step }
-import ./timing { Delay, Schedule, curl_at }
+import ./timing { Delay, Schedule, curl_at, opening_time }
+
+part proofs/plant
 
 // The egg rocks and cracks from 0 until `hatched`, and the coils open from then until `grown`.
 pub const hatched = 14_000
@@ -90,6 +92,18 @@ pub fn Plant.frame(self, progress: Progress) -> Frame {
     limb.attachment == 0 or result.curls[limb.attachment] <= 0.0 or is_coiled(limb, result.curls)
   }
 
+  claim every limb in limbs {
+    if limb.branch.parent is :branch(at) {
+      is_coiled(limb, result.curls) or has_uncurled(limbs[at.branch], at.point, result.curls)
+    }
+  }
+
+  // The coils open in sequence. No joint begins, or comes straight, before the one it hangs from.
+  claim every i in 1..result.curls.size {
+    (curl, inner_curl) = (result.curls[i], result.curls[@skeleton.joints[i].parent])
+    (curl == 1.0 or inner_curl < 1.0) and (curl > 0.0 or inner_curl <= 0.0)
+  }
+
   // A joint overshoots by at most a fifth of its curl.
   claim every curl in result.curls { -0.2 <= curl <= 1.0 }
 
@@ -109,6 +123,17 @@ pub fn Plant.frame(self, progress: Progress) -> Frame {
   places = pose(@skeleton.joints, @coil.turns(@skeleton, curls))
   prove every limb in limbs { is_unstretched(limb, places) } by {
     bones_make_strokes(limb, @skeleton.joints, places)
+  }
+
+  prove every limb in limbs {
+    if limb.branch.parent is :branch(at) {
+      is_coiled(limb, curls)
+        or (curls[limb.attachment] <= 0.0 and has_uncurled(limbs[at.branch], at.point, curls))
+    }
+  } by {
+    if limb.branch.parent is :branch(at) {
+      waits_for(limb, limbs[at.branch], at.point, @skeleton.joints, @schedule, time, curls)
+    }
   }
 
   Frame { places, curls }
@@ -142,13 +167,6 @@ spec fn is_unstretched(limb: Limb, places: [Point]) -> Bool {
   }
 }
 
-proof fn bones_make_strokes(limb: Limb, joints: Joints, places: [Point]) {
-  require is_built(limb, joints), places.size == joints.size
-  require every i in 1..joints.size { is_bone_kept(joints, places, i) }
-
-  claim is_unstretched(limb, places)
-}
-
 spec fn is_hung(limb: Limb, joints: [Joint], places: [Point]) -> Bool {
   every i in limb.stalk..=limb.first {
     inner = if i == limb.stalk { limb.attachment } else { i - 1 }
@@ -166,7 +184,14 @@ spec fn is_held(limb: Limb, joints: [Joint], places: [Point]) -> Bool {
 }
 
 spec fn is_coiled(limb: Limb, curls: [F64]) -> Bool {
-  every i in 0..limb.branch.line.size { curls[limb.joint_at(i)] == 1.0 }
+  every i in limb.stalk..limb.end() { curls[i] == 1.0 }
+}
+
+// Whether a limb has no curl left at this point of its line, nor at those on either side.
+spec fn has_uncurled(limb: Limb, point: Int, curls: [F64]) -> Bool {
+  every i in max(point - 1, 0)..min(point + 2, limb.branch.line.size) {
+    curls[limb.joint_at(i)] <= 0.0
+  }
 }
 
 spec fn is_as_drawn(limb: Limb, places: [Point]) -> Bool {

@@ -70,6 +70,56 @@ test "on the sheet, each point of a stem turns from its bend in the egg by just 
   }
 }
 
+// Hatches the plant, and goes by the painted places alone. Whenever a branch has moved at all, the
+// parent's bend at the point that it grows from is gone, or has swung over to the other side.
+fn expect_branches_to_wait(plant: Plant, pace: Int) {
+  (limbs, in_egg) = (plant.skeleton.limbs, plant.frame(0))
+  for progress in hatched..=grown by pace {
+    frame = plant.frame(progress)
+    for limb in limbs {
+      :branch(join) = limb.branch.parent else continue
+      parent = limbs[join.branch]
+      drawn = parent.branch.line
+      if join.point == 0 or join.point == drawn.size - 1 or join.point == parent.branch.root {
+        continue
+      }
+
+      if is_same_shape(with_join(frame, parent, limb), with_join(in_egg, parent, limb)) { continue }
+      (now, at_first) = (
+        bend_at(frame.line(parent), drawn, join.point),
+        bend_at(in_egg.line(parent), drawn, join.point),
+      )
+
+      // A half turn looks the same either way round.
+      if at_first.abs() < 3.14 { expect now * at_first <= 1e-9 }
+    }
+  }
+}
+
+// A branch's points, after the two of its parent that lead up to it and those of its thread.
+fn with_join(frame: Frame, parent: Limb, limb: Limb) -> List<Point> {
+  :branch(join) = limb.branch.parent else panic("it grows from the egg")
+  before = if join.point > parent.branch.root { join.point - 1 } else { join.point + 1 }
+  [frame.line(parent)[before]] + thread(frame, limb) + frame.line(limb)
+}
+
+// How far a line is bent at a point from how it was drawn, from -pi to pi.
+fn bend_at(line: [Point], drawn: [Point], point: Int) -> F64 {
+  Point.toward(angle_at(line, point) - angle_at(drawn, point)).angle()
+}
+
+test "a long bough near a stem's tip waits until the stem is straight at that very point" {
+  expect_branches_to_wait(Plant([stem(), through([(0, -380), (300, -380)])], at(0, 0)), 200)
+}
+
+test "on the sheet, no branch moves while its parent is still curled where they join" (
+  scribbles: List<Scribble>,
+  egg: (Cell, Cell),
+) {
+  strokes = [stem()] + scribbles[..min(scribbles.size, 4)].map(scribble => scribble.stroke())
+  expect_branches_to_wait(Plant(strokes, on_grid(egg)), 1000)
+}
+
 test "a stem swings a little past straight before it settles" {
   plant = Plant([stem()], at(0, 0))
   tip = plant.skeleton.limbs[0].joint_at(100)
@@ -91,6 +141,27 @@ test "nothing jumps from one moment to the next, even into the last frame" {
     for i, place in places { expect place.distance_to(before[i]) < 3.0 }
     before = places
   }
+}
+
+test "in any drawing, each joint opens bit by bit, overshoots, and never coils up again" (
+  scribbles: List<Scribble>,
+  egg: (Cell, Cell),
+) {
+  strokes = scribbles[..min(scribbles.size, 4)].map(scribble => scribble.stroke())
+  plant = Plant(strokes, on_grid(egg))
+  var before = plant.frame(0).curls
+  var least = copy before
+  for progress in 500..=grown by 500 {
+    curls = plant.frame(progress).curls
+    for i, curl in curls {
+      expect curl <= max(before[i], 0.0) and (curl - before[i]).abs() < 0.5
+      least[i] = min(least[i], curl)
+    }
+
+    before = curls
+  }
+
+  expect least.all(curl => curl < -0.1)
 }
 
 test "any drawing keeps its strokes' lengths, and ends as it was drawn" (

@@ -62,7 +62,10 @@ pub spec fn is_built(limb: Limb, joints: [Joint]) -> Bool {
 pub spec fn is_attached(limb: Limb, limbs: [Limb]) -> Bool {
   match limb.branch.parent {
     :egg => limb.attachment == 0
-    :branch(at) => at.branch < limbs.size and limb.attachment == limbs[at.branch].joint_at(at.point)
+    :branch(at) => at.branch < limbs.size
+      and at.point < limbs[at.branch].branch.line.size
+      and limbs[at.branch].end() <= limb.stalk
+      and limb.attachment == limbs[at.branch].joint_at(at.point)
   }
 }
 

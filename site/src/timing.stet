@@ -13,7 +13,7 @@ pub type Delay = Int where 0 <= it <= 1000
 // coiled and 0 as drawn, and below 0 while the joint overshoots.
 pub fn curl_at(age: Int) -> F64 {
   claim -0.2 <= result <= 1.0
-  claim if age <= 0 { result == 1.0 }
+  claim (result == 1.0) == (age <= 0)
   claim (result <= 0.0) == (age >= opening_time)
   claim (result < 0.0) == (opening_time < age < opening_time + settling_time)
 
@@ -43,7 +43,17 @@ spec fn waits_its_turn(starts: [Int], joints: [Joint], i: Int) -> Bool {
   joint = joints[i]
   i == 0
     or (starts[i] >= starts[joint.parent]
-      and (joint.attachment == 0 or starts[i] >= starts[joint.attachment] + opening_time))
+      and (joint.attachment == 0 or is_freed(starts, joints, joint.attachment, i)))
+}
+
+// A stroke's bend at a point belongs to the joint after it. So that joint has to have come straight
+// too, before joint number `i` may start.
+spec fn is_freed(starts: [Int], joints: [Joint], attachment: Int, i: Int) -> Bool {
+  starts[i] >= starts[attachment] + opening_time and every next in 1..i {
+    if joints[next].is_ink and joints[next].parent == attachment {
+      starts[i] >= starts[next] + opening_time
+    }
+  }
 }
 
 pub fn Schedule.new(joints: Joints, delays: [Delay]) -> Schedule {
@@ -52,12 +62,30 @@ pub fn Schedule.new(joints: Joints, delays: [Delay]) -> Schedule {
   claim result.suits(joints)
 
   var starts: List<Int> = [0]
+
+  // For each joint, when its stroke has come straight on both sides of it.
+  var straight: List<Int> = [0]
   var latest = 0
   for i in 1..joints.size {
+    invariant starts.size == i and straight.size == i
+    invariant every n in 1..i { straight[n] >= starts[n] + opening_time }
+    invariant every n in 1..i {
+      if joints[n].is_ink { straight[joints[n].parent] >= starts[n] + opening_time }
+    }
+
+    invariant every n in 0..i {
+      0 <= starts[n] <= latest and waits_its_turn(starts, joints, n)
+    }
+
     joint = joints[i]
-    freed = if joint.attachment == 0 { 0 } else { starts[joint.attachment] + opening_time }
+    freed = if joint.attachment == 0 { 0 } else { straight[joint.attachment] }
     start = max(starts[joint.parent], freed) + delays[i]
     starts.push(start)
+    straight.push(start + opening_time)
+    if joint.is_ink {
+      straight[joint.parent] = max(straight[joint.parent], start + opening_time)
+    }
+
     latest = max(latest, start)
   }
 
