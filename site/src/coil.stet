@@ -24,16 +24,26 @@ pub data Coil { loads: List<F64>, radii: List<F64>, bends: List<F64> }
 // Clockwise is 1, and the other way is -1.
 type Hand = F64
 
+type Room = F64 where 0.0 < it <= 5.0
+
 // A bone that has been laid. `heading` is the way that its circle runs at its far end, and `turn`
 // is the angle from how it was drawn.
 data Laid { heading: F64, hand: Hand, turn: F64 }
 
 pub fn Coil.new(skeleton: Skeleton) -> Coil {
-  claim result.bends.size == skeleton.joints.size
+  claim result.bends.size == skeleton.joints.size and result.radii.size == skeleton.joints.size
+
+  // No circle is larger than the one before it, which it couldn't then lie inside.
+  claim every i in 1..skeleton.joints.size {
+    result.radii[i] <= result.radii[skeleton.joints[i].parent]
+  }
 
   loads = skeleton.loads()
   room = room_per_length(loads[0])
-  radii = loads.map(load => (tightest_radius.powi(2) + room * load).sqrt())
+  radii = loads.map(load => radius_for(load, room))
+  prove every i in 1..skeleton.joints.size { radii[i] <= radii[skeleton.joints[i].parent] } by {
+    less_load_is_tighter(loads[i], loads[skeleton.joints[i].parent], room)
+  }
 
   // Heading right and curling counterclockwise puts the first circle straight above the egg's foot.
   var laid: List<Laid> = [Laid { heading: 0.0, hand: -1.0, turn: 0.0 }]
@@ -45,7 +55,19 @@ pub fn Coil.new(skeleton: Skeleton) -> Coil {
 
 // The area that each unit of length takes up in a coil, over pi. A sparse drawing is wound loosely
 // so that its turns can be seen, and a dense one tightly so that its egg fits on the sheet.
-fn room_per_length(whole_length: F64) -> F64 { 4.5 * (500.0 / max(whole_length, 500.0)).pow(0.42) }
+fn room_per_length(whole_length: F64) -> Room { 4.5 * (500.0 / max(whole_length, 500.0)).pow(0.42) }
+
+fn radius_for(load: F64, room: Room) -> F64 {
+  (tightest_radius * tightest_radius + room * load).sqrt()
+}
+
+proof fn less_load_is_tighter(less: F64, more: F64, room: Room) {
+  require 0.0 <= less <= more
+
+  claim radius_for(less, room) <= radius_for(more, room)
+
+  prove 0.0 <= room * less <= room * more
+}
 
 fn lay_limb(edit laid: List<Laid>, skeleton: Skeleton, limb: Limb, radii: [F64]) {
   base = laid[limb.attachment]

@@ -166,7 +166,16 @@ pub fn Skeleton.bone(self, joint: Size) -> Point {
 
 // For each joint, the length of its bone and of everything that hangs from it.
 pub fn Skeleton.loads(self) -> List<F64> {
+  claim result.size == @joints.size
+  claim every i in 1..@joints.size { 0.0 <= result[i] <= result[@joints[i].parent] }
+
   var loads = List.filled_by(@joints.size, i => @bone(i).length())
-  for i in reverse 1..@joints.size { loads[@joints[i].parent] += loads[i] }
+  for i in reverse 1..@joints.size {
+    invariant loads.size == @joints.size and every load in loads { load >= 0.0 }
+    invariant every n in i + 1..@joints.size { loads[n] <= loads[@joints[n].parent] }
+
+    loads[@joints[i].parent] += loads[i]
+  }
+
   loads
 }
