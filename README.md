@@ -52,13 +52,13 @@ The line that shows while you draw is the one that stays. A saved drawing is nev
 
 It's proved, in site/src/stroke.stet, that closing drops no point of the trail that's further from the start than the closing distance. The rest is only tested: the distance itself, the point that's picked, the ink between the trail's points, that closing doesn't turn back on the approach, and that a round loop has one bead.
 
-Only a line's end is ever trimmed. So if the last approach crosses the line's beginning, as in a loop with crossed tails, the join to the start lies along the first tail, and a long tail gets a bead of its own.
+Only a line's end is ever trimmed. So if the last approach crosses the line's beginning, as in a loop with crossed tails, the join to the start lies along the first tail, and there are two beads if the loop opens far out on that tail.
 
 ## Where the brief was silent
 
 - **The drawing is what the pen leaves.** It smooths the pointer's trail a little, and closes a line that ends near its start. You see both as you draw. Thickness and color are the page's own: a stem is thicker the more it carries.
 - **A parent is found by touch,** in whatever order and direction the strokes were drawn. A stroke that touches nothing hangs from the nearest part of the plant by a dotted thread. One that's joined in its middle coils from both tips.
-- **A bead marks each opening.** A loop drawn in one stroke opens opposite its root, until the knife moves the bead. Any other ring opens where its lines touch without being joined, and the knife can't move that. Tiny rings get no bead, and openings that are very close share one.
+- **A bead marks each opening.** A loop drawn in one stroke opens opposite its root, until the knife moves the bead. Any other ring opens where its lines touch without being joined, and the knife can't move that. Tiny rings get no bead, nor does a line that only turns sharply or goes back over itself, and openings that are very close share one.
 - **The view moves in on the egg** and draws back as the plant grows. The strokes themselves never scale, and a plate's figures are all at one scale.
 
 ## The code
