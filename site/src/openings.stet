@@ -2,13 +2,17 @@
 // stroke that's a loop opens at its cut. A ring of several strokes, or a stroke that crosses
 // itself, opens wherever two lines touch without being joined.
 import ./point { Point }
-import ./skeleton { Limb, Skeleton }
-import ./stroke { is_closed }
+import ./skeleton { Joint, Limb, Skeleton }
+import ./stroke { SheetPoint, is_closed }
 
 // Lines whose middles are this close overlap on the sheet.
 const contact_gap = 5.5
 
-// A ring of this many bones or fewer is only a blot.
+// Lines that have touched haven't parted until they're this far apart. Their points aren't abreast,
+// so those of a narrow fork would otherwise go in and out of contact.
+const parting_gap = 6.0
+
+// A ring of fewer bones than this is only a blot.
 const smallest_ring = 12
 
 // One mark serves for all the openings that are this close to it.
@@ -19,8 +23,16 @@ pub data Opening { joint: Int, other: Int }
 
 pub fn find_openings(skeleton: Skeleton) -> List<Opening> {
   claim every limb in skeleton.limbs { not is_closed(limb.branch.line) or result.has(cut_of(limb)) }
+  claim every opening in result { is_contact(opening, skeleton.joints) }
 
   var openings = skeleton.limbs.filter(limb => is_closed(limb.branch.line)).map(cut_of)
+  prove every limb in skeleton.limbs {
+    if is_closed(limb.branch.line) { is_contact(cut_of(limb), skeleton.joints) }
+  } by {
+    line = limb.branch.line
+    if is_closed(line) { ends_touch(line[0], line[line.size - 1]) }
+  }
+
   for contact in find_contacts(skeleton) {
     spot = skeleton.joints[contact.joint].drawn
     is_marked = openings.any(it => skeleton.joints[it.joint].drawn.distance_to(spot) < mark_spacing)
@@ -28,6 +40,23 @@ pub fn find_openings(skeleton: Skeleton) -> List<Opening> {
   }
 
   openings
+}
+
+// Whether the opening is between two different joints that overlap in the drawing.
+pub spec fn is_contact(opening: Opening, joints: [Joint]) -> Bool {
+  opening.joint != opening.other and do_touch(joints, opening.joint, opening.other)
+}
+
+spec fn do_touch(joints: [Joint], joint: Int, other: Int) -> Bool {
+  0 <= joint < joints.size
+    and 0 <= other < joints.size
+    and joints[joint].drawn.distance_to(joints[other].drawn) <= contact_gap
+}
+
+proof fn ends_touch(first: SheetPoint, last: SheetPoint) {
+  require first == last
+
+  claim first.distance_to(last) <= contact_gap
 }
 
 pub fn cut_of(limb: Limb) -> Opening {
@@ -38,13 +67,15 @@ pub fn cut_of(limb: Limb) -> Opening {
 type Grid = Map<(Int, Int), List<Int>>
 
 fn cell_of(spot: Point) -> (Int, Int) {
-  ((spot.x / contact_gap).floor().to_int_clamped(), (spot.y / contact_gap).floor().to_int_clamped())
+  ((spot.x / parting_gap).floor().to_int_clamped(), (spot.y / parting_gap).floor().to_int_clamped())
 }
 
 // A ring closes wherever a stroke meets a line that's apart from all that it was touching already.
 // So a branch closes none by lying along its parent, and nor does a sharp corner. But a patch does,
 // even if it's so short that it's still touching one side of a gap when it reaches the other.
 fn find_contacts(skeleton: Skeleton) -> List<Opening> {
+  claim every contact in result { is_contact(contact, skeleton.joints) }
+
   var grid: Grid = Map()
   var contacts = List<Opening>()
   for limb in skeleton.limbs {
@@ -64,12 +95,15 @@ fn find_contacts(skeleton: Skeleton) -> List<Opening> {
         beside = follow(edit contacts, skeleton, joint, neighbors, last)
       }
 
-      for other in lines_met(skeleton, joint, neighbors, touched) {
+      var strangers = apart_from(skeleton, touched, neighbors)
+      while nearest_touching(skeleton, joint, strangers) is some(other) {
+        strangers = apart_from(skeleton, [other], strangers)
+        if is_blot(skeleton, joint, other) { continue }
         contacts.push(Opening { joint, other })
         beside = other
       }
 
-      touched = [joint] + neighbors
+      touched = [joint] + neighbors.filter(other => not strangers.has(other))
       grid.get_or_insert(cell_of(skeleton.joints[joint].drawn), []).push(joint)
     }
   }
@@ -77,16 +111,11 @@ fn find_contacts(skeleton: Skeleton) -> List<Opening> {
   contacts
 }
 
-// The nearest joint of each line among the neighbors that's apart from those that were touched.
-fn lines_met(skeleton: Skeleton, joint: Int, neighbors: [Int], touched: [Int]) -> List<Int> {
-  var met = List<Int>()
-  var strangers = apart_from(skeleton, touched, neighbors)
-  while strangers.min_by(other => gap(skeleton, joint, other)) is some(nearest) {
-    if not is_blot(skeleton, joint, nearest) { met.push(nearest) }
-    strangers = apart_from(skeleton, [nearest], strangers)
-  }
+fn nearest_touching(skeleton: Skeleton, joint: Int, others: [Int]) -> Int? {
+  claim if result is some(other) { do_touch(skeleton.joints, joint, other) }
 
-  met
+  nearest = try others.min_by(other => gap(skeleton, joint, other))
+  if gap(skeleton, joint, nearest) <= contact_gap { nearest } else { none }
 }
 
 // The joints that touch none of the known ones, even by way of each other.
@@ -94,7 +123,7 @@ fn apart_from(skeleton: Skeleton, take known: List<Int>, take joints: List<Int>)
   while not joints.is_empty() and not known.is_empty() {
     var reached = List<Int>(), left = List<Int>()
     for joint in joints {
-      at = known.find_where(other => do_touch(skeleton, joint, other)) else {
+      at = known.find_where(other => gap(skeleton, joint, other) <= contact_gap) else {
         left.push(joint)
         continue
       }
@@ -119,6 +148,10 @@ fn follow(
   neighbors: [Int],
   beside: Int,
 ) -> Int? {
+  proved require every it in contacts { is_contact(it, skeleton.joints) }
+
+  claim every it in contacts { is_contact(it, skeleton.joints) }
+
   line =
     neighbors.filter(it => are_within(skeleton, beside, it, 3) and not is_blot(skeleton, joint, it))
   other = try line.min_by(it => gap(skeleton, joint, it))
@@ -128,10 +161,6 @@ fn follow(
   }
 
   other
-}
-
-fn do_touch(skeleton: Skeleton, joint: Int, other: Int) -> Bool {
-  gap(skeleton, joint, other) <= contact_gap
 }
 
 fn gap(skeleton: Skeleton, joint: Int, other: Int) -> F64 {
@@ -144,7 +173,7 @@ fn joints_near(grid: Grid, skeleton: Skeleton, joint: Int) -> List<Int> {
   for x in column - 1..=column + 1 {
     for y in row - 1..=row + 1 {
       for other in grid.get((x, y)) else continue {
-        if do_touch(skeleton, joint, other) { near.push(other) }
+        if gap(skeleton, joint, other) <= parting_gap { near.push(other) }
       }
     }
   }
@@ -160,6 +189,8 @@ fn is_blot(skeleton: Skeleton, joint: Int, other: Int) -> Bool {
 // Whether it's at most this many bones from one to the other. A joint comes after its parent, so
 // stepping back from the later of the two leads to where their lines meet.
 fn are_within(skeleton: Skeleton, joint: Int, other: Int, bones: Int) -> Bool {
+  claim if joint == other { result }
+
   var later = max(joint, other), earlier = min(joint, other)
   for _ in 0..bones {
     if later == earlier { return true }

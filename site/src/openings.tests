@@ -1,6 +1,8 @@
+import math { pi }
 import random
 import ./rings { unmarked_rings }
 import ./sketches { Cell, Scribble, on_grid, at, skeleton_of, square, stem, through }
+import ./specimens { Specimen }
 import ./stroke { Stroke }
 
 // Where the marks are, to the nearest ten.
@@ -82,4 +84,125 @@ test "every ring in a freehand drawing has a mark" (seed: u32) {
 
   skeleton = skeleton_of(trails.map(trail => through(trail)))
   expect unmarked_rings(skeleton, find_openings(skeleton)) == []
+}
+
+type Degrees = Int where 0 <= it < 360
+type Length = Int where 1 <= it <= 300
+
+fn toward(degrees: Int, length: Int) -> Point {
+  Point.toward(F64(degrees) * pi / 180.0) * F64(length)
+}
+
+test "no fork or corner has a mark, whatever its angle" (
+  heading: Degrees,
+  angle: Degrees,
+  length: Length,
+) {
+  corner = toward(heading, 400)
+  tip = corner + toward(heading + 180 + angle, length)
+  expect marks([Stroke.along([Point {}, corner, tip])]) == []
+  expect marks([Stroke.along([Point {}, corner * 1.5]), Stroke.along([corner, tip])]) == []
+}
+
+test "a narrow fork has no mark where its lines slowly part" {
+  corner = toward(2, 400)
+  back = Stroke.along([corner, corner + toward(184, 272)])
+  expect marks([Stroke.along([Point {}, corner * 1.5]), back]) == []
+}
+
+test "stems that start together at the edge of the egg close no ring" {
+  start = (0, -each(0..=24))
+  expect marks([through([start, (-100, -200)]), through([start, (100, -200)])]) == []
+}
+
+test "a ring of 12 bones has a mark, and a smaller one is only a blot" {
+  expect marks([through([(0, 0), (0, -200), (12, -200), (12, -188), (-99, -188)])]).size == 1
+  expect marks([through([(0, 0), (0, -200), (10, -200), (10, -190), (-99, -190)])]) == []
+}
+
+test "rings that close within 14 of each other share a mark" {
+  for (apart, count) in [(12, 1), (16, 2)] {
+    first = through([(0, -100), (-100, -100), (-100, -200), (0, -200)])
+    second = through([(0, -320), (100, -320), (100, -200 - apart), (0, -200 - apart)])
+    expect marks([stem(), first, second]).size == count
+  }
+}
+
+// A lattice has 4 by 4 nodes, which are numbered row by row.
+type Node = Int where 0 <= it < 16
+
+fn place_of(node: Node, tilt: Degrees) -> Point {
+  toward(tilt, 60 * (node % 4)) + toward(tilt + 90, 60 * (node / 4))
+}
+
+// These never go over a line twice, or to a node three times.
+fn lattice_walks(seed: Int) -> List<List<Int>> {
+  var rng = random.new(seed)
+  var visits = List.filled(16, 0), lines = Set<(Int, Int)>()
+  var walks = List<List<Int>>()
+  for _ in 0..6 {
+    var walk: List<Int> = [rng.below(16)]
+    if visits[walk[0]] == 2 { continue }
+    visits[walk[0]] += 1
+    for _ in 0..rng.below(24) {
+      from = walk[walk.size - 1]
+      to = from + [-4, -1, 1, 4][rng.below(4)]
+      line = (min(from, to), max(from, to))
+      is_next_door = 0 <= to < 16 and (from % 4 - to % 4).abs() <= 1
+      if is_next_door and visits[to] < 2 and not lines.has(line) {
+        visits[to] += 1
+        lines.add(line)
+        walk.push(to)
+      }
+    }
+
+    walks.push(walk)
+  }
+
+  walks
+}
+
+// Each line either joins two parts of the drawing, or closes a ring.
+fn ring_count(walks: [List<Int>]) -> Int {
+  var parts = List.filled_by(16, node => node), rings = 0
+  for walk in walks {
+    for i in 1..walk.size {
+      (from, to) = (parts[walk[i - 1]], parts[walk[i]])
+      if from == to { rings += 1 }
+      parts = parts.map(part => if part == from { to } else { part })
+    }
+  }
+
+  rings
+}
+
+// The egg is on a node or in the middle of a cell, since elsewhere it can close a ring of its own.
+test "a net has exactly one mark for each of its rings, however it's turned" (
+  seed: u32,
+  tilt: Degrees,
+  egg: Node,
+  is_egg_apart: Bool,
+) {
+  walks = lattice_walks(seed)
+  strokes = walks.map(walk => {
+    // A loop is cut between two nodes, so that its mark isn't shared.
+    Stroke { ..Stroke.along(walk.map(node => place_of(node, tilt))), cut: 7 }
+  })
+
+  foot = place_of(egg, tilt) + if is_egg_apart { toward(tilt + 45, 42) } else { Point {} }
+  expect find_openings(skeleton_of(strokes, foot)).size == ring_count(walks)
+}
+
+test "two strokes that both grow from the egg are marked where they touch, since they part there" {
+  expect marks([through([(0, -20), (0, -200)]), through([(20, 0), (60, -100), (0, -100)])])
+    == [at(0, -100)]
+}
+
+test "a specimen's marks are on its caps and its leaves" {
+  counts = Specimen.all.map(specimen => {
+    drawing = specimen.drawing(1)
+    find_openings(skeleton_of(drawing.strokes, drawing.egg else panic("it has an egg"))).size
+  })
+
+  expect counts == [0, 5, 7, 0]
 }

@@ -2,7 +2,7 @@
 // here, as claims about the frames that the page paints.
 import ./coil { Coil }
 import ./lineage { find_family }
-import ./openings { Opening, cut_of, find_openings }
+import ./openings { Opening, cut_of, find_openings, is_contact }
 import ./point { Point }
 import ./pose { is_bone_kept, is_bone_turned, keeps_length, pose }
 import ./skeleton { Joint, Joints, Limb, Skeleton, is_built, is_tethered }
@@ -44,10 +44,21 @@ pub fn Plant.new(strokes: [Stroke], egg: SheetPoint) -> Plant {
 
   claim result.foot() == egg
 
-  // Every stroke that's a loop has a mark on its two ends.
+  // Every stroke that's a loop has a mark on its two ends, and every mark is where lines touch.
   claim every limb in limbs {
     not strokes[limb.branch.stroke].is_loop() or result.openings.has(cut_of(limb))
   }
+
+  claim every limb in limbs {
+    (points, line) = (strokes[limb.branch.stroke].points, limb.branch.line)
+    if points.size > 3 and points[0] == points[points.size - 1] {
+      line[0] == line[line.size - 1] and any opening in result.openings {
+        opening.joint == limb.joint_at(0) and opening.other == limb.joint_at(line.size - 1)
+      }
+    }
+  }
+
+  claim every opening in result.openings { is_contact(opening, result.skeleton.joints) }
 
   skeleton = Skeleton(find_family(strokes, egg), egg)
   coil = Coil(skeleton)
