@@ -42,6 +42,12 @@ pub fn paint_halo(pen: CanvasRenderingContext2D, plant: Plant, frame: Frame, pal
 data Run { from: Int, to: Int, width: F64, shade: Int }
 
 fn runs_of(limb: Limb, plant: Plant, frame: Frame) -> List<Run> {
+  // The runs leave no gap. Each starts where the last ended, from one end of the line to the other.
+  claim not result.is_empty() and result[0].from == 0
+  claim result[result.size - 1].to == limb.branch.line.size - 1
+  claim every i in 1..result.size { result[i].from == result[i - 1].to }
+  claim every run in result { 0 <= run.from <= run.to < limb.branch.line.size }
+
   var runs = List<Run>()
   is_dot = limb.branch.line.size == 1
   for point in 0..limb.branch.line.size {

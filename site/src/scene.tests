@@ -1,0 +1,92 @@
+// The claims are about the frames that are computed. These tests read back that it's those very
+// frames that are painted, part of the way through hatching.
+import json
+import test_tabs { BrowserTab, TestColor, css, role }
+import ./camera { Camera, hatching_view }
+import ./drawing { Drawing }
+import ./hands { open_still }
+import ./plant { Frame, Plant }
+import ./plate { Plate, plate_width }
+import ./point { Bounds, Point }
+import ./sketches { at, through }
+
+with test_tabs
+
+// A stem with a bough, a loop on its tip, and a dash that hangs from it by a long thread.
+fn sample() -> Drawing {
+  strokes = [
+    through([(0, 400), (0, -200)]),
+    through([(0, 0), (300, -100)]),
+    through([(0, -200), (100, -300), (0, -400), (-100, -300), (0, -200)]),
+    through([(-200, -100), (-400, -100)]),
+  ]
+  Drawing { strokes, egg: at(0, 400) }
+}
+
+fn sample_plant() -> Plant { Plant(sample().strokes, at(0, 400)) }
+
+fn open_sample() -> BrowserTab {
+  tab = open_still()
+  tab.store(:local, "drawing", json.encode(sample()))
+  tab.reload()
+  tab
+}
+
+// There's ink along each stroke's places, and none where it was drawn if that's now empty and in
+// view.
+fn expect_painted(plant: Plant, frame: Frame, color_at: fn(Point) -> TestColor) {
+  in_view = Bounds.enclosing(frame.places)
+  for limb in plant.skeleton.limbs {
+    line = frame.line(limb)
+    for i in 5..line.size by 20 {
+      expect color_at(line[i]).r < 225
+      drawn = limb.branch.line[i]
+      is_empty = frame.places.all(place => place.distance_to(drawn) > 25.0)
+      if is_empty and in_view.distance_to(drawn) == 0.0 { expect color_at(drawn).r >= 240 }
+    }
+  }
+}
+
+test "the sheet paints the frame's strokes, beads and thread where the frame has them" {
+  set_time_limit(120s)
+  progress = each(40_000, 65_000, 80_000)
+  tab = open_sample()
+  tab.type("Unfolding", "{progress}")
+  plant = sample_plant()
+  frame = plant.frame(progress)
+  box = tab.bounding_box(role(:img, "The sheet"))
+  view = hatching_view(plant, frame, progress, sample().bounds())
+  camera = Camera.fitting(view, Point { x: box.width, y: box.height })
+  expect_painted(plant, frame, spot => on_sheet(tab, camera, spot))
+
+  [opening] = plant.openings else panic("the sample has one loop")
+  for joint in [opening.joint, opening.other] {
+    bead = on_sheet(tab, camera, frame.places[joint])
+    expect bead.r > 150 and bead.g < 100
+  }
+
+  // Every other joint of a thread has a dot, which is darker than the paper and the halo.
+  hung = plant.skeleton.limbs[3]
+  for joint in hung.stalk..hung.first - 1 by 6 {
+    expect [joint, joint + 1].any(it => on_sheet(tab, camera, frame.places[it]).r < 232)
+  }
+}
+
+fn on_sheet(tab: BrowserTab, camera: Camera, spot: Point) -> TestColor {
+  pixel = camera.origin + spot * camera.scale
+  tab.color_at(role(:img, "The sheet"), pixel.x, pixel.y)
+}
+
+test "each figure of a plate, once the shell has gone, is the frame for its stage" {
+  set_time_limit(120s)
+  tab = open_sample()
+  tab.click("Make a botanical plate")
+  zoom = tab.bounding_box(css("#plate")).width / plate_width
+  plant = sample_plant()
+  for figure in Plate(plant, 6).figures[2..] {
+    expect_painted(plant, plant.frame(figure.progress), spot => {
+      pixel = (figure.camera.origin + spot * figure.camera.scale) * zoom
+      tab.color_at(css("#plate"), pixel.x, pixel.y)
+    })
+  }
+}
