@@ -45,6 +45,12 @@ fn is_within(parent: Parent, family: [Branch]) -> Bool {
   }
 }
 
+// If the knife has chosen a point of a loop, the loop's line begins there.
+pub spec fn is_cut_as_asked(stroke: Stroke, line: [SheetPoint]) -> Bool {
+  cut = stroke.cut else return true
+  not stroke.is_loop() or cut >= stroke.points.size or line.first() == stroke.points[cut]
+}
+
 pub fn find_family(strokes: [Stroke], egg: Point) -> List<Branch> {
   // Every stroke is in the family once, and so has exactly one parent.
   claim result.size == strokes.size
@@ -53,6 +59,8 @@ pub fn find_family(strokes: [Stroke], egg: Point) -> List<Branch> {
   claim every branch in result {
     branch.stroke < strokes.size and strokes[branch.stroke].is_traced_by(branch.line)
   }
+
+  claim every branch in result { is_cut_as_asked(strokes[branch.stroke], branch.line) }
 
   bounds = strokes.map(stroke => Bounds.enclosing(stroke.points))
   var waiting = joins_to_egg(strokes, egg)
@@ -145,6 +153,10 @@ fn root_cost(stroke: Stroke, root: Int) -> F64 {
 // Unless someone has chosen the place, a loop is opened opposite its root, so that its two halves
 // coil alike and meet again at the far side.
 fn branch_for(stroke: Stroke, join: Join, family: [Branch]) -> Branch {
+  // Opening a loop renumbers its points, but it's still rooted at the one that joins its parent.
+  claim if join.root < stroke.points.size { result.line[result.root] == stroke.points[join.root] }
+  claim is_cut_as_asked(stroke, result.line)
+
   Join { stroke: number, root, parent, .. } = join
   generation = if parent is :branch(at) { family[at.branch].generation + 1 } else { 1 }
   if not stroke.is_loop() {

@@ -83,3 +83,38 @@ test "a stroke never reaches over open air if it could have touched the family" 
     }
   }
 }
+
+fn gap_between(line: [SheetPoint], spots: [SheetPoint]) -> F64 {
+  line.flat_map(point => spots.map(spot => point.distance_to(spot))).min() else F64.infinity()
+}
+
+// The strokes are nudged off the grid, so that many just touch or just miss.
+test "a stroke is joined by a touch if it can be, and otherwise to about the nearest part" (
+  scribbles: List<(Scribble, Cell, Cell)>,
+  egg: (Cell, Cell),
+) {
+  strokes = scribbles[..min(scribbles.size, 6)].map(((scribble, x, y)) => {
+    Stroke.along(scribble.stroke().points.map(point => point + at(x, y)))
+  })
+
+  foot = on_grid(egg)
+  family = find_family(strokes, foot)
+  for i, branch in family {
+    (spot, reach, generation) = match branch.parent {
+      :egg => (foot, 24.0, 1)
+      :branch(it) => (family[it.branch].line[it.point], 8.0, family[it.branch].generation + 1)
+    }
+
+    expect branch.generation == generation
+    gap = spot.distance_to(branch.line[branch.root])
+    if gap <= reach { continue }
+
+    // Nothing that was still to be joined was touching, or much nearer. An end is worth up to 12.
+    grown = family[..i].flat_map(older => older.line)
+    for waiting in family[i..] {
+      (to_plant, to_egg) = (gap_between(waiting.line, grown), gap_between(waiting.line, [foot]))
+      expect to_plant > 8.0 and to_egg > 24.0
+      expect gap <= min(to_plant, to_egg) + 12.0 + 1e-6
+    }
+  }
+}

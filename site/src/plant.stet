@@ -1,7 +1,7 @@
 // A drawing that's ready to hatch, and each frame of its unfolding. The brief's rules come together
 // here, as claims about the frames that the page paints.
 import ./coil { Coil }
-import ./lineage { find_family }
+import ./lineage { find_family, is_cut_as_asked }
 import ./openings { Opening, cut_of, find_openings, is_contact }
 import ./point { Point }
 import ./pose { is_bone_kept, is_bone_turned, keeps_length, pose }
@@ -58,6 +58,7 @@ pub fn Plant.new(strokes: [Stroke], egg: SheetPoint) -> Plant {
     }
   }
 
+  claim every limb in limbs { is_cut_as_asked(strokes[limb.branch.stroke], limb.branch.line) }
   claim every opening in result.openings { is_contact(opening, result.skeleton.joints) }
 
   skeleton = Skeleton(find_family(strokes, egg), egg)
