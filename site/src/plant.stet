@@ -58,7 +58,10 @@ pub fn Plant.new(strokes: [Stroke], egg: SheetPoint) -> Plant {
     }
   }
 
-  claim every limb in limbs { is_cut_as_asked(strokes[limb.branch.stroke], limb.branch.line) }
+  claim every limb in limbs {
+    is_cut_as_asked(strokes[limb.branch.stroke], limb.branch.line)
+  }
+
   claim every opening in result.openings { is_contact(opening, result.skeleton.joints) }
 
   skeleton = Skeleton(find_family(strokes, egg), egg)

@@ -1,3 +1,4 @@
+import ./drawing { most_points, most_strokes }
 import ./point { length_of }
 import ./sketches { Cell, Scribble, angle_at, at, on_grid, square, stem, through }
 
@@ -229,4 +230,44 @@ test "a loop's two ends are far apart as it opens, and meet again at its mark" {
   })
 
   expect gaps.any(gap => gap > 60.0) and gaps.last() == 0.0
+}
+
+// The claims only cover calls that return, so this tries what's likeliest to make one panic.
+fn expect_to_hatch(strokes: [Stroke], egg: Point) {
+  plant = Plant(strokes, egg)
+  for progress in [0, grown / 3, grown * 2 / 3, grown] {
+    expect plant.frame(progress).places.all(place => place.x.is_finite() and place.y.is_finite())
+  }
+}
+
+type Move = Int where -5 <= it <= 5
+
+// A saved line may stand still, or take longer steps than the pen's, and have any cut.
+test "any saved drawing hatches" (
+  lines: List<((Cell, Cell), List<(Move, Move)>, Size?)>,
+  egg: (Cell, Cell),
+) {
+  strokes = lines.map(((start, moves, cut)) => {
+    var points: List<SheetPoint> = [on_grid(start)]
+    for (x, y) in moves { points.push(points[points.size - 1] + at(x, y)) }
+    if cut is not none { points.extend(points.reversed()) }
+    Stroke { points, cut }
+  })
+
+  expect_to_hatch(strokes, on_grid(egg))
+}
+
+test "the most strokes hatch, whether they're all on one spot or as far apart as can be" {
+  set_time_limit(120s)
+  apart = each(0, 363)
+  dots =
+    List.filled_by(most_strokes, i => through([(apart * (i % 23) - 4000, apart * (i / 23) - 4000)]))
+  expect_to_hatch(dots, at(4000, 4000))
+}
+
+test "the longest stroke hatches, from a corner of the sheet" {
+  set_time_limit(120s)
+  zigzag = through(List.filled_by(7, i => (if i % 2 == 0 { -4000 } else { 3990 }, 4000 - 10 * i)))
+  expect most_points - 20 < zigzag.points.size <= most_points
+  expect_to_hatch([zigzag], at(-4000, 4000))
 }
