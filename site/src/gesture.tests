@@ -37,6 +37,12 @@ test "a quick swipe of the eraser takes each stroke that it crosses, and no othe
   expect erased == Drawing { strokes: [far], egg: at(0, 0) }
 }
 
+test "erasing one stroke leaves another's bead where the knife put it" {
+  cut = Stroke { ..square(), cut: 20 }
+  erased = drag(:eraser, [(0, -100)]).applied_to(Drawing { strokes: [stem(), cut] })
+  expect erased == Drawing { strokes: [cut] }
+}
+
 test "a sheet takes strokes up to each of its limits, and no further" {
   dot = drag(:pen, [(0, 0)])
   dots = Drawing { strokes: List.filled(most_strokes - 1, dot.stroke()) }

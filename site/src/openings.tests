@@ -54,6 +54,20 @@ test "a leaf whose tips just miss is closed by a patch, however short" {
   expect marks([stem(), left, right, through([(-miss, -500), (miss, -500)])]).size == 1
 }
 
+test "tips that are 5 apart close a ring, and those that are 6 apart need a dot between them" {
+  left = through([(0, -400), (-50, -450), (0, -500)])
+  expect marks([stem(), left, through([(0, -400), (50, -450), (5, -500)])]).size == 1
+  wider = [stem(), left, through([(0, -400), (50, -450), (6, -500)])]
+  expect marks(wider) == [] and marks(wider + [through([(3, -500)])]) == [at(0, -500)]
+}
+
+test "a bar across two lines that lie together closes no ring, on either of its arms" {
+  twig = through([(0, -100), (60, -150), (3, -200), (3, -380)])
+  side = each(-80, 80)
+  bar = through([(side, -330), (-side, -330)])
+  expect marks([stem(), twig, bar]) == marks([stem(), twig])
+}
+
 test "a stroke that crosses itself just beyond the line that it grows from is opened there" {
   loop_and_tail = through([(53, 1), (62, 61), (-49, -19), (71, -8)])
   skeleton = skeleton_of([through([(52, 9), (68, -32)]), loop_and_tail])

@@ -5,7 +5,7 @@ import test_tabs { BrowserTab, TestColor, css, role }
 import ./camera { Camera, hatching_view }
 import ./drawing { Drawing }
 import ./hands { open_still }
-import ./plant { Frame, Plant }
+import ./plant { Frame, Plant, Progress }
 import ./plate { Plate, plate_width }
 import ./point { Bounds, Point }
 import ./sketches { at, through }
@@ -50,13 +50,9 @@ fn expect_painted(plant: Plant, frame: Frame, color_at: fn(Point) -> TestColor) 
 test "the sheet paints the frame's strokes, beads and thread where the frame has them" {
   set_time_limit(120s)
   progress = each(40_000, 65_000, 80_000)
-  tab = open_sample()
-  tab.type("Unfolding", "{progress}")
-  plant = sample_plant()
+  (tab, plant) = (open_sample(), sample_plant())
   frame = plant.frame(progress)
-  box = tab.bounding_box(role(:img, "The sheet"))
-  view = hatching_view(plant, frame, progress, sample().bounds())
-  camera = Camera.fitting(view, Point { x: box.width, y: box.height })
+  camera = scrub(tab, plant, progress)
   expect_painted(plant, frame, spot => on_sheet(tab, camera, spot))
 
   [opening] = plant.openings else panic("the sample has one loop")
@@ -70,6 +66,25 @@ test "the sheet paints the frame's strokes, beads and thread where the frame has
   for joint in hung.stalk..hung.first - 1 by 6 {
     expect [joint, joint + 1].any(it => on_sheet(tab, camera, frame.places[it]).r < 232)
   }
+}
+
+test "a root's pin goes with its stroke" {
+  set_time_limit(120s)
+  (tab, plant) = (open_sample(), sample_plant())
+  tab.click("Color by generation")
+
+  // A pin is the color of the paper, and the stem that it's on is dark.
+  camera = scrub(tab, plant, 40_000)
+  root = plant.frame(40_000).places[plant.skeleton.limbs[1].first]
+  expect on_sheet(tab, camera, root).r > 200
+}
+
+// Moves the slider, and returns the camera that the sheet should then have.
+fn scrub(tab: BrowserTab, plant: Plant, progress: Progress) -> Camera {
+  tab.type("Unfolding", "{progress}")
+  box = tab.bounding_box(role(:img, "The sheet"))
+  view = hatching_view(plant, plant.frame(progress), progress, sample().bounds())
+  Camera.fitting(view, Point { x: box.width, y: box.height })
 }
 
 fn on_sheet(tab: BrowserTab, camera: Camera, spot: Point) -> TestColor {

@@ -22,3 +22,7 @@ test "a joint's load is the length of all that hangs from it" {
   expect loads[skeleton.limbs[0].joint_at(50)] == 524.0
   expect loads[skeleton.limbs[1].joint_at(0)] == 4.0
 }
+
+test "a thread counts toward the load, so that the coil has room for it" {
+  expect skeleton_of([stem(), through([(100, -200), (200, -200)])]).loads()[0] == 600.0
+}
