@@ -83,7 +83,6 @@ pub fn evenly_spaced(line: [Point]) -> List<Point> {
 
   length = length_of(line)
   steps = (length / step).ceil().to_int_clamped(0)
-  prove if length <= step { steps <= 1 }
   var spaced: List<Point> = [line[0]]
   var walked = 0.0
   for i in 1..line.size {

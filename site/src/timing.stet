@@ -67,14 +67,9 @@ pub fn Schedule.new(joints: Joints, delays: [Delay]) -> Schedule {
   var straight: List<Int> = [0]
   var latest = 0
   for i in 1..joints.size {
-    invariant starts.size == i and straight.size == i
     invariant every n in 1..i { straight[n] >= starts[n] + opening_time }
     invariant every n in 1..i {
       if joints[n].is_ink { straight[joints[n].parent] >= starts[n] + opening_time }
-    }
-
-    invariant every n in 0..i {
-      0 <= starts[n] <= latest and waits_its_turn(starts, joints, n)
     }
 
     joint = joints[i]

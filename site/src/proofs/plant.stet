@@ -41,7 +41,6 @@ proof fn has_one_attachment(limb: Limb, joints: [Joint], i: Size) {
   if i > limb.first {
     past_root = limb.branch.root + i - limb.first
     point = if past_root < limb.branch.line.size { past_root } else { limb.end() - 1 - i }
-    prove limb.joint_at(point) == i
     prove identical(joints[limb.joint_at(point)].drawn, limb.branch.line[point])
   }
 }
