@@ -21,24 +21,47 @@ The drawing is kept in the browser. A sheet holds 500 strokes or 12,000 points, 
 
 ## The rules
 
-These are proved of the frames that the page computes, for every drawing and every position of the slider. The claims are in site/src/plant.stet. They're about calls that return: that no drawing makes the code panic is only tested.
+### Proved
+
+These hold for every drawing and every position of the slider. The claims are in site/src/plant.stet.
 
 - **Every stroke has exactly one parent,** which is another stroke or the egg, and following parents always leads to the egg.
-- **A stroke that's a closed loop is opened at one point, which is listed to be marked.** The opened line has all of the loop's points, in order.
-- **A branch begins opening only after its attachment has uncurled.** Until the point of its parent that it grows from has come straight, every joint of the branch keeps its whole curl. That point may still be overshooting. Nothing opens inside the egg.
-- **Strokes keep their lengths.** Each short segment's squared length stays within a millionth of what was drawn.
-- **The last frame is the original drawing,** with every point exactly where it was.
+- **A stroke that's a closed loop is opened at one point, which is listed to be marked.** The opened line has all of the loop's points, in order, and begins where the knife cut it, if it has. Every mark, on a loop or any other ring, is on two different points of the plant that were drawn at most 5.5 units apart.
+- **The painted points are bent by just the joints' curls.** Each short segment is the one that was drawn, turned as far as the segment that it hangs from, and then by the share of its bend that its joint has left. That's exact to a millionth of a unit, so the next three rules are about the points that are painted.
+- **A branch begins opening only after its attachment has uncurled.** Until its parent has come straight on both sides of the point that it grows from, every joint of the branch and of its thread keeps its whole curl. The parent may still be overshooting. No joint begins to open, or comes straight, before the one that it hangs from.
+- **Nothing opens inside the egg,** and no point moves there, though the page rocks the egg as a whole.
 - **A joint overshoots by at most a fifth of its curl.**
+- **Strokes keep their lengths.** Each short segment's squared length stays within a millionth of what was drawn.
+- **A branch always hangs from its attachment,** and the egg never moves. A branch's thread is a chain from that very point to its root, and each link keeps its length as a stroke's segments do. So a root that was drawn within 4 units of its attachment stays at that distance. A longer thread coils up with the plant, which brings its root nearer.
+- **The last frame is the original drawing,** with every point exactly where it was.
 
-These are only tested, on examples and some of them on generated drawings too:
+Two more are proved of their own parts. In coil.stet, the circle that each segment is meant to lie on is no larger than the one before it. In paint_plant.stet, the stretches that a stroke is painted in cover its whole line.
 
-- The parent that's picked is a sensible one, and the branch hangs from it.
+### Where the proofs stop
+
+- They're about calls that return. That no drawing makes the code panic is only tested, on odd saved drawings and the largest ones too.
+- They end at the frame's points. No claim says what the canvas shows.
+- They hold whatever each joint's bend is. That the bends wind a coil takes sines and cosines, and is only tested.
+- They say what may not open yet, and that all is open at the end. That it opens gradually in between is only tested.
+- They don't say which parent or attachment is picked, or which rings are found.
+
+### Only tested
+
+These are tested on generated drawings as well as examples:
+
+- **Each branch lies inside its parent's curl** in the egg, with all that grows from it, and each coil tightens toward its tip. That's measured from the coiled points, in the specimens too.
+- **Every ring is marked,** whether it's made of several strokes or by one that crosses itself. A slow model in rings.tests looks for rings round 64 fixed spots, each at least 10 units clear of any line. A net has exactly one mark for each ring, and a fork or a corner has none.
+- A stroke is joined by a touch if it can be, and otherwise to about the nearest part of the plant. Which of several touching strokes is picked has only examples.
+- A thread is as long as the gap that it spans.
+- Each joint opens bit by bit, does overshoot, and never coils up again.
 - The whole coil fits inside the egg, and no coil leaves the view.
 - A plate's figures are in order, apart and at one scale.
-- Each coil is tightest at its tip, and each branch lies inside its parent's curl.
-- The motion is smooth, and does overshoot.
-- Loops that are made of several strokes, or by a stroke that crosses itself, are found and marked.
-- The pen, and all the painting, controls, counts and saving. The page tests read pixels back from the sheet and the plate.
+
+The painting, controls, counts and saving have examples, and the pen is described below. The page tests read pixels back from the sheet and the plate, and compare some with the frame's points part of the way through hatching.
+
+### Checked at run time
+
+A saved drawing is checked as it's read, and gives way to the fern if it's off the sheet, too large, or has points too far apart. The proofs also rely on a few checks that would panic: that no segment is more than 5 units across or down, that a plant has at most a million joints, and that the sines, cosines and powers in a pose or a coil are in range.
 
 ## How the pen closes a line
 
@@ -57,12 +80,12 @@ Only a line's end is ever trimmed. So if the last approach crosses the line's be
 ## Where the brief was silent
 
 - **The drawing is what the pen leaves.** It smooths the pointer's trail a little, and closes a line that ends near its start. You see both as you draw. Thickness and color are the page's own: a stem is thicker the more it carries.
-- **A parent is found by touch,** in whatever order and direction the strokes were drawn. A stroke that touches nothing hangs from the nearest part of the plant by a dotted thread. One that's joined in its middle coils from both tips.
+- **A parent is found by touch,** in whatever order and direction the strokes were drawn. A stroke that touches nothing hangs from the nearest part of the plant by a dotted thread, which coils as a stroke does so that the stroke is tucked in too. One that's joined in its middle coils from both tips.
 - **A bead marks each opening.** A loop drawn in one stroke opens opposite its root, until the knife moves the bead. Any other ring opens where its lines touch without being joined, and the knife can't move that. Tiny rings get no bead, nor does a line that only turns sharply or goes back over itself, and openings that are very close share one.
 - **The view moves in on the egg** and draws back as the plant grows. The strokes themselves never scale, and a plate's figures are all at one scale.
 
 ## The code
 
-It's all in site/src. The rules have no vars or views, and each builds on the one before: stroke, lineage (who grows from whom), skeleton (one tree of short, stiff bones), coil, timing, pose and plant. coil.stet explains how the children get tucked in. studio.stet has the state, scene.stet and the paint_ files do the painting, and app.stet puts the views together.
+It's all in site/src. The rules have no vars or views, and each builds on the one before: stroke, lineage (who grows from whom), skeleton (one tree of short, stiff bones), coil, timing, pose and plant. The lemmas for plant.stet are in site/src/proofs. coil.stet explains how the children get tucked in. studio.stet has the state, scene.stet and the paint_ files do the painting, and app.stet puts the views together.
 
 It uses Stet's look, icons, dialog, toasts, tooltips, shortcuts and extra/undo. It leaves out extra/zoomable and extra/gestures, since a drag here is a stroke, and the view is moved by the hatching and not by hand. It leaves out the menus too, since each choice has few enough options to show them all.
