@@ -124,6 +124,16 @@ test "a narrow fork has no mark where its lines slowly part" {
   expect marks([Stroke.along([Point {}, corner * 1.5]), back]) == []
 }
 
+test "a twig that starts just above the egg closes no ring" {
+  skeleton = skeleton_of([stem(), through([(0, -28), (150, -150)])], at(0, -10))
+  expect find_openings(skeleton) == []
+}
+
+test "a twig on a bough that's still close to the stem closes no ring" {
+  bough = through([(0, -100), (60, -400)])
+  expect marks([stem(), bough, through([(7, -135), (200, -150)])]) == []
+}
+
 test "stems that start together at the edge of the egg close no ring" {
   start = (0, -each(0..=24))
   expect marks([through([start, (-100, -200)]), through([start, (100, -200)])]) == []
