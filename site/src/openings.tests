@@ -118,6 +118,31 @@ test "no fork or corner has a mark, whatever its angle" (
   expect marks([Stroke.along([Point {}, corner * 1.5]), Stroke.along([corner, tip])]) == []
 }
 
+// Each stroke starts somewhere on the one before, and leans further to the same side, so no two can
+// cross. They're short and the forks narrow, so that a root is often near other lines, or the egg.
+fn leaning_tree(seed: Int) -> List<Stroke> {
+  var rng = random.new(seed)
+  var heading = rng.below(360), start = Point {}
+  var strokes = List<Stroke>()
+  for widest_angle in [90, 20, 60, 1] {
+    strokes.push(Stroke.along([start, start + toward(heading, 150)]))
+    start = start + toward(heading, 10 + rng.below(60))
+    heading += 5 + rng.below(widest_angle)
+  }
+
+  strokes
+}
+
+// The egg is on the stem or just below it, since in a fork it can close a ring of its own.
+test "no tree has a mark, wherever the egg is near its base" (seed: u32) {
+  strokes = leaning_tree(seed)
+  stem_line = strokes[0].points
+  for height in -20..=20 by 5 {
+    egg = stem_line[0].blend(stem_line[stem_line.size - 1], F64(height) / 150.0)
+    expect find_openings(skeleton_of(strokes, egg)) == []
+  }
+}
+
 test "a narrow fork has no mark where its lines slowly part" {
   corner = toward(2, 400)
   back = Stroke.along([corner, corner + toward(184, 272)])
