@@ -50,7 +50,7 @@ Two more are proved of their own parts. In coil.stet, the circle that each segme
 These are tested on generated drawings as well as examples:
 
 - **Each branch lies inside its parent's curl** in the egg, with all that grows from it, and each coil tightens toward its tip. That's measured from the coiled points, in the specimens too.
-- **Every ring is marked,** whether it's made of several strokes or by one that crosses itself. A slow model in rings.tests looks for rings round 64 fixed spots, each at least 10 units clear of any line. A net has exactly one mark for each ring, and a fork or a corner has none.
+- **Every ring is marked,** whether it's made of several strokes or by one that crosses itself. A slow model in rings.tests looks for rings round 64 fixed spots, each at least 10 units clear of any line. A net has exactly one mark for each ring, and a fork, a corner or a tree has none.
 - A stroke is joined by a touch if it can be, and otherwise to about the nearest part of the plant. Which of several touching strokes is picked has only examples.
 - A thread is as long as the gap that it spans.
 - Each joint opens bit by bit, does overshoot, and never coils up again.
@@ -81,7 +81,7 @@ Only a line's end is ever trimmed. So if the last approach crosses the line's be
 
 - **The drawing is what the pen leaves.** It smooths the pointer's trail a little, and closes a line that ends near its start. You see both as you draw. Thickness and color are the page's own: a stem is thicker the more it carries.
 - **A parent is found by touch,** in whatever order and direction the strokes were drawn. A stroke that touches nothing hangs from the nearest part of the plant by a dotted thread, which coils as a stroke does so that the stroke is tucked in too. One that's joined in its middle coils from both tips.
-- **A bead marks each opening.** A loop drawn in one stroke opens opposite its root, until the knife moves the bead. Any other ring opens where its lines touch without being joined, and the knife can't move that. Tiny rings get no bead, nor does a line that only turns sharply or goes back over itself, and openings that are very close share one.
+- **A bead marks each opening.** A loop drawn in one stroke opens opposite its root, until the knife moves the bead. Any other ring opens where its lines touch without being joined, and the knife can't move that. Such a ring gets no bead if it's tiny, or if its two sides are never more than 10 units apart, as when a line turns sharply or goes back over itself. The egg closes a ring too, if it touches two strokes that meet further off. Openings that are very close share one bead.
 - **The view moves in on the egg** and draws back as the plant grows. The strokes themselves never scale, and a plate's figures are all at one scale.
 
 ## The code

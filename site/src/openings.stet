@@ -3,7 +3,7 @@
 // itself, opens wherever two lines touch without being joined.
 import ./point { Point }
 import ./skeleton { Joint, Limb, Skeleton }
-import ./stroke { SheetPoint, is_closed }
+import ./stroke { SheetPoint, evenly_spaced, is_closed }
 
 // Lines whose middles are this close overlap on the sheet.
 const contact_gap = 5.5
@@ -14,6 +14,9 @@ const parting_gap = 6.0
 
 // A ring of fewer bones than this is only a blot.
 const smallest_ring = 12
+
+// Two lines that are never further apart than this make a seam, and not a ring.
+const widest_seam = 10.0
 
 // One mark serves for all the openings that are this close to it.
 const mark_spacing = 14.0
@@ -36,7 +39,8 @@ pub fn find_openings(skeleton: Skeleton) -> List<Opening> {
   for contact in find_contacts(skeleton) {
     spot = skeleton.joints[contact.joint].drawn
     is_marked = openings.any(it => skeleton.joints[it.joint].drawn.distance_to(spot) < mark_spacing)
-    if not is_marked { openings.push(contact) }
+    if is_marked or is_seam(ring_closed_by(skeleton, contact)) { continue }
+    openings.push(contact)
   }
 
   openings
@@ -61,6 +65,38 @@ proof fn ends_touch(first: SheetPoint, last: SheetPoint) {
 
 pub fn cut_of(limb: Limb) -> Opening {
   Opening { joint: limb.joint_at(0), other: limb.joint_at(limb.branch.line.size - 1) }
+}
+
+// The way round from one side of a contact to the other, along the bones. It goes straight across
+// from one stem's root to another's, since their threads to the egg enclose nothing that was drawn.
+fn ring_closed_by(skeleton: Skeleton, contact: Opening) -> List<Point> {
+  var out: List<Int> = [contact.joint], back: List<Int> = [contact.other]
+  while out.last() != back.last() {
+    edit later = if out[out.size - 1] > back[back.size - 1] { out } else { back }
+    later.push(skeleton.joints[later[later.size - 1]].parent)
+  }
+
+  drawn = (out + back.reversed()).filter(joint => not is_egg_or_its_thread(skeleton, joint))
+  evenly_spaced(drawn.map(joint => skeleton.joints[joint].drawn))
+}
+
+fn is_egg_or_its_thread(skeleton: Skeleton, joint: Int) -> Bool {
+  Joint { attachment, is_ink, .. } = skeleton.joints[joint]
+  attachment == 0 and not is_ink and not skeleton.limbs.any(limb => limb.first == joint)
+}
+
+// Whether a line can be zipped up, by stepping in from its two ends until they meet.
+fn is_seam(line: [Point]) -> Bool {
+  var pairs: List<(Int, Int)> = [(0, line.size - 1)]
+  var tried = Set<(Int, Int)>()
+  while pairs.pop() is some((left, right)) {
+    if line[left].distance_to(line[right]) > widest_seam or tried.has((left, right)) { continue }
+    if right - left <= 1 { return true }
+    tried.add((left, right))
+    pairs.extend([(left + 1, right), (left, right - 1), (left + 1, right - 1)])
+  }
+
+  false
 }
 
 // Joints by the square of the sheet that they were drawn in.
