@@ -74,6 +74,11 @@ test "a stroke that crosses itself just beyond the line that it grows from is op
   expect unmarked_rings(skeleton, find_openings(skeleton)) == []
 }
 
+test "a ring is marked though one side only just misses the root that the other grows from" {
+  zigzag = through([(20, 0), (40, 120), (-20, -120), (0, 100), (80, -80)])
+  expect find_openings(skeleton_of([zigzag], at(20, 40))).size == 1
+}
+
 test "a line that turns sharply, or goes back over itself, closes no ring" {
   expect marks([through([(0, 0), (0, -300), (30, -100)])]) == []
   expect marks([through([(0, 0), (0, -300), (0, -200), (100, -100)])]) == []
