@@ -112,6 +112,18 @@ fn toward(degrees: Int, length: Int) -> Point {
   Point.toward(F64(degrees) * pi / 180.0) * F64(length)
 }
 
+// The stroke goes out through the origin, round a ring, and back through the origin at an angle.
+// It's rooted at each point near there in turn, so that its other line passes the root at every
+// distance.
+test "a crossing is marked wherever its stroke is rooted" (heading: Degrees, angle: Degrees) {
+  other_heading = heading + 25 + angle % 100
+  ends = [toward(heading, 120), toward(other_heading, 120)]
+  crossed = Stroke.along([ends[0] * -0.5, ends[0], ends[1], ends[1] * -0.5])
+  for root in crossed.points.filter(point => point.length() < 20.0) {
+    expect find_openings(skeleton_of([crossed], root)).size == 1
+  }
+}
+
 test "no fork or corner has a mark, whatever its angle" (
   heading: Degrees,
   angle: Degrees,
