@@ -117,6 +117,9 @@ fn find_contacts(skeleton: Skeleton) -> List<Opening> {
   for limb in skeleton.limbs {
     var touched = List<Int>()
 
+    // What the root touches, which the second arm starts from. It's less than all that's near.
+    var at_root = List<Int>()
+
     // Where the stroke is now on the line that it last met, for as long as it stays beside it.
     var beside: Int? = none
     for joint in limb.first..limb.end() {
@@ -124,7 +127,7 @@ fn find_contacts(skeleton: Skeleton) -> List<Opening> {
       if joint == limb.first {
         touched = neighbors.filter(other => are_within(skeleton, joint, other, smallest_ring))
       } else if skeleton.joints[joint].parent != joint - 1 {
-        (touched, beside) = (joints_near(grid, skeleton, limb.first), none)
+        (touched, beside) = (copy at_root, none)
       }
 
       if beside is some(last) {
@@ -140,6 +143,12 @@ fn find_contacts(skeleton: Skeleton) -> List<Opening> {
       }
 
       touched = [joint] + neighbors.filter(other => not strangers.has(other))
+      if joint == limb.first {
+        at_root = copy touched
+      } else if touched.has(limb.first) {
+        at_root.push(joint)
+      }
+
       grid.get_or_insert(cell_of(skeleton.joints[joint].drawn), []).push(joint)
     }
   }
