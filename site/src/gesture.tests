@@ -116,6 +116,11 @@ test "the knife moves the only bead of a circle that ran past its start" {
   expect has_one_bead_at(cut, at(-120, -120))
 }
 
+test "a leaf whose tails cross at its tip is one loop" {
+  leaf = drag(:pen, [(-15, -215), (100, -100), (0, 0), (-100, -100), (12, -212)])
+  expect Census.of(plant_of(on_stem(leaf))).loops == 1
+}
+
 type Percent = Int where -100 <= it <= 100
 type Radius = Int where 12 <= it <= 400
 type Degrees = Int where 0 <= it < 360
