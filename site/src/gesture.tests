@@ -181,3 +181,33 @@ test "any round loop goes once round without turning back, and has one bead wher
   cut = follow(:knife, [spot]).applied_to(drawing) else panic("a cut needs no room")
   expect cut.strokes[1].cut is not none and beads(cut).size == 1
 }
+
+type Tail = Int where 6 <= it <= 30
+type Spread = Int where 35 <= it <= 70
+
+// Each tail leans from upright by `spread` degrees. Tails that are closer together than these can
+// be joined across their ends, which makes a second ring.
+test "any leaf with crossed tails has one bead, wherever it's cut" (
+  first: Tail,
+  last: Tail,
+  spread: Spread,
+) {
+  tip = at(0, -200)
+  (right, left) =
+    (Point.toward(F64(90 - spread) * pi / 180.0), Point.toward(F64(90 + spread) * pi / 180.0))
+  reports = [
+    tip - right * F64(first),
+    tip + right * 120.0,
+    at(0, 0),
+    tip + left * 120.0,
+    tip - left * F64(last),
+  ]
+  drawing = on_stem(follow(:pen, reports))
+  expect beads(drawing).size == 1
+
+  // The cuts are all along both sides of the tail, and on past the crossing.
+  around = drawing.strokes[1].points.size - 1
+  for cut in -16..=16 {
+    expect beads(drawing.with_cut(1, cut.floor_mod(around))).size == 1
+  }
+}
