@@ -73,9 +73,9 @@ A line is closed into a loop if it's at least 44 units long and ends within the 
 
 The line that shows while you draw is the one that stays. A saved drawing is never closed again, so it opens with every point where it was.
 
-It's proved, in site/src/stroke.stet, that closing drops no point of the trail that's further from the start than the closing distance. The rest is only tested: the distance itself, the point that's picked, the ink between the trail's points, that closing doesn't turn back on the approach, and that a round loop has one bead.
+It's proved, in site/src/stroke.stet, that closing drops no point of the trail that's further from the start than the closing distance. The rest is only tested: the distance itself, the point that's picked, the ink between the trail's points, that closing doesn't turn back on the approach, and that a round loop or a leaf with crossed tails has one bead.
 
-Only a line's end is ever trimmed. So if the last approach crosses the line's beginning, as in a loop with crossed tails, the join to the start lies along the first tail, and there are two beads if the loop opens far out on that tail.
+Only a line's end is ever trimmed. So if the last approach crosses the line's beginning, as in a loop with crossed tails, the join to the start runs back beside the first tail. It's still one loop with one bead, unless the tails are long and cross at less than about 70 degrees. Then the join is a bar across them, which closes a second, small ring.
 
 ## Where the brief was silent
 

@@ -40,6 +40,7 @@ pub fn find_openings(skeleton: Skeleton) -> List<Opening> {
     spot = skeleton.joints[contact.joint].drawn
     is_marked = openings.any(it => skeleton.joints[it.joint].drawn.distance_to(spot) < mark_spacing)
     if is_marked or is_seam(ring_closed_by(skeleton, contact)) { continue }
+    if skeleton.limbs.any(limb => is_seam_to_cut(limb, contact)) { continue }
     openings.push(contact)
   }
 
@@ -83,6 +84,18 @@ fn ring_closed_by(skeleton: Skeleton, contact: Opening) -> List<Point> {
 fn is_egg_or_its_thread(skeleton: Skeleton, joint: Int) -> Bool {
   Joint { attachment, is_ink, .. } = skeleton.joints[joint]
   attachment == 0 and not is_ink and not skeleton.limbs.any(limb => limb.first == joint)
+}
+
+// Whether the limb is a loop whose two sides lie together all the way from the contact to its cut,
+// as they do along a tail. Then they're one opening.
+fn is_seam_to_cut(limb: Limb, contact: Opening) -> Bool {
+  line = limb.branch.line
+  if not is_closed(line) or contact.other < limb.first or contact.joint >= limb.end() {
+    return false
+  }
+
+  (one, other) = (limb.point_at(contact.joint), limb.point_at(contact.other))
+  is_seam(line[max(one, other)..] + line[..min(one, other) + 1])
 }
 
 // Whether a line can be zipped up, by stepping in from its two ends until they meet.

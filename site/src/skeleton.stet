@@ -27,6 +27,15 @@ pub fn Limb.joint_at(self, point: Size) -> Int {
   }
 }
 
+pub fn Limb.point_at(self, joint: Int) -> Size {
+  require @first <= joint < @end()
+
+  claim result < @branch.line.size and @joint_at(result) == joint
+
+  past_root = @branch.root + joint - @first
+  if past_root < @branch.line.size { past_root } else { @end() - 1 - joint }
+}
+
 pub type Joints = List<Joint>
   where 1 <= it.size <= most_joints and every i in 1..it.size { hangs_well(it, i) }
 
