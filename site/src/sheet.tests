@@ -90,6 +90,16 @@ test "a loop gets a bead opposite its stem, which the knife moves" {
   expect is_bead(tab, (-80, -380)) and not is_bead(tab, (0, -460))
 }
 
+test "a bead shows when the knife puts it where the egg is" {
+  tab = open_new_sheet()
+  draw(tab, [(0, 300), (150, 150), (0, 0), (-150, 150), (0, 300)])
+  tab.click("Place the egg")
+  draw(tab, [(0, 300)])
+  tab.click("Knife")
+  draw(tab, [(0, 300)])
+  expect is_bead(tab, (0, 300))
+}
+
 // Draws a stem with the egg at its foot, and then the trail, and leaves the pointer down.
 fn hold_on_stem(trail: [Point]) -> BrowserTab {
   tab = open_new_sheet()
