@@ -5,10 +5,11 @@ import test_tabs { BrowserTab, TestColor, css, role }
 import ./camera { Camera, hatching_view }
 import ./drawing { Drawing }
 import ./hands { open_still }
-import ./plant { Frame, Plant, Progress }
+import ./plant { Frame, Plant, Progress, grown }
 import ./plate { Plate, plate_width }
 import ./point { Bounds, Point }
 import ./sketches { at, through }
+import ./stroke { Stroke }
 
 with test_tabs
 
@@ -25,9 +26,11 @@ fn sample() -> Drawing {
 
 fn sample_plant() -> Plant { Plant(sample().strokes, at(0, 400)) }
 
-fn open_sample() -> BrowserTab {
+fn open_sample() -> BrowserTab { open_drawing(sample()) }
+
+fn open_drawing(drawing: Drawing) -> BrowserTab {
   tab = open_still()
-  tab.store(:local, "drawing", json.encode(sample()))
+  tab.store(:local, "drawing", json.encode(drawing))
   tab.reload()
   tab
 }
@@ -68,6 +71,32 @@ test "the sheet paints the frame's strokes, beads and thread where the frame has
   }
 }
 
+// These rings open under the egg, on a root's pin, on the thickest stem and inside another's fill.
+fn crowded() -> Drawing {
+  strokes = [
+    Stroke { ..through([(0, 400), (200, 300), (200, 450), (0, 400)]), cut: 2 },
+    through([(0, 400), (0, -400)]),
+    Stroke { ..through([(0, 0), (-300, -150), (-300, 150), (0, 0)]), cut: 0 },
+    through([(-300, 0), (-200, -30), (-200, 30), (-300, 0)]),
+    through([(0, 300), (-100, 250), (0, 200)]),
+  ]
+  Drawing { strokes, egg: at(0, 400) }
+}
+
+test "nothing hides either side of any opening, once the shell has gone" {
+  set_time_limit(120s)
+  (tab, plant) = (open_drawing(crowded()), Plant(crowded().strokes, at(0, 400)))
+  tab.click("Color by generation")
+  expect plant.openings.size == 4
+  for progress in [30_000, 50_000, 75_000, grown] {
+    (camera, frame) = (scrub(tab, plant, progress), plant.frame(progress))
+    for joint in plant.openings.flat_map(opening => [opening.joint, opening.other]) {
+      bead = on_sheet(tab, camera, frame.places[joint])
+      expect bead.r > 150 and bead.g < 100
+    }
+  }
+}
+
 test "a root's pin goes with its stroke" {
   set_time_limit(120s)
   (tab, plant) = (open_sample(), sample_plant())
@@ -83,7 +112,8 @@ test "a root's pin goes with its stroke" {
 fn scrub(tab: BrowserTab, plant: Plant, progress: Progress) -> Camera {
   tab.type("Unfolding", "{progress}")
   box = tab.bounding_box(role(:img, "The sheet"))
-  view = hatching_view(plant, plant.frame(progress), progress, sample().bounds())
+  drawn = Bounds.enclosing(plant.frame(grown).places)
+  view = hatching_view(plant, plant.frame(progress), progress, drawn)
   Camera.fitting(view, Point { x: box.width, y: box.height })
 }
 
