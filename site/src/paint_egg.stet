@@ -32,11 +32,12 @@ pub fn paint_hatchling(
   paint_stalks(pen, plant, frame, palette)
   paint_plant(pen, plant, frame, palette)
   if palette.shows_family { paint_roots(pen, plant, frame, palette) }
+  pen.global_alpha = fallen(progress).powi(3)
+  paint_small_egg(pen, plant.foot(), palette)
+  pen.global_alpha = 1
   paint_openings(pen, plant, frame, palette)
   paint_halves(pen, shell, progress, palette, 0.25)
   if fallen(progress) == 0.0 { paint_crack(pen, shell, cracked(progress), palette) }
-  pen.global_alpha = fallen(progress).powi(3)
-  paint_small_egg(pen, plant.foot(), palette)
   pen.restore()
 }
 
