@@ -71,6 +71,41 @@ test "the sheet paints the frame's strokes, beads and thread where the frame has
   }
 }
 
+// Whether the line goes round the spot, once its ends are joined.
+fn encloses(line: [Point], spot: Point) -> Bool {
+  crossings = List
+    .filled_by(line.size, i => (line[i], line[(i + 1) % line.size]))
+    .count(((a, b)) => {
+      (a.y > spot.y) != (b.y > spot.y) and a.blend(b, (spot.y - a.y) / (b.y - a.y)).x > spot.x
+    })
+
+  crossings % 2 == 1
+}
+
+// A small leaf on a long stem has filled while the stem is still swinging past its place.
+test "a loop's fill goes with its line" {
+  set_time_limit(120s)
+  leaf = through([(0, -300), (35, -335), (0, -370), (-35, -335), (0, -300)])
+  drawing = Drawing { strokes: [through([(0, 400), (0, -300)]), leaf], egg: at(0, 400) }
+  (tab, plant) = (open_drawing(drawing), Plant(drawing.strokes, at(0, 400)))
+  limb = plant.skeleton.limbs[1]
+  progress = List
+      .filled_by(100, i => 1000 * i)
+      .first_where(it => { plant.frame(it).curls[limb.joint_at(0)] < 0.5 })
+    else panic("the leaf never filled")
+
+  (camera, line) = (scrub(tab, plant, progress), plant.frame(progress).line(limb))
+  drawn = plant.frame(grown).line(limb)
+  spots = List.filled_by(3600, i => at(2 * (i % 60) - 60, 2 * (i / 60) - 400)).filter(spot => {
+    encloses(line, spot) != encloses(drawn, spot) and line.all(it => it.distance_to(spot) > 6.0)
+  })
+
+  expect spots.size >= 5
+  for spot in spots {
+    expect (on_sheet(tab, camera, spot).r < 228) == encloses(line, spot)
+  }
+}
+
 // These rings open under the egg, on a root's pin, on the thickest stem and inside another's fill.
 fn crowded() -> Drawing {
   strokes = [
