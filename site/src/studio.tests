@@ -1,6 +1,8 @@
 import json
 import test_tabs { open_tab, wait }
-import ./hands { draw, is_inked, open_new_sheet, open_sapling, point_at, stage, start_drawing }
+import ./hands {
+  census, draw, is_inked, open_new_sheet, open_sapling, point_at, stage, start_drawing,
+}
 import ./sketches { at, circling }
 import ./stroke { Stroke, evenly_spaced, on_sheet }
 
@@ -69,6 +71,14 @@ test "a drawing is still there after a reload, with or without its egg" {
   tab.reload()
   expect is_inked(tab, (-200, 100)) and tab.is_visible("Place the egg")
   expect tab.value("Unfolding") == "100000"
+}
+
+test "a drawing can be brought back after a look at a specimen and a reload" {
+  tab = open_sapling()
+  tab.click("Fern")
+  tab.reload()
+  tab.click("Bring back drawing 1")
+  expect census(tab) == ["3 strokes in 3 generations"]
 }
 
 test "a saved loop keeps every point, even one with an overrun that the pen would drop" {
