@@ -1,5 +1,5 @@
 import json
-import test_tabs { open_tab, wait }
+import test_tabs { BrowserTab, open_tab, wait }
 import ./hands {
   census, draw, is_inked, open_new_sheet, open_sapling, point_at, stage, start_drawing,
 }
@@ -79,6 +79,30 @@ test "a drawing can be brought back after a look at a specimen and a reload" {
   tab.reload()
   tab.click("Bring back drawing 1")
   expect census(tab) == ["3 strokes in 3 generations"]
+}
+
+fn saved_drawing(tab: BrowserTab) -> Text? { tab.stored(:local, "drawing") }
+
+test "whichever buttons replace a drawing, and however Undo forgets it, it comes back as it was" {
+  set_time_limit(120s)
+  tab = open_sapling()
+  drawn = saved_drawing(tab)
+
+  // There are more presses than there's room to keep drawings.
+  for label in [each("Draw your own", "Fungus"), "Fern", "Vine", "Draw your own", "Umbel", "Vine"] {
+    tab.click(label)
+  }
+
+  if each(true, false) {
+    tab.reload()
+  } else {
+    open_tab("/").click("Fern")
+    wait(200ms)
+  }
+
+  expect tab.is_disabled("Undo") and saved_drawing(tab) != drawn
+  tab.click("Bring back drawing 1")
+  expect saved_drawing(tab) == drawn
 }
 
 test "a saved loop keeps every point, even one with an overrun that the pen would drop" {
