@@ -17,7 +17,9 @@ Press **Draw your own**, draw a stem and some branches, **place the egg** at the
 - **Color by generation** shows what the page thinks grows from what.
 - **Make a botanical plate** sets 4 to 8 stages in a row, in any of the three inks, and saves them as a PNG.
 
-The drawing is kept in the browser. A sheet holds 500 strokes or 12,000 points, which is about 48 times its height in ink, and the page says when it's full.
+The drawing is kept in the browser. When a specimen or a new sheet takes its place, it goes to **Your last drawings**, which keeps the latest four and brings one back at a press. A specimen goes there only if you've changed it. Undo lasts until the page is closed or another tab changes the drawing.
+
+A sheet holds 500 strokes or 12,000 points, which is about 48 times its height in ink, and the page says when it's full.
 
 ## The rules
 
@@ -86,6 +88,6 @@ Only a line's end is ever trimmed. So if the last approach crosses the line's be
 
 ## The code
 
-It's all in site/src. The rules have no vars or views, and each builds on the one before: stroke, lineage (who grows from whom), skeleton (one tree of short, stiff bones), coil, timing, pose and plant. The lemmas for plant.stet are in site/src/proofs. coil.stet explains how the children get tucked in. studio.stet has the state, scene.stet and the paint_ files do the painting, and app.stet puts the views together.
+It's all in site/src. The rules have no vars or views, and each builds on the one before: stroke, lineage (who grows from whom), skeleton (one tree of short, stiff bones), coil, timing, pose and plant. The lemmas for plant.stet are in site/src/proofs. coil.stet explains how the children get tucked in. studio.stet has the state, drawer.stet keeps the last drawings, scene.stet and the paint_ files do the painting, and app.stet puts the views together.
 
 It uses Stet's look, icons, dialog, toasts, tooltips, shortcuts and extra/undo. It leaves out extra/zoomable and extra/gestures, since a drag here is a stroke, and the view is moved by the hatching and not by hand. It leaves out the menus too, since each choice has few enough options to show them all.

@@ -321,6 +321,12 @@ dialog.press {
     }
   }
 
+  @media (max-height: 850px) {
+    .shelf:has(#earlier) .plate-button canvas {
+      display: none;
+    }
+  }
+
   @media (max-height: 480px) {
     h1 {
       font-size: 1.6rem;

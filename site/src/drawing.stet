@@ -7,7 +7,8 @@ import ./stroke { SheetPoint, Stroke }
 pub const most_strokes = 500
 pub const most_points = 12_000
 
-pub data Drawing { strokes: List<Stroke> = [], egg: SheetPoint? = none }
+// A specimen is only that until someone changes it.
+pub data Drawing { strokes: List<Stroke> = [], egg: SheetPoint? = none, is_specimen: Bool = false }
   where strokes.size <= most_strokes and point_count(strokes) <= most_points
 
 pub Drawing is Json

@@ -71,8 +71,8 @@ pub fn Gesture.cut_in(self, strokes: [Stroke]) -> (Size, Size)? {
 
 // The drawing once the pointer is lifted. It's none if there's no room for another stroke.
 pub fn Gesture.applied_to(self, drawing: Drawing) -> Drawing? {
-  match @tool {
-    :pen => drawing.with_stroke(@stroke())
+  changed = match @tool {
+    :pen => try drawing.with_stroke(@stroke())
     :egg => Drawing { ..drawing, egg: on_sheet(@end()) }
     :eraser => drawing.without(@touched(drawing.strokes))
     :knife => {
@@ -80,4 +80,6 @@ pub fn Gesture.applied_to(self, drawing: Drawing) -> Drawing? {
       drawing.with_cut(number, point)
     }
   }
+
+  if changed == drawing { changed } else { Drawing { ..changed, is_specimen: false } }
 }

@@ -1,5 +1,6 @@
 // The side column: a new sheet, the specimens to start from, and the ways to see a plant.
 import icons { Icon }
+import ./camera { drawing_view }
 import ./census { Census }
 import ./drawing { Drawing }
 import ./inks { Ink, generation_colors }
@@ -18,18 +19,43 @@ pub view Shelf() {
       <div class="specimens">
         for specimen in Specimen.all {
           <button class="plain" on.click={studio.hatch_specimen(specimen)}>
-            <svg viewBox="-500 -500 1000 1000" aria-hidden="true">
-              <path d={outline_of(specimen.drawing(1))}/>
-            </svg>
+            <Thumbnail drawing={specimen.drawing(1)}/>
             {specimen.label}
           </button>
         }
       </div>
     </section>
+    if not studio.earlier_drawings.is_empty() { <EarlierDrawings/> }
     <Inks/>
     <Family/>
     <PlateButton/>
   </aside>
+}
+
+view EarlierDrawings() {
+  <section aria-labelledby="earlier">
+    <h2 id="earlier">"Your last drawings"</h2>
+    <div class="specimens">
+      for i, drawing in studio.earlier_drawings key i {
+        <button
+          class="plain"
+          aria-label="Bring back drawing {i + 1}"
+          data-tip="Bring it back"
+          on.click={studio.bring_back(drawing)}
+        >
+          <Thumbnail drawing={drawing}/>
+        </button>
+      }
+    </div>
+  </section>
+}
+
+view Thumbnail(drawing: Drawing) {
+  live shown = drawing_view(drawing.bounds())
+
+  <svg viewBox="{@shown.left} {@shown.top} {@shown.width()} {@shown.height()}" aria-hidden="true">
+    <path d={outline_of(drawing)}/>
+  </svg>
 }
 
 view Inks() {
@@ -80,15 +106,19 @@ view Family() {
   </section>
 }
 
-// The drawing as an SVG path, with few of its points, since it's shown so small.
+// The drawing as an SVG path, with few of its points, since it's shown so small. A specimen's short
+// strokes would only blur it, but someone's own may have no others.
 fn outline_of(drawing: Drawing) -> Text {
   var path = ""
   for stroke in drawing.strokes {
-    if stroke.points.size < 12 { continue }
+    if drawing.is_specimen and stroke.points.size < 12 { continue }
     path.add("M")
     for i, point in stroke.points {
       if i % 4 == 0 or i == stroke.points.size - 1 { path.add(" {point.x} {point.y}") }
     }
+
+    // A dot needs a step to be painted.
+    path.add("h0")
   }
 
   path

@@ -26,7 +26,8 @@ pub fn Specimen.drawing(self, seed: Int) -> Drawing {
     :umbel => umbel(edit rng)
   }
 
-  Drawing { strokes: trails.map(trail => Stroke.along(trail)), egg: on_sheet(ground) }
+  strokes = trails.map(trail => Stroke.along(trail))
+  Drawing { strokes, egg: on_sheet(ground), is_specimen: true }
 }
 
 fn between(edit rng: Rng, low: F64, high: F64) -> F64 { low + (high - low) * rng.float() }

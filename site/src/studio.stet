@@ -2,6 +2,7 @@
 import storage
 import extra/undo { History }
 import widgets/toasts
+import ./drawer { Drawer }
 import ./drawing { Drawing }
 import ./gesture { Gesture, Tool }
 import ./plant { Plant, Progress, grown }
@@ -11,6 +12,9 @@ import ./specimens { Specimen }
 
 live saved = storage.slot("drawing", Specimen.fern.drawing(1), on.outside_change: forget_history())
 pub live drawing = @saved.value
+
+live drawer = storage.slot("drawer", Drawer {})
+pub live earlier_drawings = @drawer.value.drawings
 
 var history = History<Drawing>.new(max_steps: 100)
 pub live can_undo = @history.can_undo()
@@ -62,13 +66,19 @@ pub fn pick_tool(tool: Tool) {
 }
 
 pub fn start_new_sheet() {
-  change_drawing(Drawing {})
+  replace_drawing(Drawing {})
   @tool = :pen
 }
 
 pub fn hatch_specimen(specimen: Specimen) {
-  change_drawing(specimen.drawing(Random.below(1_000_000)))
+  replace_drawing(specimen.drawing(Random.below(1_000_000)))
   @playback = opening_playback()
+}
+
+// It stays in the drawer too, since Undo could take it off the sheet again.
+pub fn bring_back(earlier: Drawing) {
+  @drawer.change(it => it.keep(earlier))
+  replace_drawing(earlier)
 }
 
 pub fn press(pointer: Int, point: Point) {
@@ -107,6 +117,12 @@ pub fn cancel_gesture() { @gesture = none }
 fn show_drawing() {
   cancel_gesture()
   @playback = Playback {}
+}
+
+fn replace_drawing(other: Drawing) {
+  replaced = copy @drawing
+  @drawer.change(it => it.keep(replaced))
+  change_drawing(other)
 }
 
 fn change_drawing(changed: Drawing) {

@@ -105,6 +105,27 @@ test "whichever buttons replace a drawing, and however Undo forgets it, it comes
   expect saved_drawing(tab) == drawn
 }
 
+test "bringing a drawing back keeps the one on the sheet, and itself, even in a full drawer" {
+  set_time_limit(120s)
+  tab = open_new_sheet()
+  var drawn = List<Text?>()
+  for i in 0..5 {
+    tab.click("Draw your own")
+    draw(tab, [(50 * i, 0), (50 * i, 200)])
+    drawn.push(saved_drawing(tab))
+  }
+
+  tab.click("Bring back drawing 4")
+  expect saved_drawing(tab) == drawn[0]
+  tab.click("Undo")
+  expect saved_drawing(tab) == drawn[4]
+  tab.reload()
+  tab.click("Bring back drawing 2")
+  expect saved_drawing(tab) == drawn[0]
+  tab.click("Bring back drawing 1")
+  expect saved_drawing(tab) == drawn[4]
+}
+
 test "a saved loop keeps every point, even one with an overrun that the pen would drop" {
   hooked = evenly_spaced(circling(370, last_radius: 140.0) + [at(120, -120)]).map(on_sheet)
   earlier = Drawing { strokes: [Stroke { points: hooked }], egg: at(0, 0) }
