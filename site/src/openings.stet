@@ -87,7 +87,7 @@ fn is_egg_or_its_thread(skeleton: Skeleton, joint: Int) -> Bool {
 }
 
 // Whether the limb is a loop whose two sides lie together all the way from the contact to its cut,
-// as they do along a tail. Then they're one opening.
+// as they do along a tail. Then they're one opening. A contact's `other` is its earlier joint.
 fn is_seam_to_cut(limb: Limb, contact: Opening) -> Bool {
   line = limb.branch.line
   if not is_closed(line) or contact.other < limb.first or contact.joint >= limb.end() {

@@ -39,8 +39,7 @@ proof fn has_one_attachment(limb: Limb, joints: [Joint], i: Size) {
   claim joints[i].attachment == limb.attachment
 
   if i > limb.first {
-    past_root = limb.branch.root + i - limb.first
-    point = if past_root < limb.branch.line.size { past_root } else { limb.end() - 1 - i }
+    point = limb.point_at(i)
     prove identical(joints[limb.joint_at(point)].drawn, limb.branch.line[point])
   }
 }
