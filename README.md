@@ -9,6 +9,14 @@ Whatever you draw is rolled up into an egg. Then it hatches, and unfurls branch 
 
 It's written in Stet. Stet's pages are experimental, and this one has only been tried in Chromium.
 
+## Open questions for the owner
+
+- **Should a stroke always grow from where it was begun?** Among the strokes that it touches, an older one is preferred. So a twig that starts on a third-generation branch and crosses the stem hangs from the stem by its middle, with a bead at its start, and may open before that branch. Preferring the start would misread a bar that's drawn across the stem and happens to begin on a neighbor.
+- **Should a closed stroke with nothing inside it count as a loop?** A twig that's drawn out and back to its start, or a scribbled dot, gets a bead and is counted. It does come apart there. The pen could leave such a line open instead.
+- **Should the count be of rings or of beads?** It's of beads, so four petals that are drawn in one stroke from one spot can be "1 loop opened".
+- **May the pen trim a line's beginning?** It never does, so long tails that cross narrowly are joined by a bar, which makes a second ring.
+- **Should the tools work from the keyboard?** Drawing, erasing, placing the egg and cutting all need a pointer. Everything else has a key or a button.
+
 ## How to use it
 
 Press **Draw your own**, draw a stem and some branches, **place the egg** at the base, and press **Hatch**. The slider scrubs the whole unfolding. Or start from one of the four specimens, which grow a little differently each time.
@@ -45,7 +53,8 @@ Two more are proved of their own parts. In coil.stet, the circle that each segme
 - They end at the frame's points. No claim says what the canvas shows.
 - They hold whatever each joint's bend is. That the bends wind a coil takes sines and cosines, and is only tested.
 - They say what may not open yet, and that all is open at the end. That it opens gradually in between is only tested.
-- They don't say which parent or attachment is picked, or which rings are found.
+- They don't say which parent or attachment is picked, which rings are found, or that a mark is on a ring at all.
+- They bound each joint's overshoot, but not how far a whole stroke swings.
 
 ### Only tested
 
@@ -59,7 +68,7 @@ These are tested on generated drawings as well as examples:
 - The whole coil fits inside the egg, and no coil leaves the view.
 - A plate's figures are in order, apart and at one scale.
 
-The painting, controls, counts and saving have examples, and the pen is described below. The page tests read pixels back from the sheet and the plate, and compare some with the frame's points part of the way through hatching.
+The painting, controls, counts and saving have examples, and the pen is described below. The page tests read pixels back from the sheet and the plate, and compare some lines, beads and a loop's fill with the frame's points part of the way through hatching.
 
 ### Checked at run time
 
@@ -67,7 +76,7 @@ A saved drawing is checked as it's read, and gives way to the fern if it's off t
 
 ## How the pen closes a line
 
-A line is closed into a loop if it's at least 44 units long and ends within the **closing distance** of its start. That's 6% of the length that was drawn, but at least 14 units and at most 36. A new sheet shows 1,000 units along its shorter side. A line that ends further off stays open, with all its ink.
+A line is closed into a loop if it's at least 44 units long and ends within the **closing distance** of its start. That's 6% of the length that was drawn, but at least 14 units and at most 36. A new sheet shows 1,000 units along its shorter side. A line that ends further off stays open, with all its ink. A shorter line is a loop only if it ends exactly where it began.
 
 - **A line that stops short** is joined straight to its start.
 - **A line that has run past its start** is closed from the point where its last approach came nearest to the start, and the ink after that point is dropped. The last approach is all that was drawn since the line was last further off than the closing distance.
