@@ -9,19 +9,11 @@ Whatever you draw is rolled up into an egg. Then it hatches, and unfurls branch 
 
 It's written in Stet. Stet's pages are experimental, and this one has only been tried in Chromium.
 
-## Open questions for the owner
-
-- **Should a stroke always grow from where it was begun?** Among the strokes that it touches, an older one is preferred. So a twig that starts on a third-generation branch and crosses the stem hangs from the stem by its middle, with a bead at its start, and may open before that branch. Preferring the start would misread a bar that's drawn across the stem and happens to begin on a neighbor.
-- **Should a closed stroke with nothing inside it count as a loop?** A twig that's drawn out and back to its start, or a scribbled dot, gets a bead and is counted. It does come apart there. The pen could leave such a line open instead.
-- **Should the count be of rings or of beads?** It's of beads, so four petals that are drawn in one stroke from one spot can be "1 loop opened".
-- **May the pen trim a line's beginning?** It never does, so long tails that cross narrowly are joined by a bar, which makes a second ring.
-- **Should the tools work from the keyboard?** Drawing, erasing, placing the egg and cutting all need a pointer. Everything else has a key or a button.
-
 ## How to use it
 
 Press **Draw your own**, draw a stem and some branches, **place the egg** at the base, and press **Hatch**. The slider scrubs the whole unfolding. Or start from one of the four specimens, which grow a little differently each time.
 
-- The tools are the **Pen** (P), the **Egg** (G), the **Eraser** (E), which takes whole strokes, and the **Knife** (K), which moves the place where a loop opens. H hatches or pauses, Escape drops the stroke in hand, and Ctrl+Z undoes. Drawing needs a mouse, a pen or a finger.
+- The tools are the **Pen** (P), the **Egg** (G), the **Eraser** (E), which takes whole strokes, and the **Knife** (K), which moves the place where a loop opens. H hatches or pauses, Escape drops the stroke in hand, and Ctrl+Z undoes. Drawing, erasing, placing the egg and cutting need a mouse, a pen or a finger. Everything else has a key or a button.
 - **Color by generation** shows what the page thinks grows from what.
 - **Make a botanical plate** sets 4 to 8 stages in a row, in any of the three inks, and saves them as a PNG.
 
@@ -86,13 +78,16 @@ The line that shows while you draw is the one that stays. A saved drawing is nev
 
 It's proved, in site/src/stroke.stet, that closing drops no point of the trail that's further from the start than the closing distance. The rest is only tested: the distance itself, the point that's picked, the ink between the trail's points, that closing doesn't turn back on the approach, and that a round loop or a leaf with crossed tails has one bead.
 
-Only a line's end is ever trimmed. So if the last approach crosses the line's beginning, as in a loop with crossed tails, the join to the start runs back beside the first tail. It's still one loop with one bead, unless the tails are long and cross at less than about 70 degrees. Then the join is a bar across them, which closes a second, small ring.
+Only a line's end is ever trimmed, and never its beginning. So if the last approach crosses the line's beginning, as in a loop with crossed tails, the join to the start runs back beside the first tail. It's still one loop with one bead, unless the tails are long and cross at less than about 70 degrees. Then the join is a bar across them, which closes a second, small ring.
 
 ## Where the brief was silent
 
 - **The drawing is what the pen leaves.** It smooths the pointer's trail a little, and closes a line that ends near its start. You see both as you draw. Thickness and color are the page's own: a stem is thicker the more it carries.
-- **A parent is found by touch,** in whatever order and direction the strokes were drawn. A stroke that touches nothing hangs from the nearest part of the plant by a dotted thread, which coils as a stroke does so that the stroke is tucked in too. One that's joined in its middle coils from both tips.
+- **A parent is found by touch,** in whatever order and direction the strokes were drawn. Among the strokes that it touches, an older one is preferred, wherever it was begun. So a twig that starts on a third-generation branch and crosses the stem hangs from the stem by its middle, with a bead at its start, and may open before that branch. A stroke that's joined in its middle coils from both tips.
+- **A stroke that touches nothing hangs by a dotted thread** from the nearest part of the plant. However long the thread is, it coils as a stroke does, so that the stroke is tucked in too.
 - **A bead marks each opening.** A loop drawn in one stroke opens opposite its root, until the knife moves the bead. Any other ring opens where its lines touch without being joined, and the knife can't move that. Such a ring gets no bead if it's tiny, or if its two sides are never more than 10 units apart, as when a line turns sharply or goes back over itself. The egg closes a ring too, if it touches two strokes that meet further off. Openings that are very close share one bead.
+- **A closed stroke is a loop even with nothing inside it.** A twig that's drawn out and back to its start, or a scribbled dot, gets a bead and is counted.
+- **The count of loops is of beads,** and not of rings. So four petals that are drawn in one stroke from one spot can be "1 loop opened".
 - **The view moves in on the egg** and draws back as the plant grows. The strokes themselves never scale, and a plate's figures are all at one scale.
 
 ## The code
