@@ -21,6 +21,30 @@ The drawing is kept in the browser. When a specimen or a new sheet takes its pla
 
 A sheet holds 500 strokes or 12,000 points, which is about 48 times its height in ink, and the page says when it's full.
 
+## Sending an egg
+
+**Send this egg** is enabled whenever there's something to hatch. It takes an optional note, and offers **Copy link** and **Save as file**. If the browser won't copy, the link is shown to be selected. Both hold the strokes in order, the egg's place, the knife's cuts, the ink and the note. The link has all of that after its `#`, which no server is sent. Without a note it adds at most 100 characters to the page's address, plus 3 for each point and 12 for each stroke.
+
+A note has up to 140 characters as a reader counts them, so a flag or a letter with its accents is one. A longer note isn't cut, but can't be sent until it's shortened. Nor can one that piles up so many accents that it's over 14,000 bytes.
+
+**A visit** starts when you open a link, choose a file by **Open an egg**, or drop one on the page. Of several files, the first is opened.
+
+- The egg is closed, in the sender's ink, with the note as plain text, and waits for Hatch.
+- It's a surprise until the unfolding first reaches its end, by Hatch or by the slider. Until then there's no plate, no sending and no count, not even beside the slider or in the generations' key. From then on they're about the visiting egg. Sending it on uses the ink that's showing, and a note of your own.
+- Picking an ink, or giving the plate a title, changes only the visit.
+- The tools, Undo and Redo are off, with their keys, and a press on the sheet does nothing.
+- Reloading a link shows its egg closed again, and reloading ends a file's visit. Another egg replaces the visiting one. Drawing in another tab doesn't disturb it.
+
+**Back to my drawing** shows your sheet as it now stands, and so does the browser's Back, if it leads to the plain address. **Keep it** puts the visiting drawing on your sheet, open, as one step of Undo, and what it replaces goes to Your last drawings as usual. It then counts as your own, even if it began as a specimen. Your ink stays, and the note is dropped. Draw your own, a specimen or one of your last drawings ends the visit, and then acts as usual. However a visit ends, its link leaves the address, so a reload doesn't bring it back.
+
+**A damaged egg is refused,** with a message, and whatever was showing stays. That's a link or a file that's cut short, has a character changed, holds more than a sheet allows, or isn't an egg. A file of over a million bytes is refused unread.
+
+These must always hold:
+
+1. An egg arrives exactly as it was sent. Every point and cut is the same, so it has the same parents and beads, and the same frame at every position of the slider.
+2. Opening an egg never changes your sheet, your last drawings, your ink or your Undo, in any tab, until you choose to replace your drawing.
+3. A damaged egg is refused whole. It never shows as a part of the drawing, or as a different one.
+
 ## The rules
 
 ### Proved
