@@ -45,6 +45,23 @@ These must always hold:
 2. Opening an egg never changes your sheet, your last drawings, your ink or your Undo, in any tab, until you choose to replace your drawing.
 3. A damaged egg is refused whole. It never shows as a part of the drawing, or as a different one.
 
+### The format
+
+A link is the page's address, a `#` and the egg's text. A file is just that text, with no line break. Later versions have to go on reading this format, so a new one gets a new label.
+
+    egg1.CONTENTS.CHECKSUM
+
+CONTENTS is bytes in URL-safe base64 (RFC 4648, section 5), with no padding and any spare bits 0. CHECKSUM is the CRC-32, as in zip and PNG, of all the text before its dot, in eight lowercase hex digits. Each *number* below is an unsigned LEB128: seven bits to a byte, lowest first, with the top bit set in all bytes but the last. The bytes are, with nothing left over:
+
+1. One byte for the ink: 0 is Herbarium, 1 Cyanotype and 2 Foxfire.
+2. The note's size in bytes, as a number, and the note in UTF-8.
+3. The egg's place, as a point.
+4. The number of strokes, from 1 to 500. Each then has a number for its cut, which is 0 for none or else 1 more than the index of the point that's cut, the number of its points, and its points. There's at least one, and at most 12,000 in all.
+
+A *point* is x and then y, each within 4,000 of the sheet's middle, with y pointing down. It's within 5 each way of the stroke's point before it. Each coordinate is written as a move from that point's, or from 0.0 for the egg and for a stroke's first point. Moves are counted in *notches*: 0.0, 0.1, 0.2… are notches 0, 1, 2…, and -0.0, -0.1, -0.2… are notches -1, -2, -3…. The two zeros are kept apart because they can make a stroke coil different ways. A move of 0, -1, 1, -2, 2… notches is the number 1, 2, 3, 4, 5….
+
+The number 0 says that the coordinate follows in full, as a number that has the 64 bits of its IEEE 754 double. That's for a move from or to a place between notches, which the pen never leaves. Only a drawing that was put in the browser's storage by other means can need it, and its link may then be longer than is promised above.
+
 ## The rules
 
 ### Proved

@@ -13,6 +13,10 @@ pub data Drawing { strokes: List<Stroke> = [], egg: SheetPoint? = none, is_speci
 
 pub Drawing is Json
 
+pub fn fits_sheet(strokes: [Stroke]) -> Bool {
+  strokes.size <= most_strokes and point_count(strokes) <= most_points
+}
+
 fn point_count(strokes: [Stroke]) -> Int { strokes.sum(stroke => Int(stroke.points.size)) }
 
 pub fn Drawing.bounds(self) -> Bounds {

@@ -1,6 +1,8 @@
 // Drawings for the other tests to use.
 import math { pi }
+import ./drawing { Drawing, most_strokes }
 import ./lineage { find_family }
+import ./parcel { Parcel }
 import ./point { Point }
 import ./skeleton { Skeleton }
 import ./stroke { Stroke }
@@ -49,4 +51,32 @@ pub fn Scribble.stroke(self) -> Stroke {
 
 pub fn skeleton_of(strokes: [Stroke], egg: Point = Point {}) -> Skeleton {
   Skeleton(find_family(strokes, egg), egg)
+}
+
+// A stem with a twig, a ring on its tip and a dot beside it. The ring is cut on its right side.
+pub fn lollipop() -> Drawing {
+  ring = Stroke.along(List.filled_by(73, i => at(0, -60) + Point.toward(F64(i + 18) * pi / 36.0) * 60.0))
+  cut = ring.points.find_where(point => point.distance_to(at(60, -60)) < 2.5)
+  strokes = [
+    through([(0, 400), (0, 0)]),
+    through([(0, 200), (120, 100)]),
+    Stroke { ..ring, cut },
+    through([(200, 300)]),
+  ]
+  Drawing { strokes, egg: at(0, 400) }
+}
+
+pub fn lollipop_parcel() -> Parcel {
+  note = "Für Zoë 🌱 <b>50% & #1</b>"
+  Parcel { strokes: lollipop().strokes, egg: at(0, 400), ink: :foxfire, note }
+}
+
+// As many strokes and points as a sheet holds, in dashes that are spread all over it.
+pub fn full_sheet() -> Drawing {
+  strokes = List.filled_by(most_strokes, i => {
+    start = at(390 * (i % 20) - 3990, 330 * (i / 20) - 3990)
+    Stroke { points: List.filled_by(24, n => start + at(5 * n, 5 * (n % 2))), cut: 23 }
+  })
+
+  Drawing { strokes, egg: at(-4000, 4000) }
 }
