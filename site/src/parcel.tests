@@ -30,7 +30,7 @@ test "the first format's egg opens" {
   expect Parcel.read(text) == parcel and parcel.text() == text
 }
 
-expect Ink.all.map(ink => Parcel { ..plain([through([(0, 0)])]), ink }.contents()[0]) == [0, 1, 2]
+expect [Ink.herbarium, Ink.cyanotype, Ink.foxfire].map(ink_number) == [0, 1, 2]
 
 test "any drawing arrives as it was sent, in a short text" (
   first: Scribble,
@@ -87,7 +87,9 @@ test "the longest text of all is read, with no point on a notch and the heaviest
   points: Line = List.filled_by(24, i => Point { x: -F64(i) - 0.01, y: -0.01 })
   note = ("é" + "\u{301}".repeat(49)).repeat(140)
   strokes = List.filled(500, Stroke { points, cut: Size.largest() })
-  expect_to_arrive(Parcel { ..plain(strokes), note })
+  heaviest = Parcel { ..plain(strokes), note }
+  expect_to_arrive(heaviest)
+  expect heaviest.text().size < most_text_bytes
 }
 
 test "a note has up to 140 characters, as a reader counts them" {

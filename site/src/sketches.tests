@@ -55,7 +55,8 @@ pub fn skeleton_of(strokes: [Stroke], egg: Point = Point {}) -> Skeleton {
 
 // A stem with a twig, a ring on its tip and a dot beside it. The ring is cut on its right side.
 pub fn lollipop() -> Drawing {
-  ring = Stroke.along(List.filled_by(73, i => at(0, -60) + Point.toward(F64(i + 18) * pi / 36.0) * 60.0))
+  ring =
+    Stroke.along(List.filled_by(73, i => at(0, -60) + Point.toward(F64(i + 18) * pi / 36.0) * 60.0))
   cut = ring.points.find_where(point => point.distance_to(at(60, -60)) < 2.5)
   strokes = [
     through([(0, 400), (0, 0)]),
