@@ -229,8 +229,22 @@ main > header p {
   text-align: center;
 }
 
-.plate-button {
+.post {
+  display: flex;
+  gap: 0.4rem;
   margin-top: auto;
+}
+
+.post > button {
+  flex: 1;
+  min-height: 2.5rem;
+  padding-inline: 0.4rem;
+  font-size: 0.9rem;
+  white-space: nowrap;
+}
+
+.plate-button {
+  margin-top: -0.5rem;
   min-height: 2.75rem;
 }
 
@@ -303,6 +317,45 @@ dialog.press {
   font-size: 0.85rem;
 }
 
+dialog.send {
+  width: min(30rem, 100vw - 2rem);
+  background: var(--backdrop);
+}
+
+.send h2 {
+  margin: 0 0 0.3rem;
+  font: 400 1.6rem var(--font-heading);
+}
+
+.send h2 + p {
+  margin: 0;
+  font: italic 1.05rem/1.35 var(--font-heading);
+}
+
+.send label {
+  margin-top: 1rem;
+}
+
+.send textarea {
+  min-height: 5rem;
+  max-height: 9rem;
+  font: 1.1rem/1.35 var(--font-heading);
+}
+
+#note-room {
+  margin: 0.3rem 0 0;
+  font-size: 0.8rem;
+  text-align: end;
+}
+
+.send footer {
+  display: flex;
+  flex-wrap: wrap;
+  justify-content: end;
+  gap: 0.5rem;
+  margin-top: 1rem;
+}
+
 /* In a low window the plate's preview gives way, and then the side column scrolls. */
 @media (min-width: 761px) {
   .shelf {
@@ -315,13 +368,13 @@ dialog.press {
     flex: none;
   }
 
-  @media (max-height: 730px) {
+  @media (max-height: 780px) {
     .plate-button canvas {
       display: none;
     }
   }
 
-  @media (max-height: 850px) {
+  @media (max-height: 900px) {
     .shelf:has(#earlier) .plate-button canvas {
       display: none;
     }
@@ -394,7 +447,8 @@ dialog.press {
     flex-basis: 100%;
   }
 
-  .press form > button {
+  .press form > button,
+  .send footer > button {
     flex: 1;
   }
 }

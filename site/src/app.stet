@@ -3,10 +3,13 @@ import widgets/toasts
 import widgets/tooltips
 import ./commands { commands, run }
 import ./press { PlateDialog }
+import ./sending { BrowserCopier, Copier, SendDialog }
 import ./sheet { Sheet }
 import ./shelf { Shelf }
 import ./timeline { Timeline }
 import ./toolbar { Hint, Toolbar }
+
+with Copier = BrowserCopier {}
 
 view Page() {
   var listener = shortcuts.Listener()
@@ -24,6 +27,7 @@ view Page() {
     </section>
     <Timeline/>
     if press.is_open { <PlateDialog/> }
+    if sending.is_open { <SendDialog/> }
     <toasts.ToastList/>
     <tooltips.Tooltips/>
   </main>

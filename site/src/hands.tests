@@ -1,5 +1,7 @@
 // What the page tests do and look at, in the sheet's own units.
+import json
 import test_tabs { BrowserTab, TestColor, css, open_blank_tab, role }
+import ./drawing { Drawing }
 
 const sheet = "The sheet"
 
@@ -9,6 +11,13 @@ pub fn open_still() -> BrowserTab {
   tab.set_reduced_motion(true)
   tab.visit("/")
   tab.set_frame_rate(10)
+  tab
+}
+
+pub fn open_drawing(drawing: Drawing) -> BrowserTab {
+  tab = open_still()
+  tab.store(:local, "drawing", json.encode(drawing))
+  tab.reload()
   tab
 }
 

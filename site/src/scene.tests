@@ -1,10 +1,9 @@
 // The claims are about the frames that are computed. These tests read back that it's those very
 // frames that are painted, part of the way through hatching.
-import json
 import test_tabs { BrowserTab, TestColor, css, role }
 import ./camera { Camera, hatching_view }
 import ./drawing { Drawing }
-import ./hands { open_still }
+import ./hands { open_drawing }
 import ./plant { Frame, Plant, Progress, grown }
 import ./plate { Plate, plate_width }
 import ./point { Bounds, Point }
@@ -27,13 +26,6 @@ fn sample() -> Drawing {
 fn sample_plant() -> Plant { Plant(sample().strokes, at(0, 400)) }
 
 fn open_sample() -> BrowserTab { open_drawing(sample()) }
-
-fn open_drawing(drawing: Drawing) -> BrowserTab {
-  tab = open_still()
-  tab.store(:local, "drawing", json.encode(drawing))
-  tab.reload()
-  tab
-}
 
 // There's ink along each stroke's places, and none where it was drawn if that's now empty and in
 // view.

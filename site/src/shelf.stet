@@ -6,6 +6,7 @@ import ./drawing { Drawing }
 import ./inks { Ink, generation_colors }
 import ./looks
 import ./press { PlateButton }
+import ./sending { SendButton }
 import ./specimens { Specimen }
 import ./studio
 
@@ -28,6 +29,7 @@ pub view Shelf() {
     if not studio.earlier_drawings.is_empty() { <EarlierDrawings/> }
     <Inks/>
     <Family/>
+    <div class="post"><SendButton/></div>
     <PlateButton/>
   </aside>
 }

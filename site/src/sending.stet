@@ -1,0 +1,123 @@
+// The button and the dialog that send an egg, as a link or a file.
+import browser
+import icons { Icon }
+import unicode
+import widgets/dialog
+import widgets/toasts
+import ./address
+import ./drawing { Drawing }
+import ./inks { Ink }
+import ./looks
+import ./parcel { Note, Parcel, most_note_characters }
+import ./studio
+
+// The clipboard is behind a port, so that a test can have it refuse.
+pub port Copier {
+  write(text: Str) within forever -> copied | refused
+}
+
+pub data BrowserCopier {}
+
+pub BrowserCopier is Copier {
+  fn write(self, text: Str) -> Copier.write {
+    if await Clipboard.write(text) { :copied } else { :refused }
+  }
+}
+
+pub var is_open = false
+
+pub view SendButton() {
+  <button disabled={studio.plant is none} on.click={@is_open = true}>
+    <Icon name={icons.send}/>"Send this egg"
+  </button>
+}
+
+pub view SendDialog() {
+  var note = ""
+  var shows_link = false
+  var link_start = address.link_start()
+
+  live text = parcel_of(studio.drawing, looks.ink, @note)?.text()
+
+  // Another tab can take the plant away while this is open.
+  task close_if_empty {
+    run while studio.plant is none
+
+    @is_open = false
+  }
+
+  action copy_link() {
+    skip if running
+
+    egg_text = @text else return
+    @shows_link = await Copier.write(@link_start + egg_text) is not :copied
+    if not @shows_link { toasts.show("The link is copied.", kind: :success) }
+  }
+
+  // The file's name gives nothing away.
+  fn save() {
+    if @text is some(text) {
+      Files.download(File([text], "hatch-me.egg", type: "application/octet-stream"))
+    }
+  }
+
+  <dialog.Dialog class="send" aria-labelledby="send" on.close={@is_open = false}>
+    <h2 id="send">"Send this egg"</h2>
+    <p>"It arrives closed, in {looks.ink.label}, for someone else to hatch."</p>
+    <label>
+      "A note, if you like"
+      <textarea
+        dir="auto"
+        autofocus
+        aria-describedby="note-room"
+        aria-invalid={Note.of(@note) is none}
+        value={edit @note}
+      ></textarea>
+    </label>
+    <p id="note-room" class.danger={Note.of(@note) is none}>{room_left(@note)}</p>
+    if @shows_link and @text is some(text) { <LinkField link={@link_start + text}/> }
+    <footer>
+      <button on.click={@is_open = false}>"Close"</button>
+      <button disabled={@text is none} on.click={save()}>
+        <Icon name={icons.download}/>"Save as file"
+      </button>
+      <button class="primary" disabled={@text is none} on.click={copy_link()}>
+        <Icon name={icons.link}/>"Copy link"
+      </button>
+    </footer>
+  </dialog.Dialog>
+}
+
+view LinkField(link: Str) {
+  <label>
+    "This browser wouldn't copy the link, so copy it from here"
+    <input
+      id="link"
+      readonly
+      autofocus
+      value={link}
+      on.focus={document.element("input#link").select()}
+    />
+  </label>
+}
+
+fn parcel_of(drawing: Drawing, ink: Ink, note: Str) -> Parcel? {
+  if drawing.strokes.is_empty() { return none }
+  Parcel { strokes: drawing.strokes, egg: try drawing.egg, ink, note: try Note.of(note) }
+}
+
+// The field has no `maxlength`, which would count an emoji twice and could cut one in half.
+fn room_left(note: Str) -> Text {
+  spare = most_note_characters - unicode.grapheme_count(note)
+  if spare < 0 {
+    return "{(-spare).with_noun("character", "characters")} too many"
+  }
+
+  if Note.of(note) is none { return "Too many accents" }
+  "{spare.with_noun("character", "characters")} left"
+}
+
+expect room_left("") == "140 characters left"
+expect room_left("🌱".repeat(139)) == "1 character left"
+expect room_left("🌱".repeat(142)) == "2 characters too many"
+expect room_left("e" + "\u{301}".repeat(7000)) == "Too many accents"
