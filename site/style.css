@@ -48,8 +48,61 @@ main > header p {
   font: 1.05rem/1.35 var(--font-heading);
 }
 
-.desk {
+/* A visiting egg's card goes above the sheet, so that it hides none of the plant. */
+.bench {
   grid-area: desk;
+  display: flex;
+  flex-direction: column;
+  gap: 0.6rem;
+}
+
+.visit {
+  display: flex;
+  flex-wrap: wrap;
+  align-items: center;
+  gap: 0.5rem 1.25rem;
+  padding: 0.6rem 0.7rem 0.6rem 1rem;
+  border-radius: 6px;
+  background: var(--tile);
+  box-shadow: 0 0 0 1px rgb(128 120 100 / 0.35);
+}
+
+.visit > div {
+  flex: 100 1 14rem;
+  min-width: 0;
+}
+
+.visit h2 {
+  display: flex;
+  align-items: center;
+  gap: 0.45rem;
+  margin: 0;
+  color: var(--primary-text);
+  font: italic 400 1rem/1.3 var(--font-heading);
+}
+
+/* A note of many lines scrolls, so that it can't crowd the egg out. */
+.note {
+  max-height: min(5.4em, 20svh);
+  margin: 0.15rem 0 0;
+  overflow: hidden auto;
+  overflow-wrap: anywhere;
+  font: 1.2rem/1.35 var(--font-heading);
+  white-space: pre-wrap;
+}
+
+.visit footer {
+  display: flex;
+  flex: auto;
+  gap: 0.4rem;
+}
+
+.visit button {
+  flex: auto;
+}
+
+.desk {
+  flex: 1;
   position: relative;
   overflow: hidden;
   border-radius: 6px;
@@ -71,6 +124,11 @@ main > header p {
 
 #sheet.tool-eraser {
   cursor: cell;
+}
+
+#sheet.visited {
+  cursor: default;
+  touch-action: auto;
 }
 
 /* Only the buttons catch the pointer, so that the paper between them can be drawn on. */
@@ -418,6 +476,23 @@ dialog.send {
 
   main > header p {
     font-size: 0.95rem;
+  }
+
+  /* The card takes the place of the page's introduction, and some of the sheet's. */
+  main:has(.visit) {
+    grid-template-rows: auto minmax(min(100svh - 8.5rem, 135vw + 8.5rem), auto) auto auto;
+  }
+
+  main:has(.visit) > header p {
+    display: none;
+  }
+
+  .desk {
+    min-height: 14rem;
+  }
+
+  .note {
+    font-size: 1.05rem;
   }
 
   .toolbar [aria-pressed="true"] span {

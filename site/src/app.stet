@@ -6,8 +6,10 @@ import ./press { PlateDialog }
 import ./sending { BrowserCopier, Copier, SendDialog }
 import ./sheet { Sheet }
 import ./shelf { Shelf }
+import ./studio
 import ./timeline { Timeline }
 import ./toolbar { Hint, Toolbar }
+import ./visiting { VisitCard }
 
 with Copier = BrowserCopier {}
 
@@ -20,11 +22,14 @@ view Page() {
       <p>"Whatever you draw is rolled up into an egg. Then it hatches, branch by branch."</p>
     </header>
     <Shelf/>
-    <section class="desk" aria-label="Your drawing">
-      <Sheet/>
-      <Toolbar/>
-      <Hint/>
-    </section>
+    <div class="bench">
+      if studio.visit is some(visit) { <VisitCard note={visit.note}/> }
+      <section class="desk" aria-label={if studio.is_visiting { "The visiting egg" } else { "Your drawing" }}>
+        <Sheet/>
+        <Toolbar/>
+        <Hint/>
+      </section>
+    </div>
     <Timeline/>
     if press.is_open { <PlateDialog/> }
     if sending.is_open { <SendDialog/> }

@@ -59,6 +59,7 @@ pub view Sheet() {
   <canvas
     id="sheet"
     class="tool-{studio.tool.name}"
+    class.visited={studio.is_visiting}
     role="img"
     aria-label="The sheet"
     on.mount={watch_size(element)}

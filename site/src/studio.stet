@@ -1,24 +1,36 @@
-// The page's state: the drawing, the plant that it makes, and how far that has unfolded.
+// The page's state: the drawing or a visiting egg, the plant that it makes, and how far that has
+// unfolded.
 import storage
 import extra/undo { History }
 import widgets/toasts
+import ./address
 import ./drawer { Drawer }
 import ./drawing { Drawing }
 import ./gesture { Gesture, Tool }
+import ./inks { Ink }
+import ./parcel { Parcel }
 import ./plant { Plant, Progress, grown }
 import ./playback { Playback }
 import ./point { Point }
 import ./specimens { Specimen }
 
 live saved = storage.slot("drawing", Specimen.fern.drawing(1), on.outside_change: forget_history())
-pub live drawing = @saved.value
+
+// A visit is never saved, and only covers the sheet. `link_text` is "" if the egg came in a file.
+pub data Visit { drawing: Drawing, ink: Ink, note: Text, link_text: Text }
+
+pub var visit: Visit? = none
+pub live is_visiting = @visit is not none
+
+// The drawing that's showing.
+pub live drawing = @visit?.drawing else @saved.value
 
 live drawer = storage.slot("drawer", Drawer {})
 pub live earlier_drawings = @drawer.value.drawings
 
 var history = History<Drawing>.new(max_steps: 100)
-pub live can_undo = @history.can_undo()
-pub live can_redo = @history.can_redo()
+pub live can_undo = not @is_visiting and @history.can_undo()
+pub live can_redo = not @is_visiting and @history.can_redo()
 
 // There's nothing to hatch until there's both an egg and a stroke.
 pub live plant = if @drawing.egg is some(egg) and not @drawing.strokes.is_empty() {
@@ -60,7 +72,26 @@ pub fn scrub_to(progress: Int) {
   @playback = Playback { progress: progress.clamp(0, grown) }
 }
 
+pub fn start_visit(parcel: Parcel, link_text: Str = "") {
+  cancel_gesture()
+  @visit = Visit { drawing: parcel.drawing(), ink: parcel.ink, note: parcel.note, link_text }
+  @playback = Playback { progress: 0 }
+  address.set_egg_text(link_text)
+}
+
+pub fn ink_visit(ink: Ink) {
+  if edit @visit is some(visit) { visit.ink = ink }
+}
+
+pub fn end_visit() {
+  if not @is_visiting { return }
+  @visit = none
+  show_drawing()
+  address.set_egg_text("")
+}
+
 pub fn pick_tool(tool: Tool) {
+  if @is_visiting { return }
   @tool = tool
   show_drawing()
 }
@@ -82,6 +113,7 @@ pub fn bring_back(earlier: Drawing) {
 }
 
 pub fn press(pointer: Int, point: Point) {
+  if @is_visiting { return }
   if @gesture is not none and pointer != @pointer { return }
   @has_interrupted = @playback != Playback {}
   show_drawing()
@@ -120,6 +152,7 @@ fn show_drawing() {
 }
 
 fn replace_drawing(other: Drawing) {
+  end_visit()
   replaced = copy @drawing
   @drawer.change(it => it.keep(replaced))
   change_drawing(other)
@@ -134,6 +167,7 @@ fn change_drawing(changed: Drawing) {
 
 // In the middle of a gesture, it's the gesture that's undone.
 pub fn undo() {
+  if @is_visiting { return }
   if @gesture is not none { return cancel_gesture() }
   show_drawing()
   var earlier = copy @drawing
@@ -141,6 +175,7 @@ pub fn undo() {
 }
 
 pub fn redo() {
+  if @is_visiting { return }
   show_drawing()
   var later = copy @drawing
   if @history.redo(edit later) { @saved.set(later) }
@@ -149,7 +184,7 @@ pub fn redo() {
 // Another tab has changed the drawing, and Undo would throw its work away.
 fn forget_history() {
   @history.clear()
-  @playback = Playback {}
+  if not @is_visiting { @playback = Playback {} }
 }
 
 task play {

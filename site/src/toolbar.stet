@@ -5,6 +5,7 @@ import ./looks
 import ./studio
 
 live hint = match studio.tool {
+  _ if studio.is_visiting => ""
   :egg => "Press at the base of your figure. Everything grows from there."
   :eraser => "Rub over a stroke to take it out."
   :knife if not studio.drawing.has_loop() =>
@@ -53,7 +54,8 @@ view ToolButton(tool: Tool, label: Str, shortcut: Str, children: view()) {
     aria-label={label}
     data-tip={label}
     data-tip-keys={shortcut}
-    aria-pressed={studio.tool == tool}
+    aria-pressed={studio.tool == tool and not studio.is_visiting}
+    disabled={studio.is_visiting}
     on.click={studio.pick_tool(tool)}
   >
     children()

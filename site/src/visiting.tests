@@ -1,0 +1,232 @@
+import json
+import test_tabs { BrowserTab, TestColor, css, open_blank_tab, open_tab, wait }
+import ./drawer { Drawer }
+import ./drawing { Drawing }
+import ./hands { census, color_of, draw, hint, is_bead, is_inked, open_drawing, open_still, stage }
+import ./inks { Ink }
+import ./parcel { Note }
+import ./sketches { at, full_sheet, lollipop, lollipop_parcel, through }
+
+with test_tabs
+
+const herbarium = TestColor { r: 246, g: 239, b: 221, a: 255 }
+const cyanotype = TestColor { r: 22, g: 62, b: 112, a: 255 }
+const foxfire = TestColor { r: 16, g: 19, b: 26, a: 255 }
+
+const leave = "Back to my drawing"
+const bad_link = "That link couldn't be opened. It's damaged, or it isn't an egg."
+
+// Drawings A to E are upright lines, from left to right.
+fn own(letter: Char) -> Drawing {
+  x = 50 * ("ABCDE".find(u8(letter)) else panic("there are five")) - 400
+  Drawing { strokes: [through([(x, 300), (x, 0)])], egg: at(x, 300) }
+}
+
+fn drawer_of(letters: Str) -> Text {
+  var drawings = List<Drawing>()
+  for letter in letters.chars { drawings.push(own(letter)) }
+  json.encode(Drawer { drawings })
+}
+
+// A is on the sheet, and the others are the last drawings.
+fn open_mine() -> BrowserTab {
+  tab = open_drawing(own('A'))
+  tab.store(:local, "drawer", drawer_of("BCDE"))
+  tab
+}
+
+fn all_saved(tab: BrowserTab) -> List<(Text, Text?)> {
+  tab.stored_keys(:local).sorted().map(key => (key, tab.stored(:local, key)))
+}
+
+fn link_to(parcel: Parcel) -> Text { "/#{parcel.text()}" }
+fn link() -> Text { link_to(lollipop_parcel()) }
+
+fn other_link(note: Note) -> Text {
+  link_to(Parcel {
+    strokes: [through([(300, 0), (300, 100)])],
+    egg: at(300, 0),
+    ink: :herbarium,
+    note,
+  })
+}
+
+fn paper(tab: BrowserTab) -> TestColor { color_of(tab, (480, 480)) }
+fn note(tab: BrowserTab) -> List<Text> { tab.texts(css(".note")) }
+fn is_closed(tab: BrowserTab) -> Bool { tab.value("Unfolding") == "0" and tab.is_enabled("Hatch") }
+
+fn shows_a(tab: BrowserTab) -> Bool {
+  not tab.is_visible(leave)
+    and stage(tab) == "As drawn"
+    and paper(tab) == herbarium
+    and is_inked(tab, (-400, 150))
+}
+
+test "a link shows a closed egg in the sender's ink with its note, and waits to be hatched" {
+  set_time_limit(120s)
+  tab = open_tab(link(), browser: "friend")
+  tab.set_frame_rate(10)
+  expect note(tab) == ["Für Zoë 🌱 <b>50% & #1</b>"] and tab.count(css("b")) == 0
+  expect paper(tab) == foxfire and tab.attribute("Foxfire", "aria-pressed") == "true"
+  wait(10s)
+  expect is_closed(tab) and stage(tab) == "In the egg"
+  tab.click("Hatch")
+  wait(10s)
+  expect stage(tab) == "As drawn"
+  expect census(tab) == ["4 strokes in 2 generations, with 1 loop opened"]
+  tab.click("Herbarium")
+  expect is_bead(tab, (60, -60)) and not is_bead(tab, (0, -120))
+  expect is_inked(tab, (60, 150)) and is_inked(tab, (200, 300))
+}
+
+test "five visits and another ink leave my sheet, my last drawings and my ink as they were" {
+  set_time_limit(120s)
+  tab = open_mine()
+  before = all_saved(tab)
+  for address in [other_link("1"), other_link("2"), other_link("3"), other_link("4"), link()] {
+    tab.visit(address)
+    expect is_closed(tab)
+    tab.press("h")
+    tab.type("Unfolding", "100000")
+  }
+
+  tab.click("Cyanotype")
+  expect paper(tab) == cyanotype
+  tab.close()
+  again = open_still()
+  expect shows_a(again) and all_saved(again) == before
+}
+
+test "in a visit the tools, Undo, Redo and their keys are off, and afterward they're as they were" {
+  set_time_limit(120s)
+  tab = open_mine()
+  draw(tab, [(-400, 100), (-200, 100)])
+  draw(tab, [(-400, 200), (-200, 200)])
+  tab.click("Undo")
+  before = all_saved(tab)
+  tab.visit(link())
+  expect ["Pen", "Egg", "Eraser", "Knife", "Undo", "Redo"].all(it => tab.is_disabled(it))
+  for key in ["p", "e", "ctrl+z", "ctrl+shift+z", "k", "g", "escape"] {
+    tab.press(key)
+    draw(tab, [(-450, 150), (450, 150)])
+    expect is_closed(tab) and all_saved(tab) == before
+  }
+
+  tab.click(leave)
+  expect shows_a(tab) and is_inked(tab, (-250, 100))
+  expect tab.attribute("Pen", "aria-pressed") == "true" and tab.is_enabled("Redo")
+  tab.click("Undo")
+  expect shows_a(tab) and not is_inked(tab, (-250, 100))
+}
+
+test "a visit drops the stroke in hand, and shows no tool's hint" {
+  tab = open_mine()
+  before = all_saved(tab)
+  tab.click("Eraser")
+  hands.start_drawing(tab, [(-450, 150), (450, 150)])
+  expect hint(tab) != ""
+  tab.visit(link())
+  tab.pointer_up()
+  expect is_closed(tab) and hint(tab) == "" and all_saved(tab) == before
+}
+
+test "Color by generation works in a visit, and doesn't save the visit's ink" {
+  tab = open_mine()
+  tab.visit(link())
+  tab.type("Unfolding", "100000")
+  tab.click("Color by generation")
+  expect color_of(tab, (30, 175)) == TestColor { r: 226, g: 146, b: 48, a: 255 }
+  tab.click(leave)
+  expect shows_a(tab) and tab.is_checked("Color by generation")
+}
+
+test "a reload or the same link closes the egg again, and another link replaces it" {
+  tab = open_mine()
+  tab.visit(link())
+  tab.type("Unfolding", "100000")
+  tab.click("Cyanotype")
+  if each(true, false) { tab.reload() } else { tab.visit(link()) }
+  expect is_closed(tab) and paper(tab) == foxfire
+  tab.click("Hatch")
+  tab.visit(other_link(""))
+  wait(1s)
+  expect is_closed(tab) and paper(tab) == herbarium and note(tab) == []
+}
+
+test "another tab's stroke and ink don't disturb a visit, and are there after it" {
+  set_time_limit(120s)
+  tab = open_mine()
+  tab.visit(link())
+  tab.type("Unfolding", "50000")
+  spots = List.filled_by(25, i => (0, 35 * i - 420))
+  seen = spots.map(spot => color_of(tab, spot))
+  other = open_still()
+  draw(other, [(-400, 100), (-200, 100)])
+  other.click("Cyanotype")
+  wait(500ms)
+  expect tab.value("Unfolding") == "50000" and spots.map(spot => color_of(tab, spot)) == seen
+  tab.click(leave)
+  expect paper(tab) == cyanotype
+  tab.click("Herbarium")
+  expect shows_a(tab) and is_inked(tab, (-250, 100))
+}
+
+test "however a visit ends, a reload doesn't bring it back, but its link does" {
+  set_time_limit(120s)
+  tab = open_mine()
+  tab.visit(link())
+  way = each(leave, "Draw your own", "Vine", "Bring back drawing 2", "the browser's Back")
+  if way == "the browser's Back" { tab.back() } else { tab.click(way) }
+  expect not tab.is_visible(leave) and paper(tab) == herbarium and tab.address() == "/"
+  tab.reload()
+  expect not tab.is_visible(leave)
+  tab.visit(link())
+  expect tab.is_visible(leave) and is_closed(tab)
+}
+
+test "a button that replaces the sheet acts on my drawing, and not on the visitor" {
+  set_time_limit(120s)
+  tab = open_mine()
+  tab.visit(link())
+  (button, last) =
+    each(("Draw your own", "ABCD"), ("Vine", "ABCD"), ("Bring back drawing 2", "ACBD"))
+  tab.click(button)
+  expect tab.stored(:local, "drawer") == drawer_of(last) and not shows_a(tab)
+  tab.click("Undo")
+  expect shows_a(tab)
+}
+
+test "a damaged link is refused, and my own drawing stays, in this tab or a new one" {
+  set_time_limit(120s)
+  tab = open_mine()
+  before = all_saved(tab)
+  good = link()
+  links = [
+    good[..good.size - 1],
+    good[..good.size / 2],
+    "/#f{good[3..]}",
+    "{good[..200]}%{good[201..]}",
+    "{good[..200]} {good[201..]}",
+    "{good[..200]}é{good[201..]}",
+    "/#hello",
+  ]
+
+  is_new_tab = each(false, true)
+  for damaged in links {
+    shown = if is_new_tab { open_blank_tab() } else { tab }
+    shown.set_reduced_motion(true)
+    shown.visit(damaged)
+    expect shown.is_visible(bad_link) and shows_a(shown) and all_saved(shown) == before
+    if is_new_tab { shown.close() } else { shown.click("Dismiss") }
+  }
+}
+
+test "a damaged link leaves a visit as it was, and a reload still shows that egg" {
+  tab = open_mine()
+  tab.visit(link())
+  tab.type("Unfolding", "50000")
+  tab.visit(other_link("") + "0")
+  expect tab.is_visible(bad_link) and tab.value("Unfolding") == "50000" and paper(tab) == foxfire
+  tab.reload()
+  expect is_closed(tab) and paper(tab) == foxfire
+}
