@@ -13,13 +13,26 @@ const preview_width = 600.0
 
 pub var is_open = false
 var count: StageCount = 6
-var chosen_title = ""
+var own_title = ""
+var visit_title = ""
 
-live latin_name = studio.plant.map(plant => Census.of(plant).latin_name()) else ""
+live chosen_title = if studio.is_visiting { @visit_title } else { @own_title }
+live latin_name = studio.known_plant.map(plant => Census.of(plant).latin_name()) else ""
 live title = if @chosen_title.is_blank() { @latin_name } else { @chosen_title.trim() }
 
+fn choose_title(title: Str) {
+  if studio.is_visiting { @visit_title = title } else { @own_title = title }
+}
+
+// Each visit begins as a surprise.
+task forget_visit_title {
+  run while studio.is_surprise
+
+  @visit_title = ""
+}
+
 fn paint(canvas: HTMLCanvasElement, width: F64) {
-  if studio.plant is some(plant) {
+  if studio.known_plant is some(plant) {
     paint_plate(canvas, width, plant, @count, @title, looks.palette)
   }
 }
@@ -51,9 +64,9 @@ view Preview() {
 }
 
 pub view PlateDialog() {
-  // Another tab can take the plant away while this is open.
+  // Another tab can take the plant away while this is open, and so can a visit.
   task close_if_empty {
-    run while studio.plant is none
+    run while studio.known_plant is none
 
     @is_open = false
   }
@@ -72,7 +85,13 @@ pub view PlateDialog() {
     </div>
     <form on.submit={save()}>
       <label class="title">
-        "Title" <input maxlength="60" placeholder={@latin_name} value={edit @chosen_title}/>
+        "Title"
+        <input
+          maxlength="60"
+          placeholder={@latin_name}
+          value={@chosen_title}
+          on.input={choose_title(value)}
+        />
       </label>
       <div class="segmented" role="group" aria-label="Stages">
         <span aria-hidden="true">"Stages"</span>

@@ -39,9 +39,9 @@ pub view SendDialog() {
 
   live text = parcel_of(studio.drawing, looks.ink, @note)?.text()
 
-  // Another tab can take the plant away while this is open.
+  // Another tab can take the plant away while this is open, and so can a visit.
   task close_if_empty {
-    run while studio.plant is none
+    run while studio.known_plant is none
 
     @is_open = false
   }

@@ -29,8 +29,10 @@ pub view Shelf() {
     if not studio.earlier_drawings.is_empty() { <EarlierDrawings/> }
     <Inks/>
     <Family/>
-    <div class="post"><SendButton/></div>
-    <PlateButton/>
+    <div class="post">
+      if not studio.is_surprise { <SendButton/> }
+    </div>
+    if not studio.is_surprise { <PlateButton/> }
   </aside>
 }
 
@@ -80,12 +82,16 @@ view Inks() {
 }
 
 view Family() {
-  live census = studio.plant.map(Census.of)
+  live census = studio.known_plant.map(Census.of)
 
   <section class="family" aria-labelledby="family">
     <h2 id="family">"What grows from what"</h2>
     <p class="census">
-      {@census?.summary() else "It's worked out once there are strokes and an egg."}
+      if studio.is_surprise {
+        "You'll see once it has hatched."
+      } else {
+        {@census?.summary() else "It's worked out once there are strokes and an egg."}
+      }
     </p>
     <div class="row">
       <label>

@@ -17,7 +17,7 @@ import ./specimens { Specimen }
 live saved = storage.slot("drawing", Specimen.fern.drawing(1), on.outside_change: forget_history())
 
 // A visit is never saved, and only covers the sheet. `link_text` is "" if the egg came in a file.
-pub data Visit { drawing: Drawing, ink: Ink, note: Text, link_text: Text }
+pub data Visit { drawing: Drawing, ink: Ink, note: Text, link_text: Text, is_surprise: Bool = true }
 
 pub var visit: Visit? = none
 pub live is_visiting = @visit is not none
@@ -38,6 +38,10 @@ pub live plant = if @drawing.egg is some(egg) and not @drawing.strokes.is_empty(
 } else {
   none
 }
+
+// A visiting egg isn't counted, pictured or sent on until it has first unfolded.
+pub live is_surprise = @visit?.is_surprise else false
+pub live known_plant = if @is_surprise { none } else { @plant }
 
 pub var playback = opening_playback()
 pub live frame = @plant.map(plant => plant.frame(@playback.progress))
@@ -70,6 +74,11 @@ pub fn scrub_to(progress: Int) {
   if @plant is none { return }
   cancel_gesture()
   @playback = Playback { progress: progress.clamp(0, grown) }
+  reveal_if_grown()
+}
+
+fn reveal_if_grown() {
+  if @playback.progress == grown and edit @visit is some(visit) { visit.is_surprise = false }
 }
 
 pub fn start_visit(parcel: Parcel, link_text: Str = "") {
@@ -196,6 +205,7 @@ task play {
 
     // A hidden tab gets no frames, so a long gap counts as a short one.
     @playback.advance(min(now - last_frame, 100.0), @plant?.schedule.duration else 0)
+    reveal_if_grown()
     last_frame = now
   }
 }

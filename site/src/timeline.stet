@@ -10,6 +10,8 @@ live stage = if studio.plant is some(plant) and studio.frame is some(frame) {
     "As drawn"
   } else if @progress <= hatched {
     "In the egg"
+  } else if studio.is_surprise {
+    "Unfurling"
   } else {
     "{plant.stirring_count(frame)} of {plant.skeleton.limbs.size} unfurling"
   }

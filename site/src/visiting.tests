@@ -14,6 +14,8 @@ const cyanotype = TestColor { r: 22, g: 62, b: 112, a: 255 }
 const foxfire = TestColor { r: 16, g: 19, b: 26, a: 255 }
 
 const leave = "Back to my drawing"
+const send = "Send this egg"
+const make_plate = "Make a botanical plate"
 const bad_link = "That link couldn't be opened. It's damaged, or it isn't an egg."
 
 // Drawings A to E are upright lines, from left to right.
@@ -69,7 +71,7 @@ test "a link shows a closed egg in the sender's ink with its note, and waits to 
   expect note(tab) == ["Für Zoë 🌱 <b>50% & #1</b>"] and tab.count(css("b")) == 0
   expect paper(tab) == foxfire and tab.attribute("Foxfire", "aria-pressed") == "true"
   wait(10s)
-  expect is_closed(tab) and stage(tab) == "In the egg"
+  expect is_closed(tab) and stage(tab) == "In the egg" and giveaways(tab) == [false; 5]
   tab.click("Hatch")
   wait(10s)
   expect stage(tab) == "As drawn"
@@ -77,6 +79,84 @@ test "a link shows a closed egg in the sender's ink with its note, and waits to 
   tab.click("Herbarium")
   expect is_bead(tab, (60, -60)) and not is_bead(tab, (0, -120))
   expect is_inked(tab, (60, 150)) and is_inked(tab, (200, 300))
+}
+
+// All that would give a visiting egg away.
+fn giveaways(tab: BrowserTab) -> List<Bool> {
+  [
+    census(tab) != ["You'll see once it has hatched."],
+    tab.count(css(".key li")) > 0,
+    tab.count(css("#plate-preview")) > 0,
+    tab.is_visible(make_plate),
+    tab.is_visible(send),
+  ]
+}
+
+test "nothing is given away until the unfolding first reaches its end, and then it all stays" {
+  set_time_limit(120s)
+  tab = open_mine()
+  tab.click("Color by generation")
+  tab.visit(link())
+  expect giveaways(tab) == [false; 5]
+  tab.type("Unfolding", "99750")
+  expect giveaways(tab) == [false; 5] and stage(tab) == "Unfurling"
+  expect tab.attribute("Unfolding", "aria-valuetext") == "Unfurling"
+  if each(true, false) { tab.type("Unfolding", "100000") } else { tab.click("Go on") }
+  wait(1s)
+  tab.type("Unfolding", "50000")
+  expect giveaways(tab) == [true; 5] and stage(tab).ends_with(" of 4 unfurling")
+  tab.visit(other_link(""))
+  expect giveaways(tab) == [false; 5]
+}
+
+test "another tab's stroke doesn't spoil the surprise" {
+  tab = open_mine()
+  tab.visit(link())
+  draw(open_still(), [(-400, 100), (-200, 100)])
+  wait(500ms)
+  expect is_closed(tab) and giveaways(tab) == [false; 5]
+}
+
+test "once it has hatched, it's the visiting egg that's sent on, in the ink that's showing" {
+  tab = open_mine()
+  tab.visit(link())
+  tab.type("Unfolding", "100000")
+  tab.click("Cyanotype")
+  tab.click(send)
+  tab.click("Copy link")
+  wait(100ms)
+  (_, text) = (tab.copied() else "").cut('#')
+  expect text == Parcel { ..lollipop_parcel(), ink: :cyanotype, note: "" }.text()
+}
+
+fn plate_name(tab: BrowserTab) -> Text { tab.name_of(css("#plate")) }
+
+test "a visiting egg's plate has its own name, and my title waits for my drawing" {
+  set_time_limit(120s)
+  tab = open_mine()
+  tab.click(make_plate)
+  tab.type("Title", "Mine")
+  for (address, name) in [(link(), "Annularia furcata"), (other_link(""), "Virgula simplex")] {
+    tab.visit(address)
+    expect not tab.is_visible("Save as PNG")
+    tab.type("Unfolding", "100000")
+    tab.click(make_plate)
+    expect plate_name(tab) == "{name}, in 6 stages"
+    tab.type("Title", "Theirs")
+    expect plate_name(tab) == "Theirs, in 6 stages"
+  }
+
+  tab.click("Close")
+  tab.click(leave)
+  tab.click(make_plate)
+  expect plate_name(tab) == "Mine, in 6 stages"
+}
+
+test "a visit closes the dialog that was sending my own egg" {
+  tab = open_mine()
+  tab.click(send)
+  tab.visit(link())
+  expect not tab.is_visible("Copy link") and is_closed(tab)
 }
 
 test "five visits and another ink leave my sheet, my last drawings and my ink as they were" {
