@@ -92,6 +92,11 @@ pub fn ink_visit(ink: Ink) {
   if edit @visit is some(visit) { visit.ink = ink }
 }
 
+pub fn keep_visitor() {
+  kept = copy @drawing
+  replace_drawing(kept)
+}
+
 pub fn end_visit() {
   if not @is_visiting { return }
   @visit = none

@@ -37,6 +37,9 @@ pub view VisitCard(note: Str) {
     </div>
     <footer>
       <button on.click={studio.end_visit()}>"Back to my drawing"</button>
+      <button data-tip="Put it on my sheet" on.click={studio.keep_visitor()}>
+        <Icon name={icons.flower}/>"Keep it"
+      </button>
     </footer>
   </section>
 }

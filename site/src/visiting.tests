@@ -255,7 +255,14 @@ test "however a visit ends, a reload doesn't bring it back, but its link does" {
   set_time_limit(120s)
   tab = open_mine()
   tab.visit(link())
-  way = each(leave, "Draw your own", "Vine", "Bring back drawing 2", "the browser's Back")
+  way = each(
+    leave,
+    "Keep it",
+    "Draw your own",
+    "Vine",
+    "Bring back drawing 2",
+    "the browser's Back",
+  )
   if way == "the browser's Back" { tab.back() } else { tab.click(way) }
   expect not tab.is_visible(leave) and paper(tab) == herbarium and tab.address() == "/"
   tab.reload()
@@ -274,6 +281,57 @@ test "a button that replaces the sheet acts on my drawing, and not on the visito
   expect tab.stored(:local, "drawer") == drawer_of(last) and not shows_a(tab)
   tab.click("Undo")
   expect shows_a(tab)
+}
+
+test "Keep it puts the egg on my sheet, open and in my ink, as one step of Undo" {
+  set_time_limit(120s)
+  tab = open_mine()
+  tab.visit(link())
+  tab.click("Keep it")
+  expect stage(tab) == "As drawn" and paper(tab) == herbarium and is_bead(tab, (60, -60))
+  expect tab.stored(:local, "drawer") == drawer_of("ABCD")
+  tab.click("Undo")
+  expect shows_a(tab) and tab.is_disabled("Undo")
+  tab.click("Redo")
+  expect is_bead(tab, (60, -60))
+  tab.reload()
+  expect not tab.is_visible(leave) and note(tab) == [] and is_bead(tab, (60, -60))
+  expect tab.stored(:local, "drawing") == json.encode(lollipop())
+  expect all_saved(tab).map(it => it.0) == ["drawer", "drawing"]
+}
+
+test "Keep it saves my sheet as it now stands, with another tab's stroke" {
+  tab = open_mine()
+  tab.visit(link())
+  draw(open_still(), [(-400, 100), (-200, 100)])
+  wait(500ms)
+  tab.click("Keep it")
+  tab.click("Bring back drawing 1")
+  expect shows_a(tab) and is_inked(tab, (-250, 100))
+}
+
+test "a specimen that's sent and kept is the friend's own, and goes to their last drawings" {
+  set_time_limit(120s)
+  tab = open_still()
+  tab.click("Fern")
+  fern = json.decode<Drawing>(tab.stored(:local, "drawing") else panic("nothing was saved"))
+  tab.click(send)
+  tab.click("Copy link")
+  wait(100ms)
+  friend = open_tab("/#{(tab.copied() else "").cut('#').1 else ""}", browser: "friend")
+  friend.click("Keep it")
+  friend.click("Vine")
+  kept = Drawer { drawings: [Drawing { ..fern, is_specimen: false }] }
+  expect fern.is_specimen and friend.stored(:local, "drawer") == json.encode(kept)
+}
+
+test "a full sheet's link opens with every point where it was" {
+  set_time_limit(120s)
+  Drawing { strokes, egg: some(egg), .. } = full_sheet() else panic("it has an egg")
+  tab = open_tab(link_to(Parcel { strokes, egg, ink: :herbarium }))
+  expect is_closed(tab)
+  tab.click("Keep it")
+  expect tab.stored(:local, "drawing") == json.encode(full_sheet())
 }
 
 test "a damaged link is refused, and my own drawing stays, in this tab or a new one" {
