@@ -14,6 +14,24 @@ body {
   background: var(--backdrop);
 }
 
+/* The whole page takes a dropped egg, and the sheet lights up for it. */
+.drop-zone {
+  min-height: 100dvh;
+}
+
+.dropping .desk::after {
+  content: "Drop the egg to open it";
+  position: absolute;
+  inset: 0;
+  display: grid;
+  place-items: center;
+  border: 2px dashed var(--primary-text);
+  border-radius: inherit;
+  background: color-mix(in srgb, var(--tile) 88%, transparent);
+  color: var(--primary-text);
+  font: italic 1.6rem var(--font-heading);
+}
+
 /* The sheet takes all the room that the side column and the timeline leave. */
 main {
   display: grid;

@@ -1,3 +1,4 @@
+import uploads
 import widgets/shortcuts
 import widgets/toasts
 import widgets/tooltips
@@ -16,7 +17,16 @@ with Copier = BrowserCopier {}
 view Page() {
   var listener = shortcuts.Listener()
 
-  <main on.keydown={if @listener.press(event, commands) is some(order) { run(order) }}>
+  <uploads.DropZone
+    on.files={visiting.open_file(value)}
+    on.keydown={if @listener.press(event, commands) is some(order) { run(order) }}
+  >
+    <Layout/>
+  </uploads.DropZone>
+}
+
+view Layout() {
+  <main>
     <header>
       <h1>"Drawings that " <em>"uncurl"</em></h1>
       <p>"Whatever you draw is rolled up into an egg. Then it hatches, branch by branch."</p>

@@ -9,6 +9,7 @@ import ./press { PlateButton }
 import ./sending { SendButton }
 import ./specimens { Specimen }
 import ./studio
+import ./visiting { OpenButton }
 
 pub view Shelf() {
   <aside class="shelf">
@@ -31,6 +32,7 @@ pub view Shelf() {
     <Family/>
     <div class="post">
       if not studio.is_surprise { <SendButton/> }
+      <OpenButton/>
     </div>
     if not studio.is_surprise { <PlateButton/> }
   </aside>

@@ -1,8 +1,10 @@
 // How an egg comes to visit, and the card that comes with it.
+import browser
 import icons { Icon }
+import uploads
 import widgets/toasts
 import ./address
-import ./parcel { Parcel }
+import ./parcel { Parcel, most_text_bytes }
 import ./studio
 
 // A link that's opened in this tab is a popstate, even if it's the one that's showing. The page's
@@ -21,6 +23,15 @@ fn open_link(text: Str) {
   refuse("link")
 }
 
+pub action open_file(files: List<File>) {
+  restart if running
+
+  file = files.first() else return
+  if Files.size(file) > most_text_bytes { return refuse("file") }
+  text = await Files.read_bytes(file) else return refuse("file")
+  studio.start_visit(Parcel.read(text) else return refuse("file"))
+}
+
 fn refuse(source: Str) {
   toasts.show(
     "That {source} couldn't be opened. It's damaged, or it isn't an egg.",
@@ -29,7 +40,21 @@ fn refuse(source: Str) {
   )
 }
 
+pub view OpenButton() {
+  <uploads.FileButton multiple={false} on.files={open_file(value)}>
+    <Icon name={icons.folder_open}/>"Open an egg"
+  </uploads.FileButton>
+}
+
 pub view VisitCard(note: Str) {
+  // On a phone, the button that opens a file is a long way below the sheet.
+  task come_into_view {
+    run while studio.is_surprise
+
+    await next_draw()
+    window.scroll_to(0, 0)
+  }
+
   <section class="visit" aria-labelledby="visit">
     <div>
       <h2 id="visit"><Icon name={icons.mail_open}/>"Someone has sent you an egg"</h2>

@@ -1,10 +1,12 @@
 import json
+import leb128
 import test_tabs { BrowserTab, TestColor, css, open_blank_tab, open_tab, wait }
 import ./drawer { Drawer }
 import ./drawing { Drawing }
 import ./hands { census, color_of, draw, hint, is_bead, is_inked, open_drawing, open_still, stage }
 import ./inks { Ink }
 import ./parcel { Note }
+import ./seal { sealed }
 import ./sketches { at, full_sheet, lollipop, lollipop_parcel, through }
 
 with test_tabs
@@ -16,6 +18,7 @@ const foxfire = TestColor { r: 16, g: 19, b: 26, a: 255 }
 const leave = "Back to my drawing"
 const send = "Send this egg"
 const make_plate = "Make a botanical plate"
+const bad_file = "That file couldn't be opened. It's damaged, or it isn't an egg."
 const bad_link = "That link couldn't be opened. It's damaged, or it isn't an egg."
 
 // Drawings A to E are upright lines, from left to right.
@@ -367,4 +370,107 @@ test "a damaged link leaves a visit as it was, and a reload still shows that egg
   expect tab.is_visible(bad_link) and tab.value("Unfolding") == "50000" and paper(tab) == foxfire
   tab.reload()
   expect is_closed(tab) and paper(tab) == foxfire
+}
+
+fn choose(tab: BrowserTab, contents: [u8]) {
+  tab.add_file("chosen.egg", "", contents)
+  tab.type(css("input[type=file]"), "chosen.egg")
+  wait(200ms)
+}
+
+test "a saved file opens as its link does, whether it's chosen or dropped anywhere" {
+  set_time_limit(120s)
+  sender = open_drawing(lollipop())
+  sender.click("Foxfire")
+  sender.click(send)
+  sender.paste("A note, if you like", lollipop_parcel().note)
+  sender.click("Save as file")
+  wait(100ms)
+  file = sender.downloads()[0]
+  tab = open_tab("/", browser: "friend")
+  tab.add_file(file.name, "", file.body)
+  for target in [none, some(css("#sheet")), some(css("h1")), some("Unfolding")] {
+    if target is some(spot) { tab.drop_files(spot, [file.name]) } else { choose(tab, file.body) }
+    wait(1s)
+    expect is_closed(tab) and paper(tab) == foxfire and note(tab) == [lollipop_parcel().note]
+    expect giveaways(tab) == [false; 5]
+    tab.type("Unfolding", "100000")
+    expect census(tab) == ["4 strokes in 2 generations, with 1 loop opened"]
+  }
+
+  expect all_saved(tab) == []
+}
+
+test "a file's visit ignores the pointer and the keys, and leaves Undo as it was" {
+  tab = open_mine()
+  draw(tab, [(-400, 100), (-200, 100)])
+  choose(tab, lollipop_parcel().text())
+  draw(tab, [(-450, 150), (450, 150)])
+  tab.press("e")
+  draw(tab, [(-450, 150), (450, 150)])
+  tab.press("ctrl+z")
+  expect is_closed(tab) and paper(tab) == foxfire
+  tab.click(leave)
+  expect shows_a(tab) and is_inked(tab, (-250, 100))
+  tab.click("Undo")
+  expect shows_a(tab) and not is_inked(tab, (-250, 100))
+}
+
+test "a file replaces a link's egg, and a reload brings back neither" {
+  tab = open_mine()
+  tab.visit(other_link("First"))
+  choose(tab, lollipop_parcel().text())
+  expect note(tab) == [lollipop_parcel().note] and tab.address() == "/"
+  tab.reload()
+  expect shows_a(tab)
+}
+
+// A well-formed egg of this many dots.
+fn dots(count: u64) -> Text {
+  var contents: List<u8> = [0, 0, 1, 1]
+  leb128.put(edit contents, count)
+  for _ in 0..count { contents.extend([0, 1, 1, 1]) }
+  sealed(contents)
+}
+
+test "an empty file, a plate, too many strokes or a huge file is refused, and what's showing stays" {
+  set_time_limit(120s)
+  tab = open_mine()
+  tab.click(make_plate)
+  tab.click("Save as PNG")
+  wait(1s)
+  tab.click("Close")
+  (plate, good) = (tab.downloads()[0].body, lollipop_parcel().text().into_bytes())
+  before = all_saved(tab)
+  is_visiting = each(false, true)
+  if is_visiting {
+    choose(tab, dots(500))
+    tab.type("Unfolding", "250")
+  }
+
+  for contents in [
+    List<u8>(),
+    plate,
+    dots(501).into_bytes(),
+    good[..good.size - 1],
+    List.filled(3_000_000, u8('e')),
+  ] {
+    choose(tab, contents)
+    expect tab.is_visible(bad_file) and all_saved(tab) == before
+    expect if is_visiting { tab.value("Unfolding") == "250" } else { shows_a(tab) }
+    tab.click("Dismiss")
+  }
+}
+
+test "on a phone, a chosen egg comes into view, with the longest note and all of its buttons" {
+  set_time_limit(120s)
+  tab = open_mine()
+  tab.resize(360, 640)
+  tab.focus("Open an egg")
+  choose(tab, Parcel { ..lollipop_parcel(), note: each("WW", "芽芽", "a\n").repeat(70) }.text())
+  expect not tab.overflows_horizontally(css("html"))
+  for target in [css(".note"), "Keep it", leave, css("#sheet"), "Hatch", "Unfolding"] {
+    box = tab.bounding_box(target)
+    expect box.y >= 0.0 and box.x + box.width <= 360.0 and box.y + box.height <= 640.0
+  }
 }
