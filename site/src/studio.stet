@@ -81,7 +81,7 @@ fn reveal_if_grown() {
   if @playback.progress == grown and edit @visit is some(visit) { visit.is_surprise = false }
 }
 
-pub fn start_visit(parcel: Parcel, link_text: Str = "") {
+pub fn start_visit(parcel: Parcel, link_text: Str) {
   cancel_gesture()
   @visit = Visit { drawing: parcel.drawing(), ink: parcel.ink, note: parcel.note, link_text }
   @playback = Playback { progress: 0 }

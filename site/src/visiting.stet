@@ -18,7 +18,7 @@ task follow_links {
 
 fn open_link(text: Str) {
   if text.is_empty() { return studio.end_visit() }
-  if Parcel.read(text) is some(parcel) { return studio.start_visit(parcel, link_text: text) }
+  if Parcel.read(text) is some(parcel) { return welcome(parcel, link_text: text) }
   address.set_egg_text(studio.visit?.link_text else "")
   refuse("link")
 }
@@ -29,7 +29,14 @@ pub action open_file(files: List<File>) {
   file = files.first() else return
   if Files.size(file) > most_text_bytes { return refuse("file") }
   text = await Files.read_bytes(file) else return refuse("file")
-  studio.start_visit(Parcel.read(text) else return refuse("file"))
+  welcome(Parcel.read(text) else return refuse("file"))
+}
+
+fn welcome(parcel: Parcel, link_text: Str = "") {
+  studio.start_visit(parcel, link_text)
+
+  // On a phone, the button that opens a file is a long way below the sheet.
+  window.scroll_to(0, 0)
 }
 
 fn refuse(source: Str) {
@@ -47,14 +54,6 @@ pub view OpenButton() {
 }
 
 pub view VisitCard(note: Str) {
-  // On a phone, the button that opens a file is a long way below the sheet.
-  task come_into_view {
-    run while studio.is_surprise
-
-    await next_draw()
-    window.scroll_to(0, 0)
-  }
-
   <section class="visit" aria-labelledby="visit">
     <div>
       <h2 id="visit"><Icon name={icons.mail_open}/>"Someone has sent you an egg"</h2>

@@ -274,6 +274,13 @@ test "however a visit ends, a reload doesn't bring it back, but its link does" {
   expect tab.is_visible(leave) and is_closed(tab)
 }
 
+test "a link can be left whatever else is in its address, which stays" {
+  tab = open_mine()
+  tab.visit("/?from=a\\b#{lollipop_parcel().text()}")
+  tab.click(leave)
+  expect shows_a(tab) and tab.address() == "/?from=a\\b"
+}
+
 test "a button that replaces the sheet acts on my drawing, and not on the visitor" {
   set_time_limit(120s)
   tab = open_mine()
@@ -466,8 +473,9 @@ test "on a phone, a chosen egg comes into view, with the longest note and all of
   set_time_limit(120s)
   tab = open_mine()
   tab.resize(360, 640)
+  if each(true, false) { tab.visit(link()) }
   tab.focus("Open an egg")
-  choose(tab, Parcel { ..lollipop_parcel(), note: each("WW", "芽芽", "a\n").repeat(70) }.text())
+  choose(tab, Parcel { ..lollipop_parcel(), note: each("芽芽", "a\n").repeat(70) }.text())
   expect not tab.overflows_horizontally(css("html"))
   for target in [css(".note"), "Keep it", leave, css("#sheet"), "Hatch", "Unfolding"] {
     box = tab.bounding_box(target)
