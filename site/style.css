@@ -101,7 +101,7 @@ main > header p {
 
 /* A note of many lines scrolls, so that it can't crowd the egg out. */
 .note {
-  max-height: min(5.4em, 20svh);
+  max-height: min(11em, 22svh);
   margin: 0.15rem 0 0;
   overflow: hidden auto;
   overflow-wrap: anywhere;
@@ -117,6 +117,8 @@ main > header p {
 
 .visit button {
   flex: auto;
+  min-height: 2.5rem;
+  background: var(--backdrop);
 }
 
 .desk {
@@ -315,8 +317,15 @@ main > header p {
   flex: 1;
   min-height: 2.5rem;
   padding-inline: 0.4rem;
+  background: var(--tile);
+  box-shadow: 0 0 0 1px rgb(128 120 100 / 0.35);
   font-size: 0.9rem;
   white-space: nowrap;
+}
+
+.post > button:enabled:hover,
+.visit button:hover {
+  background: var(--card);
 }
 
 .plate-button {
@@ -461,8 +470,17 @@ dialog.send {
       font-size: 1.6rem;
     }
 
-    main > header p {
+    main > header p,
+    .visit:has(.note) h2 {
       display: none;
+    }
+
+    .visit > div {
+      flex-basis: 8rem;
+    }
+
+    .note {
+      font-size: 0.95rem;
     }
   }
 }
