@@ -13,5 +13,9 @@ pub fn egg_text() -> Text { window.location.href.cut('#').1 else "" }
 // that the page can be at, such as one with a doubled slash.
 pub fn set_egg_text(text: Str) {
   if text == egg_text() { return }
-  window.history.replace_state(none, "", if text.is_empty() { plain() } else { link_start() + text })
+  window.history.replace_state(
+    none,
+    "",
+    if text.is_empty() { plain() } else { link_start() + text },
+  )
 }

@@ -12,6 +12,9 @@ import ./timeline { Timeline }
 import ./toolbar { Hint, Toolbar }
 import ./visiting { VisitCard }
 
+// An egg goes nowhere but to the clipboard or a file.
+claim never uses network
+
 with Copier = BrowserCopier {}
 
 view Page() {
@@ -34,7 +37,10 @@ view Layout() {
     <Shelf/>
     <div class="bench">
       if studio.visit is some(visit) { <VisitCard note={visit.note}/> }
-      <section class="desk" aria-label={if studio.is_visiting { "The visiting egg" } else { "Your drawing" }}>
+      <section
+        class="desk"
+        aria-label={if studio.is_visiting { "The visiting egg" } else { "Your drawing" }}
+      >
         <Sheet/>
         <Toolbar/>
         <Hint/>

@@ -10,6 +10,9 @@ import ./studio
 // A link that's opened in this tab is a popstate, even if it's the one that's showing. The page's
 // own changes to the address aren't.
 task follow_links {
+  // Opening an egg saves nothing, so no tab's sheet, last drawings or ink can change.
+  claim never uses Storage.set
+
   loop {
     open_link(address.egg_text())
     await Window.wait_for(["popstate"])
@@ -25,6 +28,8 @@ fn open_link(text: Str) {
 
 pub action open_file(files: List<File>) {
   restart if running
+
+  claim never uses Storage.set
 
   file = files.first() else return
   if Files.size(file) > most_text_bytes { return refuse("file") }
@@ -62,7 +67,7 @@ pub view VisitCard(note: Str) {
     <footer>
       <button on.click={studio.end_visit()}>"Back to my drawing"</button>
       <button data-tip="Put it on my sheet" on.click={studio.keep_visitor()}>
-        <Icon name={icons.flower}/>"Keep it"
+        <Icon name={icons.heart}/>"Keep it"
       </button>
     </footer>
   </section>

@@ -4,7 +4,6 @@ import test_tabs { BrowserTab, TestColor, css, open_blank_tab, open_tab, wait }
 import ./drawer { Drawer }
 import ./drawing { Drawing }
 import ./hands { census, color_of, draw, hint, is_bead, is_inked, open_drawing, open_still, stage }
-import ./inks { Ink }
 import ./parcel { Note }
 import ./seal { sealed }
 import ./sketches { at, full_sheet, lollipop, lollipop_parcel, through }
