@@ -17,6 +17,8 @@ body {
 /* The whole page takes a dropped egg, and the sheet lights up for it. */
 .drop-zone {
   min-height: 100dvh;
+  background: none;
+  outline: none;
 }
 
 .dropping .desk::after {
