@@ -150,3 +150,15 @@ test "any numbers are read or refused, with no panic" (numbers: List<u64>, size:
   if forged([1, 0, u64(size % 3)] + numbers) is some(parcel) { expect_to_arrive(parcel) }
   _ = forged(numbers)
 }
+
+// Anyone can write an egg, so its points may be closer together than any pen would leave them.
+test "an egg hatches even if its points are all but on top of each other" {
+  gap = each(5e-324, 1e-300, 1e-160, 1e-9)
+  points: Line = List.filled_by(30, i => Point { x: gap * F64(i % 7), y: gap * F64(i % 3) })
+  sent = plain([Stroke { points }, Stroke { points: points[3..] }, through([(0, 0), (0, 90)])])
+  arrived = Parcel.read(sent.text()) else panic("it was refused")
+  plant = Plant(arrived.strokes, arrived.egg)
+  for progress in 0..=100_000 by 10_000 {
+    expect plant.frame(progress).places.all(place => place.length() < 200.0)
+  }
+}

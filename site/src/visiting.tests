@@ -238,6 +238,7 @@ test "a reload or the same link closes the egg again, and another link replaces 
 test "another tab's stroke and ink don't disturb a visit, and are there after it" {
   set_time_limit(120s)
   tab = open_mine()
+  draw(tab, [(-400, 200), (-200, 200)])
   tab.visit(link())
   tab.type("Unfolding", "50000")
   spots = List.filled_by(25, i => (0, 35 * i - 420))
@@ -251,6 +252,9 @@ test "another tab's stroke and ink don't disturb a visit, and are there after it
   expect paper(tab) == cyanotype
   tab.click("Herbarium")
   expect shows_a(tab) and is_inked(tab, (-250, 100))
+
+  // As outside a visit, Undo can't wipe out the other tab's stroke.
+  expect tab.is_disabled("Undo")
 }
 
 test "however a visit ends, a reload doesn't bring it back, but its link does" {
@@ -480,4 +484,12 @@ test "on a phone, a chosen egg comes into view, with the longest note and all of
     box = tab.bounding_box(target)
     expect box.y >= 0.0 and box.x + box.width <= 360.0 and box.y + box.height <= 640.0
   }
+}
+
+test "no run of clicks and keys breaks a visit" {
+  set_time_limit(120s)
+  tab = open_mine()
+  tab.visit(link())
+  if each(true, false) { tab.type("Unfolding", "100000") }
+  tab.run_random_steps(20)
 }
