@@ -38,14 +38,11 @@ pub fn Parcel.read(text: [u8]) -> Parcel? {
 // Every point and cut arrives to the last bit, in order, with the egg, the ink and the note.
 pub proof fn arrives_as_sent(sent: Parcel) {
   claim Parcel.read(sent.text()) is some(arrived) and identical(arrived, sent)
-
-  seal.unseals(sent.contents())
 }
 
 pub proof fn is_refused_if_cut(sent: Parcel, kept: Size) {
   claim if kept < sent.text().size { Parcel.read(sent.text().bytes[..kept]) is none }
 
-  seal.unseals(sent.contents())
   if kept < sent.text().size { seal.shows_a_cut(sent.text(), kept) }
 }
 
@@ -53,7 +50,6 @@ pub proof fn is_refused_if_changed(sent: Parcel, at: Size, byte: u8) {
   spec text = sent.text().bytes
   claim if at < text.size and byte != text[at] { Parcel.read(text.with_item_at(at, byte)) is none }
 
-  seal.unseals(sent.contents())
   if at < text.size and byte != text[at] { seal.shows_a_change(text, at, byte) }
 }
 
@@ -197,11 +193,7 @@ fn put_line(edit out: List<u8>, line: [SheetPoint]) {
   claim out == old out + line_bytes(line)
 
   leb128.put(edit out, u64(line.size))
-  for i, point in line {
-    invariant out == old out + leb128.encoding(line.size) + points_bytes(line, i)
-
-    put_point(edit out, point, point_before(line, i))
-  }
+  for i, point in line { put_point(edit out, point, point_before(line, i)) }
 }
 
 fn read_line(edit input: Cursor) -> List<SheetPoint> {
@@ -214,7 +206,6 @@ fn read_line(edit input: Cursor) -> List<SheetPoint> {
   count = input.varint_size()
   var line = List<SheetPoint>()
   for i in 0..count {
-    invariant line.size == i
     invariant every sent: List<SheetPoint> {
       if (old input.rest).starts_with(line_bytes(sent)) {
         count == sent.size

@@ -36,12 +36,10 @@ pub proof fn shows_a_change(text: [u8], at: Size, byte: u8) {
 
   claim unsealed(text.with_item_at(at, byte)) is none
 
+  // A change before the stamp changes the checksum, and one in the stamp doesn't.
   (changed, end) = (text.with_item_at(at, byte), text.size - stamp_size)
   if at < end {
     prove changed[..end] == text[..end].with_item_at(at, byte) and changed[end..] == text[end..]
     crc.crc32_shows_change(0, text[..end], at, byte)
-    prove stamp(changed[..end]) != stamp(text[..end])
-  } else {
-    prove changed[..end] == text[..end] and changed[end..][at - end] != text[end..][at - end]
   }
 }
