@@ -16,6 +16,7 @@ Press **Draw your own**, draw a stem and some branches, **place the egg** at the
 - The tools are the **Pen** (P), the **Egg** (G), the **Eraser** (E), which takes whole strokes, and the **Knife** (K), which moves the place where a loop opens. H hatches or pauses, Escape drops the stroke in hand, and Ctrl+Z undoes. Drawing, erasing, placing the egg and cutting need a mouse, a pen or a finger. Everything else has a key or a button.
 - **Color by generation** shows what the page thinks grows from what.
 - **Make a botanical plate** sets 4 to 8 stages in a row, in any of the three inks, and saves them as a PNG.
+- **Send this egg** makes a link or a file for someone else to hatch, and **Open an egg** opens such a file.
 
 The drawing is kept in the browser. When a specimen or a new sheet takes its place, it goes to **Your last drawings**, which keeps the latest four and brings one back at a press. A specimen goes there only if you've changed it. Undo lasts until the page is closed or another tab changes the drawing.
 
@@ -37,13 +38,23 @@ A note has up to 140 characters as a reader counts them, so a flag or a letter w
 
 **Back to my drawing** shows your sheet as it now stands, and so does the browser's Back, if it leads to the plain address. **Keep it** puts the visiting drawing on your sheet, open, as one step of Undo, and what it replaces goes to Your last drawings as usual. It then counts as your own, even if it began as a specimen. Your ink stays, and the note is dropped. Draw your own, a specimen or one of your last drawings ends the visit, and then acts as usual. However a visit ends, its link leaves the address, so a reload doesn't bring it back.
 
-**A damaged egg is refused,** with a message, and whatever was showing stays. That's a link or a file that's cut short, has a character changed, holds more than a sheet allows, or isn't an egg. A file of over a million bytes is refused unread.
+**A damaged egg is refused,** with a message, and whatever was showing stays. That's a link or a file that's cut short, has a character changed, holds more than a sheet allows, or isn't an egg, which goes for anything else after the address's `#`. A file of over a million bytes is refused unread.
 
 These must always hold:
 
 1. An egg arrives exactly as it was sent. Every point and cut is the same, so it has the same parents and beads, and the same frame at every position of the slider.
 2. Opening an egg never changes your sheet, your last drawings, your ink or your Undo, in any tab, until you choose to replace your drawing.
 3. A damaged egg is refused whole. It never shows as a part of the drawing, or as a different one.
+
+### What's proved of eggs
+
+- **An egg's text reads back as exactly what was written:** every point to its last bit, the strokes' order, the cuts, the egg's place, the ink and the note. That's for any drawing that a sheet can hold. The plant and its frames are worked out from those alone.
+- **A text that's cut short anywhere, or has any one byte changed, is refused.** Each of its characters is one byte. These two rules are in site/src/parcel.stet.
+- **The code that opens a link or a file never writes to the browser's storage,** and the page's code never uses the network. The compiler checks those, in visiting.stet and app.stet.
+
+The proofs end at the text, and are about calls that return. The rest is only tested: that the link, the file and the screen carry that very egg, the link's length, that the bytes are as described below, the refusal of what's well sealed but too large or malformed, and all that happens during a visit, including that it leaves Undo and your ink alone. Several changed characters could pass the checksum, about one time in four billion. It guards against accidents, so anyone can write an egg, and nothing says who sent one.
+
+By hand, in Chromium, a full sheet's link had about 35,000 characters and opened in under half a second, no request carried any of it, and a 3 GB file was refused at once. The slowest egg that was tried has all 12,000 points on one spot, and took 5 seconds to open. Some chat and mail apps cut long links short, so send a large drawing as a file.
 
 ### The format
 
@@ -133,6 +144,6 @@ Only a line's end is ever trimmed, and never its beginning. So if the last appro
 
 ## The code
 
-It's all in site/src. The rules have no vars or views, and each builds on the one before: stroke, lineage (who grows from whom), skeleton (one tree of short, stiff bones), coil, timing, pose and plant. The lemmas for plant.stet are in site/src/proofs. coil.stet explains how the children get tucked in. studio.stet has the state, drawer.stet keeps the last drawings, scene.stet and the paint_ files do the painting, and app.stet puts the views together.
+It's all in site/src. The rules have no vars or views, and each builds on the one before: stroke, lineage (who grows from whom), skeleton (one tree of short, stiff bones), coil, timing, pose and plant. The lemmas for plant.stet are in site/src/proofs. coil.stet explains how the children get tucked in. studio.stet has the state, drawer.stet keeps the last drawings, scene.stet and the paint_ files do the painting, and app.stet puts the views together. For eggs that are sent, parcel.stet has the format, with notch.stet and seal.stet, and sending.stet and visiting.stet have the views. A visit's state is in studio.stet, and address.stet keeps its link in the address.
 
-It uses Stet's look, icons, dialog, toasts, tooltips, shortcuts and extra/undo. It leaves out extra/zoomable and extra/gestures, since a drag here is a stroke, and the view is moved by the hatching and not by hand. It leaves out the menus too, since each choice has few enough options to show them all.
+It uses Stet's look, icons, dialog, toasts, tooltips, shortcuts, extra/undo, and the file button and drop zone of uploads, though not its queue, since nothing is uploaded. It leaves out extra/zoomable and extra/gestures, since a drag here is a stroke, and the view is moved by the hatching and not by hand. It leaves out the menus too, since each choice has few enough options to show them all.
