@@ -15,6 +15,7 @@ Press **Draw your own**, draw a stem and some branches, **place the egg** at the
 
 - The tools are the **Pen** (P), the **Egg** (G), the **Eraser** (E), which takes whole strokes, and the **Knife** (K), which moves the place where a loop opens. H hatches or pauses, Escape drops the stroke in hand, and Ctrl+Z undoes. Drawing, erasing, placing the egg and cutting need a mouse, a pen or a finger. Everything else has a key or a button.
 - **Color by generation** shows what the page thinks grows from what.
+- **Open in the order drawn** has the strokes take turns, oldest first, so that you can save the best for last.
 - **Make a botanical plate** sets 4 to 8 stages in a row, in any of the three inks, and saves them as a PNG.
 - **Send this egg** makes a link or a file for someone else to hatch, and **Open an egg** opens such a file.
 
@@ -22,9 +23,25 @@ The drawing is kept in the browser. When a specimen or a new sheet takes its pla
 
 A sheet holds 500 strokes or 12,000 points, which is about 48 times its height in ink, and the page says when it's full.
 
+## Opening in the order drawn
+
+With the switch off, whatever is nearest the egg opens first. With it on, the strokes take turns to begin, oldest first. Beginning is what the count beside the slider counts. Hatch, the slider and the plate all follow the switch, and an unfolding still takes at most 14.5 seconds from the closed egg.
+
+- **A branch still waits for its attachment to uncurl.** That rule comes first, so a stroke that's older than its parent can't go before it. Each turn goes to the oldest stroke that grows from the egg or from a stroke that has begun, and the others wait until it can begin. So the stroke that you drew last begins last, unless others grow from it. Color by generation shows whether any do.
+- **Strokes may overlap,** and each opens in its usual way once it has begun. In a drawing of up to a dozen, the turns are at least a quarter of a second apart, and the slider has a step for each. More strokes follow each other more closely.
+- **A loose stroke's thread waits with it,** and uncurls just ahead of its turn.
+
+The switch belongs to the drawing. It's saved with it, comes back with it from Your last drawings, and goes with a sent egg. It's off for a new sheet, a new specimen, and every drawing, link and file from before there was a switch. Flipping it shows the drawing fully open, is one step of Undo, and counts as changing a specimen. It's disabled while there's nothing to hatch, and keeps its setting if you erase every stroke. In a visit it shows the sender's choice and can't be flipped, and Keep it keeps that choice.
+
+These must always hold:
+
+1. The switch changes only when things open. The parents, the beads, the coil in the egg and the last frame are the same either way.
+2. With the switch off, every frame is as it was before there was a switch.
+3. A sent egg opens in the same order for whoever gets it.
+
 ## Sending an egg
 
-**Send this egg** is enabled whenever there's something to hatch. It takes an optional note, and offers **Copy link** and **Save as file**. If the browser won't copy, the link is shown to be selected. Both hold the strokes in order, the egg's place, the knife's cuts, the ink and the note. The link has all of that after its `#`, which no server is sent. Without a note it adds at most 100 characters to the page's address, plus 3 for each point and 12 for each stroke.
+**Send this egg** is enabled whenever there's something to hatch. It takes an optional note, and offers **Copy link** and **Save as file**. If the browser won't copy, the link is shown to be selected. Both hold the strokes in order, the egg's place, the knife's cuts, whether it opens in the order drawn, the ink and the note. The link has all of that after its `#`, which no server is sent. Without a note it adds at most 100 characters to the page's address, plus 3 for each point and 12 for each stroke.
 
 A note has up to 140 characters as a reader counts them, so a flag or a letter with its accents is one. A longer note isn't cut, but can't be sent until it's shortened. Nor can one that piles up so many accents that it's over 14,000 bytes.
 
@@ -61,6 +78,9 @@ By hand, in Chromium, a full sheet's link had about 35,000 characters and opened
 A link is the page's address, a `#` and the egg's text. A file is just that text, with no line break. Later versions have to go on reading this format, so a new one gets a new label.
 
     egg1.CONTENTS.CHECKSUM
+    egg2.CONTENTS.CHECKSUM
+
+An egg that opens in the order drawn has the label `egg2`, and any other has `egg1`. The two are otherwise alike. So a page from before the switch still opens every egg that it would show rightly, and refuses the rest.
 
 CONTENTS is bytes in URL-safe base64 (RFC 4648, section 5), with no padding and any spare bits 0. CHECKSUM is the CRC-32, as in zip and PNG, of all the text before its dot, in eight lowercase hex digits. Each *number* below is an unsigned LEB128: seven bits to a byte, lowest first, with the top bit set in all bytes but the last. The bytes are, with nothing left over:
 
