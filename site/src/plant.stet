@@ -3,6 +3,7 @@
 import ./coil { Coil }
 import ./lineage { find_family, is_cut_as_asked }
 import ./openings { Opening, cut_of, find_openings, is_contact }
+import ./order { in_turns }
 import ./point { Point }
 import ./pose { is_bone_kept, is_bone_turned, keeps_length, pose }
 import ./skeleton { Joint, Joints, Limb, Skeleton, is_built, is_tethered }
@@ -71,6 +72,11 @@ pub fn Plant.new(strokes: [Stroke], egg: SheetPoint) -> Plant {
   schedule = Schedule(skeleton.joints, delays)
   openings = find_openings(skeleton)
   Plant { skeleton, coil, schedule, openings }
+}
+
+// The same plant, with its strokes taking turns to begin.
+pub fn Plant.in_drawn_order(self) -> Plant {
+  Plant { ..self, schedule: in_turns(@schedule, @skeleton) }
 }
 
 // Where the egg was placed, which is the one joint that never moves.

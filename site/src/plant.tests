@@ -2,6 +2,10 @@ import ./drawing { most_points, most_strokes }
 import ./point { length_of }
 import ./sketches { Cell, Scribble, angle_at, at, on_grid, square, stem, through }
 
+fn either_way(plant: Plant) -> Plant {
+  if each(false, true) { plant.in_drawn_order() } else { plant }
+}
+
 fn sapling() -> Plant {
   bough = through([(0, -200), (200, -260)])
   twig = through([(100, -230), (130, -330)])
@@ -24,7 +28,7 @@ fn first_stirring(plant: Plant, stroke: Int) -> Int {
 fn span(line: [Point]) -> F64 { line[0].distance_to(line[line.size - 1]) }
 
 test "the stem opens first, then its bough, and then the bough's twig" {
-  plant = sapling()
+  plant = either_way(sapling())
   expect hatched < first_stirring(plant, 2) < first_stirring(plant, 3) < first_stirring(plant, 0)
 }
 
@@ -40,7 +44,7 @@ test "on the sheet, a stroke has the very shape that it had in the egg until it'
   scribbles: List<Scribble>,
   egg: (Cell, Cell),
 ) {
-  plant = Plant(scribbles.map(scribble => scribble.stroke()), on_grid(egg))
+  plant = either_way(Plant(scribbles.map(scribble => scribble.stroke()), on_grid(egg)))
   in_egg = plant.frame(0)
   for progress in 0..=grown by 5000 {
     frame = plant.frame(progress)
@@ -118,7 +122,7 @@ test "on the sheet, no branch moves while its parent is still curled where they 
   egg: (Cell, Cell),
 ) {
   strokes = [stem()] + scribbles[..min(scribbles.size, 4)].map(scribble => scribble.stroke())
-  expect_branches_to_wait(Plant(strokes, on_grid(egg)), 1000)
+  expect_branches_to_wait(either_way(Plant(strokes, on_grid(egg))), 1000)
 }
 
 test "a stem swings a little past straight before it settles" {
@@ -149,7 +153,7 @@ test "in any drawing, each joint opens bit by bit, overshoots, and never coils u
   egg: (Cell, Cell),
 ) {
   strokes = scribbles[..min(scribbles.size, 4)].map(scribble => scribble.stroke())
-  plant = Plant(strokes, on_grid(egg))
+  plant = either_way(Plant(strokes, on_grid(egg)))
   var before = plant.frame(0).curls
   var least = copy before
   for progress in 500..=grown by 500 {
@@ -234,9 +238,11 @@ test "a loop's two ends are far apart as it opens, and meet again at its mark" {
 
 // The claims only cover calls that return, so this tries what's likeliest to make one panic.
 fn expect_to_hatch(strokes: [Stroke], egg: Point) {
-  plant = Plant(strokes, egg)
-  for progress in [0, grown / 3, grown * 2 / 3, grown] {
-    expect plant.frame(progress).places.all(place => place.x.is_finite() and place.y.is_finite())
+  usual = Plant(strokes, egg)
+  for plant in [usual, usual.in_drawn_order()] {
+    for progress in [0, grown / 3, grown * 2 / 3, grown] {
+      expect plant.frame(progress).places.all(place => place.x.is_finite() and place.y.is_finite())
+    }
   }
 }
 

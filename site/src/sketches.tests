@@ -81,3 +81,25 @@ pub fn full_sheet() -> Drawing {
 
   Drawing { strokes, egg: at(-4000, 4000) }
 }
+
+// A stem, and then its top, middle and low twigs.
+pub fn comb() -> Drawing {
+  twigs = [-300, 0, 300].map(y => through([(0, y), (200, y - 100)]))
+  Drawing { strokes: [through([(0, 400), (0, -400)])] + twigs, egg: at(0, 400) }
+}
+
+// The comb's stem, and then 499 short twigs that start on it, in no order of height.
+pub fn bristly_stem() -> Drawing {
+  twigs = List.filled_by(most_strokes - 1, i => {
+    y = 350 - i * 263 % 740
+    through([(0, y), (if i % 2 == 0 { 40 } else { -40 }, y - 10)])
+  })
+
+  Drawing { ..comb(), strokes: [comb().strokes[0]] + twigs }
+}
+
+// The comb, and then a diamond on its stem and a loose dash.
+pub fn trimmed_comb() -> Drawing {
+  diamond = through([(0, -150), (-100, -250), (-200, -150), (-100, -50), (0, -150)])
+  Drawing { ..comb(), strokes: comb().strokes + [diamond, through([(-100, 350), (-300, 350)])] }
+}

@@ -65,7 +65,6 @@ pub fn Schedule.new(joints: Joints, delays: [Delay]) -> Schedule {
 
   // For each joint, when its stroke has come straight on both sides of it.
   var straight: List<Int> = [0]
-  var latest = 0
   for i in 1..joints.size {
     invariant every n in 1..i { straight[n] >= starts[n] + opening_time }
     invariant every n in 1..i {
@@ -80,9 +79,12 @@ pub fn Schedule.new(joints: Joints, delays: [Delay]) -> Schedule {
     if joint.is_ink {
       straight[joint.parent] = max(straight[joint.parent], start + opening_time)
     }
-
-    latest = max(latest, start)
   }
 
+  Schedule.of(starts)
+}
+
+pub fn Schedule.of(take starts: List<Int>) -> Schedule {
+  latest = starts.max() else panic("the egg has a start")
   Schedule { starts, duration: latest + opening_time + settling_time }
 }
