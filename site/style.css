@@ -292,6 +292,10 @@ main > header p {
   font-size: 0.85rem;
 }
 
+.family .row + .row {
+  margin-top: 0.4rem;
+}
+
 .key {
   display: flex;
   gap: 2px;

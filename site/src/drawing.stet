@@ -1,4 +1,4 @@
-// What someone has drawn: the strokes, and the egg once it has been placed.
+// What someone has drawn: the strokes, the egg once it has been placed, and how it's to open.
 import json { Json }
 import ./point { Bounds, Point }
 import ./stroke { SheetPoint, Stroke }
@@ -8,7 +8,7 @@ pub const most_strokes = 500
 pub const most_points = 12_000
 
 // A specimen is only that until someone changes it.
-pub data Drawing { strokes: List<Stroke> = [], egg: SheetPoint? = none, is_specimen: Bool = false }
+pub data Drawing { strokes: List<Stroke> = [], egg: SheetPoint? = none, is_specimen: Bool = false, opens_in_order: Bool = false }
   where strokes.size <= most_strokes and point_count(strokes) <= most_points
 
 pub Drawing is Json

@@ -1,9 +1,13 @@
 // What the page tests do and look at, in the sheet's own units.
 import json
 import test_tabs { BrowserTab, TestColor, css, open_blank_tab, role }
+import ./camera { Camera, hatching_view }
 import ./drawing { Drawing }
+import ./plant { Plant, Progress, grown }
+import ./point { Bounds, Point }
 
 const sheet = "The sheet"
+pub const in_order = "Open in the order drawn"
 
 // The page as it first opens, but at rest.
 pub fn open_still() -> BrowserTab {
@@ -76,4 +80,37 @@ pub fn census(tab: BrowserTab) -> List<Text> { tab.texts(css(".census")) }
 pub fn is_bead(tab: BrowserTab, spot: (Int, Int)) -> Bool {
   color = color_of(tab, spot)
   color.r > 150 and color.g < 100
+}
+
+// Moves the slider, and returns the camera that the sheet should then have.
+pub fn scrub(tab: BrowserTab, plant: Plant, progress: Progress) -> Camera {
+  tab.type("Unfolding", "{progress}")
+  box = tab.bounding_box(role(:img, sheet))
+  drawn = Bounds.enclosing(plant.frame(grown).places)
+  view = hatching_view(plant, plant.frame(progress), progress, drawn)
+  Camera.fitting(view, Point { x: box.width, y: box.height })
+}
+
+pub fn on_sheet(tab: BrowserTab, camera: Camera, spot: Point) -> TestColor {
+  pixel = camera.origin + spot * camera.scale
+  tab.color_at(role(:img, sheet), pixel.x, pixel.y)
+}
+
+// Whether the sheet has ink all along this plant's strokes, twice in the middle of its unfolding.
+fn unfolds_as(tab: BrowserTab, plant: Plant) -> Bool {
+  for progress in [45_000, 65_000] {
+    (camera, frame) = (scrub(tab, plant, progress), plant.frame(progress))
+    for joint in 5..frame.places.size by 30 {
+      if on_sheet(tab, camera, frame.places[joint]).r >= 225 { return false }
+    }
+  }
+
+  true
+}
+
+// The switch and the painted frames both have to agree. It moves the slider.
+pub fn expect_order(tab: BrowserTab, drawing: Drawing, is_on: Bool) {
+  usual = Plant(drawing.strokes, drawing.egg else panic("no egg"))
+  expect tab.is_checked(in_order) == is_on
+  expect unfolds_as(tab, usual.in_drawn_order()) == is_on and unfolds_as(tab, usual) != is_on
 }

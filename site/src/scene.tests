@@ -1,13 +1,12 @@
 // The claims are about the frames that are computed. These tests read back that it's those very
 // frames that are painted, part of the way through hatching.
-import test_tabs { BrowserTab, TestColor, css, role }
-import ./camera { Camera, hatching_view }
+import test_tabs { BrowserTab, TestColor, css }
 import ./drawing { Drawing }
-import ./hands { open_drawing }
-import ./plant { Frame, Plant, Progress, grown }
+import ./hands { in_order, on_sheet, open_drawing, scrub }
+import ./plant { Frame, Plant, grown }
 import ./plate { Plate, plate_width }
 import ./point { Bounds, Point }
-import ./sketches { at, through }
+import ./sketches { at, comb, through }
 import ./stroke { Stroke }
 
 with test_tabs
@@ -135,26 +134,21 @@ test "a root's pin goes with its stroke" {
   expect on_sheet(tab, camera, root).r > 200
 }
 
-// Moves the slider, and returns the camera that the sheet should then have.
-fn scrub(tab: BrowserTab, plant: Plant, progress: Progress) -> Camera {
-  tab.type("Unfolding", "{progress}")
-  box = tab.bounding_box(role(:img, "The sheet"))
-  drawn = Bounds.enclosing(plant.frame(grown).places)
-  view = hatching_view(plant, plant.frame(progress), progress, drawn)
-  Camera.fitting(view, Point { x: box.width, y: box.height })
-}
-
-fn on_sheet(tab: BrowserTab, camera: Camera, spot: Point) -> TestColor {
-  pixel = camera.origin + spot * camera.scale
-  tab.color_at(role(:img, "The sheet"), pixel.x, pixel.y)
-}
-
 test "each figure of a plate, once the shell has gone, is the frame for its stage" {
   set_time_limit(120s)
-  tab = open_sample()
+  expect_plate_of(open_sample(), sample_plant())
+}
+
+test "so it is when the strokes open in the order drawn" {
+  set_time_limit(120s)
+  tab = open_drawing(comb())
+  tab.click(in_order)
+  expect_plate_of(tab, Plant(comb().strokes, at(0, 400)).in_drawn_order())
+}
+
+fn expect_plate_of(tab: BrowserTab, plant: Plant) {
   tab.click("Make a botanical plate")
   zoom = tab.bounding_box(css("#plate")).width / plate_width
-  plant = sample_plant()
   for figure in Plate(plant, 6).figures[2..] {
     expect_painted(plant, plant.frame(figure.progress), spot => {
       pixel = (figure.camera.origin + spot * figure.camera.scale) * zoom

@@ -113,6 +113,18 @@ view Family() {
         </ol>
       }
     </div>
+    <div class="row">
+      <label>
+        <input
+          type="checkbox"
+          role="switch"
+          disabled={not studio.can_choose_order}
+          checked={studio.drawing.opens_in_order}
+          on.change={studio.open_in_order(checked)}
+        />
+        "Open in the order drawn"
+      </label>
+    </div>
   </section>
 }
 

@@ -34,7 +34,8 @@ pub live can_redo = not @is_visiting and @history.can_redo()
 
 // There's nothing to hatch until there's both an egg and a stroke.
 pub live plant = if @drawing.egg is some(egg) and not @drawing.strokes.is_empty() {
-  some(Plant(@drawing.strokes, egg))
+  usual = Plant(@drawing.strokes, egg)
+  some(if @drawing.opens_in_order { usual.in_drawn_order() } else { usual })
 } else {
   none
 }
@@ -108,6 +109,13 @@ pub fn pick_tool(tool: Tool) {
   if @is_visiting { return }
   @tool = tool
   show_drawing()
+}
+
+pub live can_choose_order = not @is_visiting and @plant is not none
+
+pub fn open_in_order(is_on: Bool) {
+  if not @can_choose_order { return }
+  change_drawing(Drawing { ..@drawing, opens_in_order: is_on, is_specimen: false })
 }
 
 pub fn start_new_sheet() {
