@@ -21,21 +21,33 @@ pub const most_text_bytes = 1_000_000
 pub type Note = Text
   where it.size <= most_note_bytes and unicode.grapheme_count(it) <= most_note_characters
 
-pub data Parcel { strokes: List<Stroke>, egg: SheetPoint, ink: Ink, note: Note = "" }
-  where not strokes.is_empty() and fits_sheet(strokes)
+pub data Parcel {
+  strokes: List<Stroke>,
+  egg: SheetPoint,
+  ink: Ink,
+  note: Note = "",
+  opens_in_order: Bool = false,
+} where not strokes.is_empty() and fits_sheet(strokes)
 
 data Malformed {}
 
-pub fn Parcel.drawing(self) -> Drawing { Drawing { strokes: @strokes, egg: @egg } }
+pub fn Parcel.drawing(self) -> Drawing {
+  Drawing { strokes: @strokes, egg: @egg, opens_in_order: @opens_in_order }
+}
 
-pub fn Parcel.text(self) -> Text { sealed(@contents()) }
+// Only an egg that needs the second version gets it, since an older page refuses that.
+pub fn Parcel.text(self) -> Text {
+  sealed(if @opens_in_order { :second } else { :first }, @contents())
+}
 
 // It's none unless the text is a whole, undamaged egg.
 pub fn Parcel.read(text: [u8]) -> Parcel? {
-  read_contents(try unsealed(text)) catch _ { return none }
+  (version, contents) = try unsealed(text)
+  read_contents(contents, version == :second) catch _ { return none }
 }
 
-// Every point and cut arrives to the last bit, in order, with the egg, the ink and the note.
+// Every point and cut arrives to the last bit, in order, with the egg, the ink, the note and the
+// switch.
 pub proof fn arrives_as_sent(sent: Parcel) {
   claim Parcel.read(sent.text()) is some(arrived) and identical(arrived, sent)
 }
@@ -72,9 +84,11 @@ fn Parcel.contents(self) -> List<u8> {
   out
 }
 
-fn read_contents(contents: [u8]) -> Parcel {
+fn read_contents(contents: [u8], opens_in_order: Bool) -> Parcel {
   claim every sent: Parcel {
-    if contents == parcel_bytes(sent) { succeeds and identical(result, sent) }
+    if contents == parcel_bytes(sent) and opens_in_order == sent.opens_in_order {
+      succeeds and identical(result, sent)
+    }
   }
 
   var input = cursor.new(contents)
@@ -84,7 +98,7 @@ fn read_contents(contents: [u8]) -> Parcel {
   egg = read_point(edit input, Point {})
   strokes = read_strokes(edit input)
   if not input.is_at_end() or strokes.is_empty() or not fits_sheet(strokes) { fail Malformed {} }
-  Parcel { strokes, egg, ink, note }
+  Parcel { strokes, egg, ink, note, opens_in_order }
 }
 
 table ink_number(ink: Ink) -> u8 {

@@ -19,8 +19,8 @@ fn expect_to_be_short(parcel: Parcel) {
   expect 1 + parcel.text().size <= 100 + parcel.strokes.sum(stroke => 12 + 3 * stroke.points.size)
 }
 
-// A separate program wrote this text from README.md. Every later version has to open it.
-test "the first format's egg opens" {
+// A separate program wrote these texts from README.md. Every later version has to open them.
+test "each format's egg opens" {
   text = "egg1.AgRab8OrAcE-AgADAcE-AlAyPAEBoR8AgICAgICAgOg_.82799868"
   strokes = [
     Stroke { points: [at(0, 400), Point { x: -0.0, y: 396.0 }, Point { x: -2.5, y: 393.0 }] },
@@ -28,6 +28,16 @@ test "the first format's egg opens" {
   ]
   parcel = Parcel { strokes, egg: at(0, 400), ink: :foxfire, note: "Zoë" }
   expect Parcel.read(text) == parcel and parcel.text() == text
+
+  second = "egg2.AgRab8OrAcE-AgADAcE-AlAyPAEBoR8AgICAgICAgOg_.022334dd"
+  in_order = Parcel { ..parcel, opens_in_order: true }
+  expect Parcel.read(second) == in_order and in_order.text() == second
+}
+
+test "changing an egg's label doesn't flip its switch, but damages it" {
+  for (opens_in_order, label) in [(false, "egg2"), (true, "egg1")] {
+    expect Parcel.read(label + Parcel { ..lollipop_parcel(), opens_in_order }.text()[4..]) is none
+  }
 }
 
 expect [Ink.herbarium, Ink.cyanotype, Ink.foxfire].map(ink_number) == [0, 1, 2]
@@ -37,13 +47,14 @@ test "any drawing arrives as it was sent, in a short text" (
   others: List<Scribble>,
   egg: (Cell, Cell),
   ink: Ink,
+  opens_in_order: Bool,
 ) {
   set_time_limit(120s)
 
   // As on the page, a full sheet takes no more strokes.
   var drawing = Drawing { strokes: [first.stroke()] }
   for other in others { drawing = drawing.with_stroke(other.stroke()) else drawing }
-  parcel = Parcel { strokes: drawing.strokes, egg: on_grid(egg), ink }
+  parcel = Parcel { strokes: drawing.strokes, egg: on_grid(egg), ink, opens_in_order }
   expect_to_arrive(parcel)
   expect_to_be_short(parcel)
 }
@@ -99,7 +110,7 @@ test "a note has up to 140 characters, as a reader counts them" {
 }
 
 test "an egg is refused if it's cut anywhere, or any character is changed" {
-  text = lollipop_parcel().text().into_bytes()
+  text = Parcel { ..lollipop_parcel(), opens_in_order: each(false, true) }.text().into_bytes()
   for i, byte in text {
     var changed = copy text
     changed[i] = if byte == 'a' { 'b' } else { 'a' }
@@ -113,7 +124,7 @@ fn forged(numbers: [u64], ink: u8 = 0, note: [u8] = []) -> Parcel? {
   cursor.put_length_prefixed(edit contents, note)
   contents.extend([1, 1])
   for number in numbers { leb128.put(edit contents, number) }
-  Parcel.read(sealed(contents))
+  Parcel.read(sealed(:first, contents))
 }
 
 // The numbers for strokes of this many points, all at the origin.

@@ -2,27 +2,35 @@
 import codec
 import crc
 
-// The number is the format's version.
-const label = "egg1."
+// A text begins with the label of its format's version.
+pub table Version | label: Str {
+  first           | "egg1."
+  second          | "egg2."
+}
 
 // A dot, and the eight digits of a checksum.
 const stamp_size = 9
 
 fn stamp(text: [u8]) -> Text { "." + codec.hex(crc.crc32(0, text).be_bytes()) }
 
-pub fn sealed(contents: [u8]) -> Text {
-  text = label + codec.base64_with(contents, codec.base64_url_safe)
+pub fn sealed(version: Version, contents: [u8]) -> Text {
+  text = version.label + codec.base64_with(contents, codec.base64_url_safe)
   text + stamp(text)
 }
 
-pub fn unsealed(text: [u8]) -> List<u8>? {
+pub fn unsealed(text: [u8]) -> (Version, List<u8>)? {
   if text.size < stamp_size { return none }
   stamped = text[..text.size - stamp_size]
   if text[stamped.size..] != stamp(stamped).bytes { return none }
-  codec.from_base64_exact(try stamped.strip_prefix(label), codec.base64_url_safe)
+  version = try Version.all.first_where(it => stamped.starts_with(it.label))
+  (version, try codec.from_base64_exact(stamped[version.label.size..], codec.base64_url_safe))
 }
 
-pub proof fn unseals(contents: [u8]) { claim unsealed(sealed(contents)) == some(contents) }
+pub proof fn unseals(version: Version, contents: [u8]) {
+  claim unsealed(sealed(version, contents)) is some((found, bytes))
+    and found == version
+    and bytes == contents
+}
 
 // Base64 has no dots, so no part of a text can end in a stamp, whatever its checksum is.
 pub proof fn shows_a_cut(text: [u8], kept: Size) {

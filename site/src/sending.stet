@@ -103,7 +103,13 @@ view LinkField(link: Str) {
 
 fn parcel_of(drawing: Drawing, ink: Ink, note: Str) -> Parcel? {
   if drawing.strokes.is_empty() { return none }
-  Parcel { strokes: drawing.strokes, egg: try drawing.egg, ink, note: try Note.of(note) }
+  Parcel {
+    strokes: drawing.strokes,
+    egg: try drawing.egg,
+    ink,
+    note: try Note.of(note),
+    opens_in_order: drawing.opens_in_order,
+  }
 }
 
 // The field has no `maxlength`, which would count an emoji twice and could cut one in half.

@@ -3,10 +3,13 @@ import leb128
 import test_tabs { BrowserTab, TestColor, css, open_blank_tab, open_tab, wait }
 import ./drawer { Drawer }
 import ./drawing { Drawing }
-import ./hands { census, color_of, draw, hint, is_bead, is_inked, open_drawing, open_still, stage }
+import ./hands {
+  census, color_of, draw, expect_order, hint, in_order, is_bead, is_inked, open_drawing, open_still,
+  stage,
+}
 import ./parcel { Note }
 import ./seal { sealed }
-import ./sketches { at, full_sheet, lollipop, lollipop_parcel, through }
+import ./sketches { at, comb, full_sheet, lollipop, lollipop_parcel, through }
 
 with test_tabs
 
@@ -440,7 +443,7 @@ fn dots(count: u64) -> Text {
   var contents: List<u8> = [0, 0, 1, 1]
   leb128.put(edit contents, count)
   for _ in 0..count { contents.extend([0, 1, 1, 1]) }
-  sealed(contents)
+  sealed(:first, contents)
 }
 
 test "an empty file, a plate, too many strokes or a huge file is refused, and what's showing stays" {
@@ -492,4 +495,72 @@ test "no run of clicks and keys breaks a visit" {
   tab.visit(link())
   if each(true, false) { tab.type("Unfolding", "100000") }
   tab.run_random_steps(20)
+}
+
+// Someone sends the comb with the switch on, and this friend, whose drawing is A, opens it.
+fn open_comb_from_sender(is_file: Bool) -> BrowserTab {
+  sender = open_drawing(comb())
+  sender.click(in_order)
+  sender.click(send)
+  sender.click(if is_file { "Save as file" } else { "Copy link" })
+  wait(100ms)
+  friend = open_blank_tab(browser: "friend")
+  friend.set_reduced_motion(true)
+  friend.visit("/")
+  friend.store(:local, "drawing", json.encode(own('A')))
+  if is_file {
+    choose(friend, sender.downloads()[0].body)
+  } else {
+    friend.visit("/#{(sender.copied() else "").cut('#').1 else ""}")
+  }
+
+  friend
+}
+
+test "a friend sees the sender's order and can't flip it, and their own switch stays off" {
+  set_time_limit(120s)
+  tab = open_comb_from_sender(each(false, true))
+  expect is_closed(tab) and tab.is_disabled(in_order)
+  expect_order(tab, comb(), true)
+  expect giveaways(tab) == [false; 5]
+  tab.type("Unfolding", "100000")
+  expect tab.is_disabled(in_order)
+  tab.click(leave)
+  expect shows_a(tab) and not tab.is_checked(in_order) and tab.is_enabled(in_order)
+}
+
+test "Keep it keeps the sender's order, and Undo brings back my drawing with its own" {
+  set_time_limit(120s)
+  tab = open_comb_from_sender(each(false, true))
+  tab.click("Keep it")
+  expect tab.is_enabled(in_order)
+  expect_order(tab, comb(), true)
+  tab.click("Undo")
+  expect shows_a(tab) and not tab.is_checked(in_order)
+}
+
+test "a visitor that's sent on has its sender's order, and not mine" {
+  opens_in_order = each(false, true)
+  tab = open_drawing(Drawing { ..comb(), opens_in_order: not opens_in_order })
+  parcel = Parcel { ..lollipop_parcel(), note: "", opens_in_order }
+  tab.visit(link_to(parcel))
+  tab.type("Unfolding", "100000")
+  tab.click(send)
+  tab.click("Copy link")
+  wait(100ms)
+  expect (tab.copied() else "").cut('#').1 == parcel.text()
+}
+
+test "an egg from before the switch opens with it off, even if mine is on" {
+  tab = open_drawing(comb())
+  tab.click(in_order)
+  tab.visit(
+    "/#egg1.AQJIaQEBAgAVAQEBUgFQAVABUAFQAVABUAFQAVABUAFQAVABUAFQAVABUAFQAVABUAFQAAkBogZRAVEBUQFRAVEBUQFRAVEB.26b9372f"
+  )
+  expect paper(tab) == cyanotype and note(tab) == ["Hi"] and not tab.is_checked(in_order)
+  tab.click("Hatch")
+  wait(10s)
+  expect census(tab) == ["2 strokes in 2 generations"]
+  tab.click(leave)
+  expect tab.is_checked(in_order)
 }
