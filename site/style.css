@@ -340,7 +340,10 @@ main > header p {
 }
 
 .plate-button.plain {
-  display: grid;
+  display: flex;
+  flex-direction: column;
+  align-items: stretch;
+  gap: 0;
   overflow: hidden;
   border-radius: var(--radius);
   background: var(--tile);
@@ -354,9 +357,12 @@ main > header p {
 .plate-button canvas {
   width: 100%;
   height: auto;
+  min-height: 0;
+  object-fit: contain;
 }
 
 .plate-button span {
+  flex: none;
   display: flex;
   align-items: center;
   justify-content: center;
@@ -447,7 +453,7 @@ dialog.send {
   margin-top: 1rem;
 }
 
-/* In a low window the plate's preview gives way, and then the side column scrolls. */
+/* In a low window the plate's preview shrinks, then gives way, and then the side column scrolls. */
 @media (min-width: 761px) {
   .shelf {
     overflow-y: auto;
@@ -459,6 +465,10 @@ dialog.send {
     flex: none;
   }
 
+  .shelf > .plate-button.plain {
+    flex-shrink: 1;
+  }
+
   @media (max-height: 780px) {
     .plate-button canvas {
       display: none;
@@ -466,6 +476,10 @@ dialog.send {
   }
 
   @media (max-height: 900px) {
+    .shelf {
+      gap: 0.85rem;
+    }
+
     .shelf:has(#earlier) .plate-button canvas {
       display: none;
     }

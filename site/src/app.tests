@@ -1,5 +1,7 @@
 import test_tabs { css, open_blank_tab, open_tab, wait }
-import ./hands { draw, is_inked, open_sapling, open_still, stage }
+import ./drawing { Drawing }
+import ./hands { draw, in_order, is_inked, open_drawing, open_sapling, open_still, stage }
+import ./sketches { at, through }
 
 with test_tabs
 
@@ -57,6 +59,46 @@ test "on a phone, the sheet, its buttons and a new sheet are all on the first sc
   tab.click("Draw your own")
   draw(tab, [(-400, 0), (400, 0)])
   expect is_inked(tab, (390, 0))
+}
+
+// It has the tallest plate, a count that takes two lines, and the longest key.
+fn tall_flower() -> Drawing {
+  stem = List.filled_by(11, i => through([(0, 450 - 80 * i), (0, 370 - 80 * i)]))
+  petals =
+    [-1, 1].map(side => through([(0, -430), (side * 20, -480), (side * 40, -440), (0, -430)]))
+  Drawing { strokes: stem + petals, egg: at(0, 450) }
+}
+
+test "at 1280 by 800, a tall flower's plate button shows whole, however full the side column is" {
+  set_time_limit(120s)
+  tab = open_drawing(tall_flower())
+  tab.resize(1280, 800)
+  steps: List<List<Text>> = [
+    [in_order],
+    ["Color by generation"],
+    ["Draw your own", "Bring back drawing 1"],
+  ]
+  for presses in steps {
+    for label in presses { tab.click(label) }
+    wait(1s)
+    (button, words) =
+      (tab.bounding_box(css(".plate-button")), tab.bounding_box(css(".plate-button span")))
+    column = tab.bounding_box(css(".shelf"))
+    expect tab.bounding_box("Draw your own").y >= column.y
+    expect words.height >= 44.0 and words.y + words.height <= button.y + button.height + 0.01
+    expect button.y + button.height <= column.y + column.height <= 800.0
+    expect tab.is_visible(css("#plate-preview")) == not tab.is_visible("Your last drawings")
+  }
+}
+
+test "the switch fits a phone, and works there" {
+  tab = open_drawing(tall_flower())
+  tab.resize(320, 640)
+  tab.click("Color by generation")
+  tab.click(in_order)
+  box = tab.bounding_box(css("label", text: in_order))
+  expect box.x >= 0.0 and box.x + box.width <= 320.0 and tab.is_checked(in_order)
+  expect not tab.overflows_horizontally(css("html"))
 }
 
 test "no run of clicks and keys breaks the page" {

@@ -3,7 +3,6 @@ import ./plant { Plant, grown, hatched }
 import ./playback { Playback }
 import ./sketches { Cell, Scribble, at, bristly_stem, comb, on_grid, through, trimmed_comb }
 import ./specimens { Specimen }
-import ./stroke { Stroke }
 
 const slider_step = 250
 
