@@ -8,8 +8,12 @@ pub const most_strokes = 500
 pub const most_points = 12_000
 
 // A specimen is only that until someone changes it.
-pub data Drawing { strokes: List<Stroke> = [], egg: SheetPoint? = none, is_specimen: Bool = false, opens_in_order: Bool = false }
-  where strokes.size <= most_strokes and point_count(strokes) <= most_points
+pub data Drawing {
+  strokes: List<Stroke> = [],
+  egg: SheetPoint? = none,
+  is_specimen: Bool = false,
+  opens_in_order: Bool = false,
+} where strokes.size <= most_strokes and point_count(strokes) <= most_points
 
 pub Drawing is Json
 

@@ -3,7 +3,7 @@
 import ./coil { Coil }
 import ./lineage { find_family, is_cut_as_asked }
 import ./openings { Opening, cut_of, find_openings, is_contact }
-import ./order { in_turns }
+import ./order { are_in_turn, in_turns, is_only_later }
 import ./point { Point }
 import ./pose { is_bone_kept, is_bone_turned, keeps_length, pose }
 import ./skeleton { Joint, Joints, Limb, Skeleton, is_built, is_tethered }
@@ -76,6 +76,14 @@ pub fn Plant.new(strokes: [Stroke], egg: SheetPoint) -> Plant {
 
 // The same plant, with its strokes taking turns to begin.
 pub fn Plant.in_drawn_order(self) -> Plant {
+  // Only the timing changes.
+  claim identical(result, Plant { ..self, schedule: result.schedule })
+  claim every limb in @skeleton.limbs {
+    is_only_later(limb, @schedule.starts, result.schedule.starts)
+  }
+
+  claim are_in_turn(@skeleton.limbs, result.schedule.starts)
+
   Plant { ..self, schedule: in_turns(@schedule, @skeleton) }
 }
 

@@ -84,7 +84,26 @@ pub fn Schedule.new(joints: Joints, delays: [Delay]) -> Schedule {
   Schedule.of(starts)
 }
 
-pub fn Schedule.of(take starts: List<Int>) -> Schedule {
+// Whether each joint is held back at least as long as those that it waits for, and a stroke's
+// joints all alike.
+pub spec fn are_lags_carried(joints: [Joint], lags: [Int]) -> Bool {
+  every lag in lags { lag >= 0 } and every i in 1..lags.size {
+    joint = joints[i]
+    lags[i] >= lags[joint.attachment]
+      and if joint.is_ink { lags[i] == lags[joint.parent] } else { lags[i] >= lags[joint.parent] }
+  }
+}
+
+pub fn Schedule.held_back(self, joints: Joints, lags: [Int]) -> Schedule {
+  proved require @suits(joints) and lags.size == joints.size and are_lags_carried(joints, lags)
+
+  claim result.suits(joints)
+  claim every i, start in result.starts { start == @starts[i] + lags[i] }
+
+  Schedule.of(List.filled_by(joints.size, i => @starts[i] + lags[i]))
+}
+
+fn Schedule.of(take starts: List<Int>) -> Schedule {
   latest = starts.max() else panic("the egg has a start")
   Schedule { starts, duration: latest + opening_time + settling_time }
 }

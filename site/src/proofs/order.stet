@@ -1,0 +1,54 @@
+// Lemmas about how the limbs of a skeleton hang together.
+part of order
+
+pub spec fn are_parents_first(limbs: [Limb]) -> Bool {
+  every i, limb in limbs {
+    if limb.branch.parent is :branch(at) { at.branch < i }
+  }
+}
+
+pub proof fn parents_come_first(skeleton: Skeleton) {
+  claim are_parents_first(skeleton.limbs)
+
+  prove every i, limb in skeleton.limbs {
+    if limb.branch.parent is :branch(at) { at.branch < i }
+  } by {
+    if limb.branch.parent is :branch(at) and at.branch >= i { limbs_ascend(skeleton, i, at.branch) }
+  }
+}
+
+proof fn limbs_ascend(skeleton: Skeleton, i: Size, later: Size) {
+  require i <= later < skeleton.limbs.size
+
+  claim skeleton.limbs[i].stalk < skeleton.limbs[later].end()
+
+  if i < later { limbs_ascend(skeleton, i, later - 1) }
+}
+
+// If no limb is left that's ready to begin, then none is left at all.
+proof fn all_have_begun(limbs: [Limb], has_begun: [Bool], count: Size) {
+  require are_parents_first(limbs), count <= limbs.size, has_begun.size == limbs.size
+  require every i, limb in limbs { has_begun[i] or not is_ready(limb, has_begun) }
+
+  claim every i in 0..count { has_begun[i] }
+
+  if count > 0 { all_have_begun(limbs, has_begun, count - 1) }
+}
+
+// Only a limb's first joint hangs from outside it, and that one isn't ink.
+spec fn is_of_limb(limb: Limb, joints: Joints, i: Int) -> Bool {
+  joints[i].attachment == limb.attachment
+    and (joints[i].parent >= limb.stalk
+      or (joints[i].parent == limb.attachment and not joints[i].is_ink))
+}
+
+proof fn hangs_within(limb: Limb, joints: Joints, i: Size) {
+  require is_built(limb, joints), is_tethered(limb, joints), limb.stalk <= i < limb.end()
+
+  claim is_of_limb(limb, joints, i)
+
+  if i > limb.first {
+    point = limb.point_at(i)
+    prove identical(joints[limb.joint_at(point)].drawn, limb.branch.line[point])
+  }
+}
