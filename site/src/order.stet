@@ -25,6 +25,8 @@ pub fn in_turns(usual: Schedule, skeleton: Skeleton) -> Schedule {
 
 // A stroke begins before every younger one, unless its parent hadn't yet begun at that one's turn.
 pub spec fn are_in_turn(limbs: [Limb], starts: [Int]) -> Bool {
+  require every limb in limbs { limb.first < starts.size and is_attached(limb, limbs) }
+
   every older in limbs {
     every younger in limbs {
       older.branch.stroke >= younger.branch.stroke
@@ -32,6 +34,17 @@ pub spec fn are_in_turn(limbs: [Limb], starts: [Int]) -> Bool {
         or (older.branch.parent is :branch(at)
           and starts[limbs[at.branch].first] >= starts[younger.first])
     }
+  }
+}
+
+// Whether a limb, and each one between it and the egg, was drawn before this stroke.
+pub spec fn is_older_line(limbs: [Limb], i: Size, stroke: Size) -> Bool {
+  require i < limbs.size
+  decreases i
+
+  limbs[i].branch.stroke < stroke and match limbs[i].branch.parent {
+    :branch(at) if at.branch < i => is_older_line(limbs, at.branch, stroke)
+    else => true
   }
 }
 
@@ -108,6 +121,8 @@ fn limb_lags(limbs: [Limb], begins: [Int], pause: Int) -> List<Int> {
 }
 
 fn parent_lag(limb: Limb, lags: [Int]) -> Int {
+  proved require if limb.branch.parent is :branch(at) { at.branch < lags.size }
+
   if limb.branch.parent is :branch(at) { lags[at.branch] } else { 0 }
 }
 

@@ -55,6 +55,22 @@ test "a loop and a loose dash take their turns, and the egg and the last frame s
   expect [0, hatched, grown].all(progress => ordered.frame(progress) == usual.frame(progress))
 }
 
+// How many strokes have begun when the thread of the trimmed comb's dash first stirs.
+fn count_before_thread(plant: Plant) -> Int {
+  dash = plant.skeleton.limbs.first_where(it => it.branch.stroke == 5) else panic("no dash")
+  for progress in 0..=grown by slider_step {
+    frame = plant.frame(progress)
+    if frame.curls[dash.stalk] < 1.0 { return plant.stirring_count(frame) }
+  }
+
+  panic("the thread never opened")
+}
+
+test "a loose dash's thread waits with it, while the stem's three twigs begin" {
+  expect count_before_thread(usual_plant(trimmed_comb())) == 1
+  expect count_before_thread(ordered_plant(trimmed_comb())) == 4
+}
+
 // These numbers came from the page as it was before it had the switch.
 test "a plant that isn't put in order unfolds as it always has" {
   plant = usual_plant(trimmed_comb())

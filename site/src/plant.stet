@@ -3,7 +3,7 @@
 import ./coil { Coil }
 import ./lineage { find_family, is_cut_as_asked }
 import ./openings { Opening, cut_of, find_openings, is_contact }
-import ./order { are_in_turn, in_turns, is_only_later }
+import ./order { are_in_turn, in_turns, is_only_later, is_older_line }
 import ./point { Point }
 import ./pose { is_bone_kept, is_bone_turned, keeps_length, pose }
 import ./skeleton { Joint, Joints, Limb, Skeleton, is_built, is_tethered }
@@ -133,6 +133,14 @@ pub fn Plant.frame(self, progress: Progress) -> Frame {
     (curl == 1.0 or inner_curl < 1.0) and (curl > 0.0 or inner_curl <= 0.0)
   }
 
+  // When they take turns, no stroke has begun while an older one hasn't, unless that one grows from
+  // it or from a younger stroke still, directly or not.
+  claim if are_in_turn(limbs, @schedule.starts) {
+    every younger in 0..limbs.size {
+      every older in 0..limbs.size { is_not_overtaken(limbs, older, younger, result.curls) }
+    }
+  }
+
   // A joint overshoots by at most a fifth of its curl.
   claim every curl in result.curls { -0.2 <= curl <= 1.0 }
 
@@ -145,6 +153,10 @@ pub fn Plant.frame(self, progress: Progress) -> Frame {
 
   claim if progress == grown {
     every limb in limbs { is_as_drawn(limb, result.places) }
+  }
+
+  claim if progress == grown {
+    every i, joint in @skeleton.joints { result.places[i] == joint.drawn }
   }
 
   time = time_at(progress, @schedule.duration)
@@ -162,6 +174,17 @@ pub fn Plant.frame(self, progress: Progress) -> Frame {
   } by {
     if limb.branch.parent is :branch(at) {
       waits_for(limb, limbs[at.branch], at.point, @skeleton.joints, @schedule, time, curls)
+    }
+  }
+
+  prove every younger in 0..limbs.size {
+    every older in 0..limbs.size {
+      not are_in_turn(limbs, @schedule.starts) or is_not_overtaken(limbs, older, younger, curls)
+    }
+  } by {
+    if are_in_turn(limbs, @schedule.starts)
+        and is_older_line(limbs, older, limbs[younger].branch.stroke) {
+      order.older_line_goes_first(@skeleton, @schedule.starts, older, younger)
     }
   }
 
@@ -221,6 +244,12 @@ spec fn has_uncurled(limb: Limb, point: Int, curls: [F64]) -> Bool {
   every i in max(point - 1, 0)..min(point + 2, limb.branch.line.size) {
     curls[limb.joint_at(i)] <= 0.0
   }
+}
+
+spec fn is_not_overtaken(limbs: [Limb], older: Size, younger: Size, curls: [F64]) -> Bool {
+  curls[limbs[younger].first] == 1.0
+    or curls[limbs[older].first] < 1.0
+    or not is_older_line(limbs, older, limbs[younger].branch.stroke)
 }
 
 spec fn is_as_drawn(limb: Limb, places: [Point]) -> Bool {

@@ -102,6 +102,11 @@ view LinkField(link: Str) {
 }
 
 fn parcel_of(drawing: Drawing, ink: Ink, note: Str) -> Parcel? {
+  // All that the plant and its frames are worked out from goes with it.
+  claim if result is some(parcel) {
+    identical(parcel.drawing(), Drawing { ..drawing, is_specimen: false })
+  }
+
   if drawing.strokes.is_empty() { return none }
   Parcel {
     strokes: drawing.strokes,

@@ -1,13 +1,13 @@
 // Lemmas about how the limbs of a skeleton hang together.
 part of order
 
-pub spec fn are_parents_first(limbs: [Limb]) -> Bool {
+spec fn are_parents_first(limbs: [Limb]) -> Bool {
   every i, limb in limbs {
     if limb.branch.parent is :branch(at) { at.branch < i }
   }
 }
 
-pub proof fn parents_come_first(skeleton: Skeleton) {
+proof fn parents_come_first(skeleton: Skeleton) {
   claim are_parents_first(skeleton.limbs)
 
   prove every i, limb in skeleton.limbs {
@@ -23,6 +23,22 @@ proof fn limbs_ascend(skeleton: Skeleton, i: Size, later: Size) {
   claim skeleton.limbs[i].stalk < skeleton.limbs[later].end()
 
   if i < later { limbs_ascend(skeleton, i, later - 1) }
+}
+
+pub proof fn older_line_goes_first(skeleton: Skeleton, starts: [Int], older: Size, younger: Size) {
+  spec limbs = skeleton.limbs
+
+  require older < limbs.size, younger < limbs.size, starts.size == skeleton.joints.size
+  require are_in_turn(limbs, starts), is_older_line(limbs, older, limbs[younger].branch.stroke)
+
+  claim starts[limbs[older].first] < starts[limbs[younger].first]
+
+  decreases older
+
+  parents_come_first(skeleton)
+  if limbs[older].branch.parent is :branch(at) {
+    older_line_goes_first(skeleton, starts, at.branch, younger)
+  }
 }
 
 // If no limb is left that's ready to begin, then none is left at all.
