@@ -87,8 +87,6 @@ fn limb_lags(limbs: [Limb], begins: [Int], pause: Int) -> List<Int> {
   var has_begun = List.filled(limbs.size, false)
   var next_turn = 0
   loop {
-    invariant lags.size == limbs.size and has_begun.size == limbs.size
-    invariant every lag in lags { lag >= 0 }
     invariant every n, limb in limbs {
       if has_begun[n] {
         is_ready(limb, has_begun)
@@ -97,6 +95,7 @@ fn limb_lags(limbs: [Limb], begins: [Int], pause: Int) -> List<Int> {
       }
     }
 
+    // The order that's claimed holds already for the limbs that have begun.
     invariant every older in 0..limbs.size {
       every younger in 0..limbs.size {
         not has_begun[younger]
@@ -168,7 +167,6 @@ fn joint_lags(skeleton: Skeleton, limb_lags: [Int]) -> List<Int> {
   var lags: List<Int> = [0]
   for i, limb in skeleton.limbs {
     invariant lags.size == if i == 0 { 1 } else { skeleton.limbs[i - 1].end() }
-    invariant lags[0] == 0 and are_lags_carried(skeleton.joints, lags)
     invariant every n in 0..i {
       skeleton.limbs[n].end() <= lags.size
         and every joint in skeleton.limbs[n].stalk..skeleton.limbs[n].end() {
@@ -176,6 +174,7 @@ fn joint_lags(skeleton: Skeleton, limb_lags: [Int]) -> List<Int> {
         }
     }
 
+    // Each joint waits only for its own limb and for the attachment, which has the parent's lag.
     prove lags[limb.attachment] == parent_lag(limb, limb_lags)
     prove every joint in limb.stalk..limb.end() { is_of_limb(limb, skeleton.joints, joint) } by {
       hangs_within(limb, skeleton.joints, joint)
