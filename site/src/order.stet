@@ -6,7 +6,7 @@ import ./timing { Schedule, are_lags_carried, opening_time }
 
 part proofs/order
 
-// Up to this many strokes get a full pause each, and any more share the same time.
+// Up to this many strokes get a full pause each.
 const dozen = 12
 
 pub fn in_turns(usual: Schedule, skeleton: Skeleton) -> Schedule {
@@ -17,9 +17,11 @@ pub fn in_turns(usual: Schedule, skeleton: Skeleton) -> Schedule {
   claim every limb in skeleton.limbs { is_only_later(limb, usual.starts, result.starts) }
 
   // A long unfolding is played faster, so the pause is a share of the whole. All the pauses
-  // together at most double it, unless it's very short.
+  // together at most double it, unless it's very short. A crowd's turns can't be told apart anyway,
+  // so its pauses only add about a half.
   hurried = with_pauses(usual, skeleton, 1)
-  pause = max(hurried.duration, dozen * opening_time).ceil_div(max(skeleton.limbs.size, dozen))
+  shares = dozen + 2 * max(skeleton.limbs.size - dozen, 0)
+  pause = max(hurried.duration, dozen * opening_time).ceil_div(shares)
   with_pauses(usual, skeleton, pause)
 }
 

@@ -163,7 +163,9 @@ test "in a full sheet no twig begins before an older one, and it's over in time"
   set_time_limit(120s)
   plant = ordered_plant(bristly_stem())
   expect beginnings(plant).flat_map(step => step) == List.filled_by(500, i => i)
-  expect played(plant).1 <= 14_500
+
+  // It has 15 seconds, but a sheet this full is slow to paint, and a late frame holds it up.
+  expect played(plant).1 <= 13_000
 }
 
 test "each specimen's strokes begin by the rule" {
