@@ -25,11 +25,11 @@ A sheet holds 500 strokes or 12,000 points, which is about 48 times its height i
 
 ## Opening in the order drawn
 
-With the switch off, whatever is nearest the egg opens first. With it on, the strokes take turns to begin, oldest first. Beginning is what the count beside the slider counts. Hatch, the slider and the plate all follow the switch, and an unfolding still takes at most 14.5 seconds from the closed egg.
+With the switch off, whatever is nearest the egg opens first. With it on, the strokes take turns to begin, oldest first. Beginning is what the count beside the slider counts. Hatch, the slider and the plate all follow the switch, and either way the longest unfolding takes about 14.5 seconds from the closed egg. A device that paints fewer than ten frames a second takes longer.
 
 - **A branch still waits for its attachment to uncurl.** That rule comes first, so a stroke that's older than its parent can't go before it. Each turn goes to the oldest stroke that grows from the egg or from a stroke that has begun, and the others wait until it can begin. So the stroke that you drew last begins last, unless others grow from it. Color by generation shows whether any do.
 - **Strokes may overlap,** and each opens in its usual way once it has begun. In a drawing of up to a dozen, the turns are at least a quarter of a second apart, and the slider has a step for each. More strokes follow each other more closely.
-- **A loose stroke's thread waits with it,** and uncurls just ahead of its turn.
+- **A loose stroke's thread waits with it,** and uncurls in time for its turn. It isn't counted, so a long one may start while older strokes are still to begin.
 
 The switch belongs to the drawing. It's saved with it, comes back with it from Your last drawings, and goes with a sent egg. It's off for a new sheet, a new specimen, and every drawing, link and file from before there was a switch. Flipping it shows the drawing fully open, is one step of Undo, and counts as changing a specimen. It's disabled while there's nothing to hatch, and keeps its setting if you erase every stroke. In a visit it shows the sender's choice and can't be flipped, and Keep it keeps that choice.
 
@@ -38,6 +38,16 @@ These must always hold:
 1. The switch changes only when things open. The parents, the beads, the coil in the egg and the last frame are the same either way.
 2. With the switch off, every frame is as it was before there was a switch.
 3. A sent egg opens in the same order for whoever gets it.
+
+### What's proved of the order
+
+- **No stroke begins before an older one,** in any frame, unless that older one grows from it or from a younger stroke still, directly or not. An older stroke whose parent has begun always goes before a younger one.
+- **Only the timing changes.** The parents, the beads and the coil are the very same, and each stroke is held back as a whole, with its thread.
+- **All that's proved under The rules holds with the switch on,** so a branch waits for its attachment, and the last frame is the drawing.
+
+Those claims are in site/src/plant.stet and order.stet, and are about calls that return. The rest is only tested: how far apart the turns are, how long it all takes, that the sheet and the plate follow the switch, and all of its saving, Undo and visits. With the switch off the code for turns isn't run, and a test compares one drawing's frames with numbers from before.
+
+By hand, in Chromium with no GPU, a stem with 499 twigs hatched in order in 12.3 seconds. The slowest sheet that was tried, of 250 stems that each have a twig on the tip, took 15.4, since some of its frames were late.
 
 ## Sending an egg
 
@@ -65,7 +75,7 @@ These must always hold:
 
 ### What's proved of eggs
 
-- **An egg's text reads back as exactly what was written:** every point to its last bit, the strokes' order, the cuts, the egg's place, the ink and the note. That's for any drawing that a sheet can hold. The plant and its frames are worked out from those alone.
+- **An egg's text reads back as exactly what was written:** every point to its last bit, the strokes' order, the cuts, the egg's place, the switch for the order drawn, the ink and the note. That's for any drawing that a sheet can hold. The plant and its frames are worked out from those alone.
 - **A text that's cut short anywhere, or has any one byte changed, is refused.** Each of its characters is one byte. These two rules are in site/src/parcel.stet.
 - **The code that opens a link or a file never writes to the browser's storage,** and the page's code never uses the network. The compiler checks those, in visiting.stet and app.stet.
 
@@ -164,6 +174,6 @@ Only a line's end is ever trimmed, and never its beginning. So if the last appro
 
 ## The code
 
-It's all in site/src. The rules have no vars or views, and each builds on the one before: stroke, lineage (who grows from whom), skeleton (one tree of short, stiff bones), coil, timing, pose and plant. The lemmas for plant.stet are in site/src/proofs. coil.stet explains how the children get tucked in. studio.stet has the state, drawer.stet keeps the last drawings, scene.stet and the paint_ files do the painting, and app.stet puts the views together. For eggs that are sent, parcel.stet has the format, with notch.stet and seal.stet, and sending.stet and visiting.stet have the views. A visit's state is in studio.stet, and address.stet keeps its link in the address.
+It's all in site/src. The rules have no vars or views, and each builds on the one before: stroke, lineage (who grows from whom), skeleton (one tree of short, stiff bones), coil, timing, order (the strokes' turns), pose and plant. The lemmas for plant.stet and order.stet are in site/src/proofs. coil.stet explains how the children get tucked in. studio.stet has the state, drawer.stet keeps the last drawings, scene.stet and the paint_ files do the painting, and app.stet puts the views together. For eggs that are sent, parcel.stet has the format, with notch.stet and seal.stet, and sending.stet and visiting.stet have the views. A visit's state is in studio.stet, and address.stet keeps its link in the address.
 
 It uses Stet's look, icons, dialog, toasts, tooltips, shortcuts, extra/undo, and the file button and drop zone of uploads, though not its queue, since nothing is uploaded. It leaves out extra/zoomable and extra/gestures, since a drag here is a stroke, and the view is moved by the hatching and not by hand. It leaves out the menus too, since each choice has few enough options to show them all.
