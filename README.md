@@ -41,11 +41,11 @@ These must always hold:
 
 ### What's proved of the order
 
-- **No stroke begins before an older one,** in any frame, unless that older one grows from it or from a younger stroke still, directly or not. An older stroke whose parent has begun always goes before a younger one.
+- **Strokes begin oldest first, but none before its parent.** A stroke goes ahead of an older one only if that one is still waiting for its parent to begin. A loose stroke has a parent too, so if a face's nose hangs from the smile by a thread, the smile begins before the nose, even if it was drawn last.
 - **Only the timing changes.** The parents, the beads and the coil are the very same, and each stroke is held back as a whole, with its thread.
 - **All that's proved under The rules holds with the switch on,** so a branch waits for its attachment, and the last frame is the drawing.
 
-Those claims are in site/src/plant.stet and order.stet, and are about calls that return. The rest is only tested: how far apart the turns are, how long it all takes, that the sheet and the plate follow the switch, and all of its saving, Undo and visits. With the switch off the code for turns isn't run, and a test compares one drawing's frames with numbers from before.
+Those claims are in site/src/plant.stet and order.stet. The rest is only tested: how far apart the turns are, how long it all takes, that the sheet, the count and the plate follow the switch, and all of its saving, Undo and visits. With the switch off the code for turns isn't run, and a test compares one drawing's frames with numbers from before.
 
 By hand, in Chromium with no GPU, a stem with 499 twigs hatched in order in 12.3 seconds. The slowest sheet that was tried, of 250 stems that each have a twig on the tip, took 15.4, since some of its frames were late.
 
@@ -75,11 +75,15 @@ These must always hold:
 
 ### What's proved of eggs
 
-- **An egg's text reads back as exactly what was written:** every point to its last bit, the strokes' order, the cuts, the egg's place, the switch for the order drawn, the ink and the note. That's for any drawing that a sheet can hold. The plant and its frames are worked out from those alone.
-- **A text that's cut short anywhere, or has any one byte changed, is refused.** Each of its characters is one byte. These two rules are in site/src/parcel.stet.
-- **The code that opens a link or a file never writes to the browser's storage,** and the page's code never uses the network. The compiler checks those, in visiting.stet and app.stet.
+An egg's *text* is what a file holds, or what follows a link's `#`.
 
-The proofs end at the text, and are about calls that return. The rest is only tested: that the link, the file and the screen carry that very egg, the link's length, that the bytes are as described below, the refusal of what's well sealed but too large or malformed, and all that happens during a visit, including that it leaves Undo and your ink alone. Several changed characters could pass the checksum, about one time in four billion. It guards against accidents, so anyone can write an egg, and nothing says who sent one.
+- **The text reads back as exactly what was written:** every point to its last bit, the strokes' order, the cuts, the egg's place, the switch for the order drawn, the ink and the note. That's for any drawing that can be sent.
+- **A text that's cut short anywhere, or has any one byte changed, is refused.** Each of its characters is one byte. But a link with nothing left after its `#` is just the page's address, and opens with no message.
+- **The code that opens a link or a file never writes to the browser's storage,** and the page's code never uses the network.
+
+The first two are in site/src/parcel.stet, and the last is in visiting.stet and app.stet. The rest is only tested: that the link, the file and the screen carry that very egg, the link's length, that the bytes are as described below, that a text is refused if its checksum is right but it's too large or malformed, and all that happens during a visit, including that it leaves Undo and your ink alone.
+
+Several changed characters could pass the checksum, about one time in four billion. It guards against accidents, so anyone can write an egg, and nothing says who sent one.
 
 By hand, in Chromium, a full sheet's link had about 35,000 characters and opened in under half a second, no request carried any of it, and a 3 GB file was refused at once. The slowest egg that was tried has all 12,000 points on one spot, and took 5 seconds to open. Some chat and mail apps cut long links short, so send a large drawing as a file.
 
@@ -107,28 +111,30 @@ The number 0 says that the coordinate follows in full, as a number that has the 
 
 ### Proved
 
+A stroke is a chain of short, straight *segments*, with a *joint* between each and the next. A joint's *curl* is how far it's bent from the way it was drawn. A branch's *attachment* is the point of its parent that it grows from, its *root* is its own point that joins there, and a *thread* spans any gap between the two.
+
 These hold for every drawing and every position of the slider. The claims are in site/src/plant.stet.
 
 - **Every stroke has exactly one parent,** which is another stroke or the egg, and following parents always leads to the egg.
-- **A stroke that's a closed loop is opened at one point, which is listed to be marked.** The opened line has all of the loop's points, in order, and begins where the knife cut it, if it has. Every mark, on a loop or any other ring, is on two different points of the plant that were drawn at most 5.5 units apart.
-- **The painted points are bent by just the joints' curls.** Each short segment is the one that was drawn, turned as far as the segment that it hangs from, and then by the share of its bend that its joint has left. That's exact to a millionth of a unit, so the next three rules are about the points that are painted.
-- **A branch begins opening only after its attachment has uncurled.** Until its parent has come straight on both sides of the point that it grows from, every joint of the branch and of its thread keeps its whole curl. The parent may still be overshooting. No joint begins to open, or comes straight, before the one that it hangs from.
+- **Closed loops are opened at a marked point.** That's proved for a loop that's one stroke and ends where it began. It keeps all its points, in order, and opens where the knife cut it, if it has. Finding any other ring is only tested, but every mark is on two points that were drawn at most 5.5 units apart.
+- **A branch begins opening only after its attachment has uncurled.** The branch and its thread stay fully coiled until the parent has uncurled on both sides of that point. The parent may still be overshooting.
+- **Coils open from the egg outward.** No joint begins to open, or finishes uncurling, before the one that it hangs from.
 - **Nothing opens inside the egg,** and no point moves there, though the page rocks the egg as a whole.
-- **A joint overshoots by at most a fifth of its curl.**
-- **Strokes keep their lengths.** Each short segment's squared length stays within a millionth of what was drawn.
-- **A branch always hangs from its attachment,** and the egg never moves. A branch's thread is a chain from that very point to its root, and each link keeps its length as a stroke's segments do. So a root that was drawn within 4 units of its attachment stays at that distance. A longer thread coils up with the plant, which brings its root nearer.
-- **The last frame is the original drawing,** with every point exactly where it was.
+- **A joint overshoots by at most a fifth of its full curl.**
+- **Strokes keep their lengths,** and only their joints' curls bend them. Both are exact but for rounding, of about a millionth in each segment.
+- **A branch always hangs from its attachment,** and the egg never moves. A root that was drawn within 4 units of its attachment stays at that distance. A longer thread may bend, but keeps its length.
+- **The last frame is the original drawing,** with every point exactly where the pen left it.
 
-Two more are proved of their own parts. In coil.stet, the circle that each segment is meant to lie on is no larger than the one before it. In paint_plant.stet, the stretches that a stroke is painted in cover its whole line.
+Two smaller things are proved too. The circles that a coil is meant to follow never get larger toward a tip (coil.stet), and the pieces that a stroke is painted in leave no gap (paint_plant.stet).
 
 ### Where the proofs stop
 
-- They're about calls that return. That no drawing makes the code panic is only tested, on odd saved drawings and the largest ones too.
-- They end at the frame's points. No claim says what the canvas shows.
-- They hold whatever each joint's bend is. That the bends wind a coil takes sines and cosines, and is only tested.
-- They say what may not open yet, and that all is open at the end. That it opens gradually in between is only tested.
-- They don't say which parent or attachment is picked, which rings are found, or that a mark is on a ring at all.
-- They bound each joint's overshoot, but not how far a whole stroke swings.
+- No proof, including those of the order and of eggs, rules out a panic or a hang. That no drawing causes one is only tested, on odd saved drawings and the largest ones too.
+- They're about the points that are worked out for each frame, and not about what the canvas shows.
+- They don't say that the curls make a coil, or that it fits in the egg.
+- They say what may not open yet, and that all is open at the end, but not that it opens gradually in between.
+- They don't say which parent or attachment is picked, or that a mark is on a ring at all.
+- They limit each joint's overshoot, but not how far a whole stroke swings.
 
 ### Only tested
 
@@ -158,7 +164,7 @@ A line is closed into a loop if it's at least 44 units long and ends within the 
 
 The line that shows while you draw is the one that stays. A saved drawing is never closed again, so it opens with every point where it was.
 
-It's proved, in site/src/stroke.stet, that closing drops no point of the trail that's further from the start than the closing distance. The rest is only tested: the distance itself, the point that's picked, the ink between the trail's points, that closing doesn't turn back on the approach, and that a round loop or a leaf with crossed tails has one bead.
+It's proved, in site/src/stroke.stet, that closing drops no point that's further from the start than the closing distance. The rest is only tested: the smoothing before it, the even spacing of the points after it, the distance itself, the point that's picked, the ink between the points, that closing doesn't turn back on the approach, and that a round loop or a leaf with crossed tails has one bead.
 
 Only a line's end is ever trimmed, and never its beginning. So if the last approach crosses the line's beginning, as in a loop with crossed tails, the join to the start runs back beside the first tail. It's still one loop with one bead, unless the tails are long and cross at less than about 70 degrees. Then the join is a bar across them, which closes a second, small ring.
 
