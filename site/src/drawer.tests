@@ -1,5 +1,7 @@
+import test_tabs { BrowserTab, wait }
 import ./gesture { Gesture, Tool }
-import ./sketches { at, through }
+import ./hands { draw, drawer_of, open_mine, saved_sheet }
+import ./sketches { at, own, through, two_stroke_link }
 import ./specimens { Specimen }
 
 fn dot(x: Int) -> Drawing { Drawing { strokes: [through([(x, 0)])] } }
@@ -28,4 +30,46 @@ test "a specimen is someone's own once any tool has changed it, but not if the t
   }
 
   for tool in [Tool.eraser, :knife] { expect Gesture(tool, at(900, 0)).applied_to(vine) == vine }
+}
+
+fn has_saved(tab: BrowserTab, sheet: Char, kept: Str) -> Bool {
+  saved_sheet(tab) == own(sheet) and tab.stored(:local, "drawer") == drawer_of(kept)
+}
+
+test "bringing a drawing back is a swap, which Undo and Redo take back and repeat" with test_tabs {
+  tab = open_mine()
+  tab.click("Bring back drawing 4")
+  expect has_saved(tab, 'E', "ABCD")
+  tab.click("Undo")
+  expect has_saved(tab, 'A', "BCDE")
+  tab.click("Redo")
+  expect has_saved(tab, 'E', "ABCD")
+}
+
+test "Undo returns the drawing that was pushed out of the list, for good" with test_tabs {
+  set_time_limit(120s)
+  tab = open_mine()
+  button = each("Fern", "Draw your own", "Keep it")
+  if button == "Keep it" { tab.visit(two_stroke_link) }
+  tab.click(button)
+  expect tab.stored(:local, "drawer") == drawer_of("ABCD")
+  tab.click("Undo")
+  expect has_saved(tab, 'A', "BCDE")
+  tab.reload()
+  tab.click("Bring back drawing 4")
+  expect has_saved(tab, 'E', "ABCD")
+}
+
+test "a drawing that's added to between looks at the fern pushes no other out" with test_tabs {
+  set_time_limit(120s)
+  tab = open_mine(kept: "BCD")
+  for y in [50, 100, 150] {
+    draw(tab, [(-400, y), (-200, y)])
+    tab.click("Fern")
+    tab.click("Bring back drawing 1")
+    wait(1s)
+  }
+
+  expect saved_sheet(tab).strokes.size == 4 and saved_sheet(tab).strokes[0] == own('A').strokes[0]
+  expect tab.stored(:local, "drawer") == drawer_of("BCD")
 }

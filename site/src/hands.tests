@@ -2,9 +2,11 @@
 import json
 import test_tabs { BrowserTab, TestColor, css, open_blank_tab, role }
 import ./camera { Camera, hatching_view }
+import ./drawer { Drawer }
 import ./drawing { Drawing }
 import ./plant { Plant, Progress, grown }
 import ./point { Bounds, Point }
+import ./sketches { own }
 
 const sheet = "The sheet"
 pub const in_order = "Open in the order drawn"
@@ -23,6 +25,24 @@ pub fn open_drawing(drawing: Drawing) -> BrowserTab {
   tab.store(:local, "drawing", json.encode(drawing))
   tab.reload()
   tab
+}
+
+pub fn drawer_of(letters: Str) -> Text {
+  var drawings = List<Drawing>()
+  for letter in letters.chars { drawings.push(own(letter)) }
+  json.encode(Drawer { drawings })
+}
+
+// A is on the sheet, and the others are the last drawings.
+pub fn open_mine(kept: Str = "BCDE") -> BrowserTab {
+  tab = open_drawing(own('A'))
+  tab.store(:local, "drawer", drawer_of(kept))
+  tab
+}
+
+pub fn saved_sheet(tab: BrowserTab) -> Drawing {
+  json.decode<Drawing>(tab.stored(:local, "drawing") else panic("no drawing was saved"))
+    catch e { panic("{e}") }
 }
 
 pub fn open_new_sheet() -> BrowserTab {

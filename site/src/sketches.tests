@@ -103,3 +103,13 @@ pub fn trimmed_comb() -> Drawing {
   diamond = through([(0, -150), (-100, -250), (-200, -150), (-100, -50), (0, -150)])
   Drawing { ..comb(), strokes: comb().strokes + [diamond, through([(-100, 350), (-300, 350)])] }
 }
+
+// Drawings A to E are upright lines, from left to right.
+pub fn own(letter: Char) -> Drawing {
+  x = 50 * ("ABCDE".find(u8(letter)) else panic("there are five")) - 400
+  Drawing { strokes: [through([(x, 300), (x, 0)])], egg: at(x, 300) }
+}
+
+// A stem and a twig in Cyanotype, with the note "Hi".
+pub const two_stroke_link =
+  "/#egg1.AQJIaQEBAgAVAQEBUgFQAVABUAFQAVABUAFQAVABUAFQAVABUAFQAVABUAFQAVABUAFQAAkBogZRAVEBUQFRAVEBUQFRAVEB.26b9372f"

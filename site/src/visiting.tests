@@ -4,12 +4,12 @@ import test_tabs { BrowserTab, TestColor, css, open_blank_tab, open_tab, wait }
 import ./drawer { Drawer }
 import ./drawing { Drawing }
 import ./hands {
-  census, color_of, draw, expect_order, hint, in_order, is_bead, is_inked, open_drawing, open_still,
+  census, color_of, draw, drawer_of, expect_order, hint, in_order, is_bead, is_inked, open_drawing, open_mine, open_still,
   stage,
 }
 import ./parcel { Note }
 import ./seal { sealed }
-import ./sketches { at, comb, full_sheet, lollipop, lollipop_parcel, through }
+import ./sketches { at, comb, full_sheet, lollipop, lollipop_parcel, own, through, two_stroke_link }
 
 with test_tabs
 
@@ -22,25 +22,6 @@ const send = "Send this egg"
 const make_plate = "Make a botanical plate"
 const bad_file = "That file couldn't be opened. It's damaged, or it isn't an egg."
 const bad_link = "That link couldn't be opened. It's damaged, or it isn't an egg."
-
-// Drawings A to E are upright lines, from left to right.
-fn own(letter: Char) -> Drawing {
-  x = 50 * ("ABCDE".find(u8(letter)) else panic("there are five")) - 400
-  Drawing { strokes: [through([(x, 300), (x, 0)])], egg: at(x, 300) }
-}
-
-fn drawer_of(letters: Str) -> Text {
-  var drawings = List<Drawing>()
-  for letter in letters.chars { drawings.push(own(letter)) }
-  json.encode(Drawer { drawings })
-}
-
-// A is on the sheet, and the others are the last drawings.
-fn open_mine() -> BrowserTab {
-  tab = open_drawing(own('A'))
-  tab.store(:local, "drawer", drawer_of("BCDE"))
-  tab
-}
 
 fn all_saved(tab: BrowserTab) -> List<(Text, Text?)> {
   tab.stored_keys(:local).sorted().map(key => (key, tab.stored(:local, key)))
@@ -554,9 +535,7 @@ test "a visitor that's sent on has its sender's order, and not mine" {
 test "an egg from before the switch opens with it off, even if mine is on" {
   tab = open_drawing(comb())
   tab.click(in_order)
-  tab.visit(
-    "/#egg1.AQJIaQEBAgAVAQEBUgFQAVABUAFQAVABUAFQAVABUAFQAVABUAFQAVABUAFQAVABUAFQAAkBogZRAVEBUQFRAVEBUQFRAVEB.26b9372f"
-  )
+  tab.visit(two_stroke_link)
   expect paper(tab) == cyanotype and note(tab) == ["Hi"] and not tab.is_checked(in_order)
   tab.click("Hatch")
   wait(10s)
