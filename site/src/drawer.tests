@@ -1,3 +1,5 @@
+import json
+import random
 import test_tabs { BrowserTab, wait }
 import ./gesture { Gesture, Tool }
 import ./hands { draw, drawer_of, open_mine, saved_sheet }
@@ -72,4 +74,61 @@ test "a drawing that's added to between looks at the fern pushes no other out" w
 
   expect saved_sheet(tab).strokes.size == 4 and saved_sheet(tab).strokes[0] == own('A').strokes[0]
   expect tab.stored(:local, "drawer") == drawer_of("BCD")
+}
+
+// All of someone's work that a reload would find.
+data Work { sheet: Drawing, kept: List<Drawing> }
+
+fn saved_work(tab: BrowserTab) -> Work {
+  drawer = json.try_decode<Drawer>(tab.stored(:local, "drawer") else "") else panic("no drawer")
+  Work { sheet: saved_sheet(tab), kept: drawer.drawings }
+}
+
+// It's in no particular order, and has a drawing as often as it's saved.
+fn Work.own_drawings(self) -> List<Text> {
+  own_ones = ([@sheet] + @kept).filter(it => not it.is_specimen and not it.strokes.is_empty())
+  own_ones.map(it => json.encode(it)).sorted()
+}
+
+test "in any run of steps, bringing back loses nothing, and Undo and Redo restore all"
+    with test_tabs {
+  set_time_limit(120s)
+  var rng = random.new(each(1, 2, 3))
+  tab = open_mine()
+  var past = List<Work>(), future = List<Work>()
+  for _ in 0..25 {
+    before = saved_work(tab)
+    wait(600ms)
+    match rng.below(9) {
+      0 | 1 if not past.is_empty() => {
+        tab.click("Undo")
+        expect saved_work(tab) == past.pop()
+        future.push(before)
+        continue
+      }
+      2 | 3 if not future.is_empty() => {
+        tab.click("Redo")
+        expect saved_work(tab) == future.pop()
+        past.push(before)
+        continue
+      }
+      4 => draw(tab, [(0, 0), (100, rng.below(300))])
+      5 => tab.click(["Draw your own", "Vine"][rng.below(2)])
+      6 => {
+        tab.visit(two_stroke_link)
+        tab.click("Keep it")
+      }
+      else => {
+        at = rng.below(before.kept.size)
+        tab.click("Bring back drawing {at + 1}")
+        expect saved_sheet(tab) == before.kept[at]
+        expect saved_work(tab).own_drawings() == before.own_drawings()
+      }
+    }
+
+    if saved_work(tab) != before {
+      past.push(before)
+      future.clear()
+    }
+  }
 }
