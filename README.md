@@ -19,7 +19,9 @@ Press **Draw your own**, draw a stem and some branches, **place the egg** at the
 - **Make a botanical plate** sets 4 to 8 stages in a row, in any of the three inks, and saves them as a PNG.
 - **Send this egg** makes a link or a file for someone else to hatch, and **Open an egg** opens such a file.
 
-The drawing is kept in the browser. When a specimen or a new sheet takes its place, it goes to **Your last drawings**, which keeps the latest four and brings one back at a press. A specimen goes there only if you've changed it. Undo lasts until the page is closed or another tab changes the drawing.
+The drawing is kept in the browser. When a specimen or a new sheet takes its place, it goes to **Your last drawings**, which keeps the latest four. A specimen goes there only if you've changed it, and a sheet with no strokes never does. Bringing a drawing back is a swap: it leaves the list, and the sheet's drawing goes to the front. A visiting egg that's kept leaves the list too, if the very same drawing was there.
+
+Undo goes back 100 steps, and Undo and Redo put the list back along with the sheet. They last until the page is closed, or another tab changes the drawing or the list.
 
 A sheet holds 500 strokes or 12,000 points, which is about 48 times its height in ink, and the page says when it's full.
 

@@ -10,10 +10,26 @@ const most_kept = 4
 pub data Drawer { drawings: List<Drawing> = [] }
 pub Drawer is Json
 
-// A blank sheet or a specimen isn't kept, or a few presses would push out what someone has made.
-pub fn Drawer.keep(edit self, drawing: Drawing) {
-  if drawing.is_specimen or drawing.strokes.is_empty() { return }
-  @drawings.retain(kept => kept != drawing)
-  @drawings.insert(0, drawing)
+// One drawing is leaving the sheet, and another is arriving there, from here or from anywhere else.
+pub fn Drawer.swap(edit self, leaving: Drawing, arriving: Drawing) {
+  // Bringing a drawing back loses no other.
+  claim if old @drawings.has(arriving) and old @drawings.size <= most_kept {
+    every kept in old @drawings {
+      kept == arriving or any it in @drawings { identical(it, kept) or it == kept }
+    }
+  }
+
+  claim not @drawings.has(arriving)
+  claim if leaving != arriving and not leaving.is_specimen and not leaving.strokes.is_empty() {
+    @drawings.first() == leaving
+  }
+
+  @drawings.retain(kept => kept != arriving)
+  prove if old @drawings.has(arriving) { @drawings.size < old @drawings.size }
+
+  // A blank sheet or a specimen isn't kept, or a few presses would push out what someone has made.
+  if leaving == arriving or leaving.is_specimen or leaving.strokes.is_empty() { return }
+  @drawings.retain(kept => kept != leaving)
+  @drawings.insert(0, leaving)
   @drawings.truncate(most_kept)
 }

@@ -1,6 +1,6 @@
 import json
 import random
-import test_tabs { BrowserTab, wait }
+import test_tabs { BrowserTab, role, wait }
 import ./gesture { Gesture, Tool }
 import ./hands { draw, drawer_of, open_mine, saved_sheet }
 import ./sketches { at, own, through, two_stroke_link }
@@ -10,7 +10,7 @@ fn dot(x: Int) -> Drawing { Drawing { strokes: [through([(x, 0)])] } }
 
 fn kept_after(drawings: [Drawing]) -> List<Drawing> {
   var drawer = Drawer {}
-  for drawing in drawings { drawer.keep(drawing) }
+  for drawing in drawings { drawer.swap(drawing, Drawing {}) }
   drawer.drawings
 }
 
@@ -21,6 +21,14 @@ test "the last four drawings are kept, each once, with the latest first" {
 test "a specimen or a sheet with no strokes takes no room" {
   specimens = Specimen.all.map(specimen => specimen.drawing(1))
   expect kept_after([dot(1), Drawing {}, Drawing { egg: at(0, 0) }] + specimens) == [dot(1)]
+}
+
+test "a list from before swaps, which holds the sheet's drawing too, loses only that copy" {
+  for (wanted, left) in [(1, [5, 2, 3]), (5, [1, 2, 3])] {
+    var drawer = Drawer { drawings: [1, 5, 2, 3].map(dot) }
+    drawer.swap(dot(5), dot(wanted))
+    expect drawer.drawings == left.map(dot)
+  }
 }
 
 test "a specimen is someone's own once any tool has changed it, but not if the tool missed" {
@@ -76,6 +84,14 @@ test "a drawing that's added to between looks at the fern pushes no other out" w
   expect tab.stored(:local, "drawer") == drawer_of("BCD")
 }
 
+test "Undo can't wipe out what another tab has put in the list" with test_tabs {
+  tab = open_mine(kept: "B")
+  draw(tab, [(0, 0), (0, 100)])
+  expect tab.is_enabled("Undo")
+  tab.store(:local, "drawer", drawer_of("CB"))
+  expect tab.is_disabled("Undo")
+}
+
 // All of someone's work that a reload would find.
 data Work { sheet: Drawing, kept: List<Drawing> }
 
@@ -101,13 +117,13 @@ test "in any run of steps, bringing back loses nothing, and Undo and Redo restor
     wait(600ms)
     match rng.below(9) {
       0 | 1 if not past.is_empty() => {
-        tab.click("Undo")
+        tab.click(role(:button, "Undo"))
         expect saved_work(tab) == past.pop()
         future.push(before)
         continue
       }
       2 | 3 if not future.is_empty() => {
-        tab.click("Redo")
+        tab.click(role(:button, "Redo"))
         expect saved_work(tab) == future.pop()
         past.push(before)
         continue

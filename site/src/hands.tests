@@ -41,8 +41,9 @@ pub fn open_mine(kept: Str = "BCDE") -> BrowserTab {
 }
 
 pub fn saved_sheet(tab: BrowserTab) -> Drawing {
-  json.decode<Drawing>(tab.stored(:local, "drawing") else panic("no drawing was saved"))
-    catch e { panic("{e}") }
+  json.decode<Drawing>(tab.stored(:local, "drawing") else panic("no drawing was saved")) catch e {
+    panic("{e}")
+  }
 }
 
 pub fn open_new_sheet() -> BrowserTab {

@@ -111,5 +111,4 @@ pub fn own(letter: Char) -> Drawing {
 }
 
 // A stem and a twig in Cyanotype, with the note "Hi".
-pub const two_stroke_link =
-  "/#egg1.AQJIaQEBAgAVAQEBUgFQAVABUAFQAVABUAFQAVABUAFQAVABUAFQAVABUAFQAVABUAFQAAkBogZRAVEBUQFRAVEBUQFRAVEB.26b9372f"
+pub const two_stroke_link = "/#egg1.AQJIaQEBAgAVAQEBUgFQAVABUAFQAVABUAFQAVABUAFQAVABUAFQAVABUAFQAVABUAFQAAkBogZRAVEBUQFRAVEBUQFRAVEB.26b9372f"

@@ -25,10 +25,16 @@ pub live is_visiting = @visit is not none
 // The drawing that's showing.
 pub live drawing = @visit?.drawing else @saved.value
 
-live drawer = storage.slot("drawer", Drawer {})
+live drawer = storage.slot("drawer", Drawer {}, on.outside_change: @history.clear())
 pub live earlier_drawings = @drawer.value.drawings
 
-var history = History<Drawing>.new(max_steps: 100)
+// All that Undo puts back. Most steps leave the drawer alone, and so can share one copy of it.
+data Work { drawing: Drawing, drawer: Frozen<Drawer> }
+
+live shared_drawer = Frozen.of(@drawer.value)
+live work = Work { drawing: @saved.value, drawer: @shared_drawer }
+
+var history = History<Work>.new(max_steps: 100)
 pub live can_undo = not @is_visiting and @history.can_undo()
 pub live can_redo = not @is_visiting and @history.can_redo()
 
@@ -128,11 +134,7 @@ pub fn hatch_specimen(specimen: Specimen) {
   @playback = opening_playback()
 }
 
-// It stays in the drawer too, since Undo could take it off the sheet again.
-pub fn bring_back(earlier: Drawing) {
-  @drawer.change(it => it.keep(earlier))
-  replace_drawing(earlier)
-}
+pub fn bring_back(earlier: Drawing) { replace_drawing(earlier) }
 
 pub fn press(pointer: Int, point: Point) {
   if @is_visiting { return }
@@ -175,15 +177,17 @@ fn show_drawing() {
 
 fn replace_drawing(other: Drawing) {
   end_visit()
-  replaced = copy @drawing
-  @drawer.change(it => it.keep(replaced))
-  change_drawing(other)
+  show_drawing()
+  before = copy @work
+  @drawer.change(it => it.swap(before.drawing, other))
+  if other != @drawing { @saved.set(other) }
+  if @work != before { @history.record(before) }
 }
 
 fn change_drawing(changed: Drawing) {
   show_drawing()
   if changed == @drawing { return }
-  @history.record(@drawing)
+  @history.record(@work)
   @saved.set(changed)
 }
 
@@ -192,15 +196,20 @@ pub fn undo() {
   if @is_visiting { return }
   if @gesture is not none { return cancel_gesture() }
   show_drawing()
-  var earlier = copy @drawing
-  if @history.undo(edit earlier) { @saved.set(earlier) }
+  var earlier = copy @work
+  if @history.undo(edit earlier) { restore(earlier) }
 }
 
 pub fn redo() {
   if @is_visiting { return }
   show_drawing()
-  var later = copy @drawing
-  if @history.redo(edit later) { @saved.set(later) }
+  var later = copy @work
+  if @history.redo(edit later) { restore(later) }
+}
+
+fn restore(work: Work) {
+  if work.drawer.value != @drawer.value { @drawer.set(work.drawer.value) }
+  @saved.set(work.drawing)
 }
 
 // Another tab has changed the drawing, and Undo would throw its work away.

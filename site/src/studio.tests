@@ -106,7 +106,7 @@ test "whichever buttons replace a drawing, and however Undo forgets it, it comes
   expect saved_drawing(tab) == drawn
 }
 
-test "bringing a drawing back keeps the one on the sheet, and itself, even in a full drawer" {
+test "bringing a drawing back keeps the one on the sheet, and Undo returns it to a full drawer" {
   set_time_limit(120s)
   tab = open_new_sheet()
   var drawn = List<Text?>()
@@ -121,7 +121,7 @@ test "bringing a drawing back keeps the one on the sheet, and itself, even in a 
   tab.click("Undo")
   expect saved_drawing(tab) == drawn[4]
   tab.reload()
-  tab.click("Bring back drawing 2")
+  tab.click("Bring back drawing 4")
   expect saved_drawing(tab) == drawn[0]
   tab.click("Bring back drawing 1")
   expect saved_drawing(tab) == drawn[4]

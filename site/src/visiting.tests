@@ -4,8 +4,8 @@ import test_tabs { BrowserTab, TestColor, css, open_blank_tab, open_tab, wait }
 import ./drawer { Drawer }
 import ./drawing { Drawing }
 import ./hands {
-  census, color_of, draw, drawer_of, expect_order, hint, in_order, is_bead, is_inked, open_drawing, open_mine, open_still,
-  stage,
+  census, color_of, draw, drawer_of, expect_order, hint, in_order, is_bead, is_inked, open_drawing,
+  open_mine, open_still, stage,
 }
 import ./parcel { Note }
 import ./seal { sealed }
@@ -273,7 +273,7 @@ test "a button that replaces the sheet acts on my drawing, and not on the visito
   tab = open_mine()
   tab.visit(link())
   (button, last) =
-    each(("Draw your own", "ABCD"), ("Vine", "ABCD"), ("Bring back drawing 2", "ACBD"))
+    each(("Draw your own", "ABCD"), ("Vine", "ABCD"), ("Bring back drawing 2", "ABDE"))
   tab.click(button)
   expect tab.stored(:local, "drawer") == drawer_of(last) and not shows_a(tab)
   tab.click("Undo")
