@@ -46,6 +46,18 @@ pub fn saved_sheet(tab: BrowserTab) -> Drawing {
   }
 }
 
+// As `open_drawing`, on a touch screen of 390 by 844.
+pub fn open_on_phone(drawing: Drawing) -> BrowserTab {
+  tab = open_blank_tab()
+  tab.add_touch_screen()
+  tab.resize(390, 844)
+  tab.set_reduced_motion(true)
+  tab.store(:local, "drawing", json.encode(drawing))
+  tab.visit("/")
+  tab.set_frame_rate(10)
+  tab
+}
+
 pub fn open_new_sheet() -> BrowserTab {
   tab = open_still()
   tab.click("Draw your own")
@@ -84,6 +96,14 @@ pub fn start_drawing(tab: BrowserTab, spots: [(Int, Int)]) {
 pub fn draw(tab: BrowserTab, spots: [(Int, Int)]) {
   start_drawing(tab, spots)
   tab.pointer_up()
+}
+
+// A finger goes down on the spot, and then to each of these offsets from it, in the screen's pixels.
+pub fn touch(tab: BrowserTab, spot: (Int, Int), slips: [(Int, Int)] = []) {
+  (x, y) = pixel_of(tab, spot)
+  tab.finger_down(role(:img, sheet), x, y)
+  for (across, down) in slips { tab.finger_move(role(:img, sheet), x + F64(across), y + F64(down)) }
+  tab.finger_up()
 }
 
 pub fn color_of(tab: BrowserTab, spot: (Int, Int)) -> TestColor {

@@ -2,10 +2,10 @@ import json
 import test_tabs { BrowserTab, TestColor, open_blank_tab, role, wait }
 import ./drawing { Drawing }
 import ./hands {
-  census, color_of, draw, hint, is_bead, is_inked, open_new_sheet, open_sapling, open_still,
-  pixel_of, stage, start_drawing,
+  census, color_of, draw, hint, is_bead, is_inked, open_new_sheet, open_on_phone, open_sapling,
+  open_still, pixel_of, saved_sheet, stage, start_drawing, touch,
 }
-import ./sketches { circling, through }
+import ./sketches { circling, comb, through }
 import ./stroke { Stroke }
 
 with test_tabs
@@ -160,6 +160,27 @@ test "a tap while it's hatching brings the drawing back, and leaves no dot" {
   expect stage(tab) == "As drawn" and not is_inked(tab, (-200, 0))
   draw(tab, [(-200, 0)])
   expect is_inked(tab, (-200, 0))
+}
+
+test "on a phone, a tap that slips only stops the hatching, whatever the tool" {
+  set_time_limit(120s)
+  tab = open_on_phone(comb())
+  for tool in ["Pen", "Egg", "Knife", "Eraser"] {
+    tab.click(tool)
+    tab.type("Unfolding", "50000")
+    touch(tab, (0, -150), slips: [(8, 0)])
+    expect stage(tab) == "As drawn" and saved_sheet(tab) == comb() and tab.is_disabled("Undo")
+  }
+
+  wait(1s)
+  if each(true, false) {
+    tab.type("Unfolding", "50000")
+    touch(tab, (0, -150), slips: [(30, 0)])
+  } else {
+    touch(tab, (0, -150))
+  }
+
+  expect saved_sheet(tab).strokes == comb().strokes[1..]
 }
 
 test "a stroke that's begun while it's hatching lands under the pointer" {
