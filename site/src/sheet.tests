@@ -1,11 +1,12 @@
 import json
+import random
 import test_tabs { BrowserTab, TestColor, open_blank_tab, role, wait }
 import ./drawing { Drawing }
 import ./hands {
   census, color_of, draw, hint, is_bead, is_inked, open_new_sheet, open_on_phone, open_sapling,
   open_still, pixel_of, saved_sheet, stage, start_drawing, touch,
 }
-import ./sketches { circling, comb, through }
+import ./sketches { at, circling, comb, through }
 import ./stroke { Stroke }
 
 with test_tabs
@@ -181,6 +182,29 @@ test "on a phone, a tap that slips only stops the hatching, whatever the tool" {
   }
 
   expect saved_sheet(tab).strokes == comb().strokes[1..]
+}
+
+// The sheet's scale goes from 0.04 to 1 pixel for each unit.
+test "at any scale, a press on a half-open plant acts just if it ever goes over 10 pixels" {
+  set_time_limit(120s)
+  (width, height, egg_depth) = each((390, 844, 4000), (390, 844, 400), (1920, 1080, 400))
+  var rng = random.new(width + egg_depth)
+  drawing = Drawing { ..comb(), egg: at(0, egg_depth) }
+  tab = open_on_phone(drawing)
+  tab.resize(width, height)
+  edge_cases: List<List<(Int, Int)>> = [[(10, 0)], [(6, -8), (-6, 8)], [(0, 11), (0, 0)]]
+  wanderings =
+    List.filled_by(8, _ => List.filled_by(2, _ => (rng.below(21) - 10, rng.below(21) - 10)))
+  for slips in edge_cases + wanderings {
+    tab.press(["p", "g", "e"][rng.below(3)])
+    tab.type("Unfolding", "{250 * rng.below(400)}")
+    if rng.below(2) == 0 { tab.press("h") }
+    touch(tab, (0, 0), slips: slips)
+    has_strayed = slips.any(((x, y)) => x * x + y * y > 100)
+    expect stage(tab) == "As drawn" and (saved_sheet(tab) != drawing) == has_strayed
+    if has_strayed { tab.press("ctrl+z") }
+    expect tab.is_disabled("Undo")
+  }
 }
 
 test "a stroke that's begun while it's hatching lands under the pointer" {
