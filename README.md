@@ -23,6 +23,8 @@ The drawing is kept in the browser. When a specimen or a new sheet takes its pla
 
 Undo goes back 100 steps, and Undo and Redo put the list back along with the sheet. They last until the page is closed, or another tab changes the drawing or the list.
 
+A *tap* is a press that stays within 10 screen pixels of where it began. On a plant that isn't fully open, a tap only brings the drawing back, whatever the tool. A press that goes further acts as usual, from where it began.
+
 A sheet holds 500 strokes or 12,000 points, which is about 48 times its height in ink, and the page says when it's full.
 
 ## Opening in the order drawn

@@ -11,6 +11,10 @@ const knife_reach = 60.0
 // A quick hand leaves corners between the pointer's reports. At most this much is cut off each.
 const most_rounding = 8.0
 
+// Whether a press that has got from one of the screen's pixels to the other may still be a tap. A
+// touch screen reports fractions that aren't quite exact.
+pub fn is_slip(start: Point, pixel: Point) -> Bool { start.distance_to(pixel).round_to(2) <= 10.0 }
+
 pub type Tool = pen | egg | eraser | knife
 
 pub type Gesture { pub readonly tool: Tool, trail: List<Point> }
@@ -19,7 +23,6 @@ pub type Gesture { pub readonly tool: Tool, trail: List<Point> }
 pub fn Gesture.new(tool: Tool, start: Point) -> Gesture { Gesture { tool, trail: [start] } }
 
 pub fn Gesture.end(self) -> Point { @trail[@trail.size - 1] }
-pub fn Gesture.is_tap(self) -> Bool { @trail.size == 1 }
 
 pub fn Gesture.move_to(edit self, point: Point) {
   if point.distance_to(@end()) >= least_move { @trail.push(point) }

@@ -21,9 +21,9 @@ test "the pen keeps a stroke's ends, and only takes the very point off a corner"
   expect not points.has(at(200, 0)) and points.any(point => point.distance_to(at(200, 0)) < 7.0)
 }
 
-test "a press that only trembles is a tap" {
-  expect drag(:pen, [(0, 0), (1, 2), (-2, 0)]).is_tap()
-  expect not drag(:pen, [(0, 0), (3, 0)]).is_tap()
+test "a press that only trembles leaves a dot" {
+  expect drag(:pen, [(0, 0), (1, 2), (-2, 0)]).stroke().points == [at(0, 0)]
+  expect drag(:pen, [(0, 0), (3, 0)]).stroke().points == [at(0, 0), at(3, 0)]
 }
 
 test "the egg lands where it's let go" {

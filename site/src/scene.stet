@@ -21,7 +21,7 @@ pub fn paint_scene(pen: CanvasRenderingContext2D, palette: Palette) {
     if studio.drawing.egg is some(egg) { paint_small_egg(pen, egg, palette) }
   }
 
-  if studio.gesture is some(gesture) { paint_gesture(pen, gesture, palette) }
+  if studio.acting_gesture is some(gesture) { paint_gesture(pen, gesture, palette) }
 }
 
 // Shows what lifting the pointer would do.

@@ -30,7 +30,7 @@ fn watch_size(canvas: HTMLCanvasElement) {
 }
 
 task repaint {
-  restart on @size, studio.drawing, studio.playback.progress, studio.gesture, looks.palette
+  restart on @size, studio.drawing, studio.playback.progress, studio.acting_gesture, looks.palette
 
   await next_draw()
   canvas = document.element("canvas#sheet")
@@ -55,6 +55,8 @@ fn point_of(event: PointerEvent) -> Point {
   Camera.fitting(drawing_view(@drawn), @size).point_under(Point { x, y })
 }
 
+fn pixel_at(event: PointerEvent) -> Point { Point { x: event.x, y: event.y } }
+
 pub view Sheet() {
   <canvas
     id="sheet"
@@ -63,8 +65,10 @@ pub view Sheet() {
     role="img"
     aria-label="The sheet"
     on.mount={watch_size(element)}
-    on.pointerdown={if event.button == 0 { studio.press(event.id, point_of(event)) }}
-    on.pointermove={studio.move(event.id, point_of(event))}
+    on.pointerdown={
+      if event.button == 0 { studio.press(event.id, point_of(event), pixel_at(event)) }
+    }
+    on.pointermove={studio.move(event.id, point_of(event), pixel_at(event))}
     on.pointerup={studio.lift(event.id)}
     on.pointercancel={studio.lose(event.id)}
   ></canvas>

@@ -4,7 +4,7 @@ import test_tabs { BrowserTab, TestColor, open_blank_tab, role, wait }
 import ./drawing { Drawing }
 import ./hands {
   census, color_of, draw, hint, is_bead, is_inked, open_new_sheet, open_on_phone, open_sapling,
-  open_still, pixel_of, saved_sheet, stage, start_drawing, touch,
+  open_still, pixel_of, point_at, saved_sheet, stage, start_drawing, touch,
 }
 import ./sketches { at, circling, comb, through }
 import ./stroke { Stroke }
@@ -182,6 +182,15 @@ test "on a phone, a tap that slips only stops the hatching, whatever the tool" {
   }
 
   expect saved_sheet(tab).strokes == comb().strokes[1..]
+}
+
+test "a press on a half-open plant shows no ink until it has gone far enough to leave some" {
+  tab = open_sapling()
+  tab.type("Unfolding", "50000")
+  start_drawing(tab, [(-200, 0), (-210, 0)])
+  expect stage(tab) == "As drawn" and not is_inked(tab, (-205, 0))
+  point_at(tab, (-230, 0))
+  expect is_inked(tab, (-205, 0))
 }
 
 // The sheet's scale goes from 0.04 to 1 pixel for each unit.

@@ -6,7 +6,7 @@ import widgets/toasts
 import ./address
 import ./drawer { Drawer }
 import ./drawing { Drawing }
-import ./gesture { Gesture, Tool }
+import ./gesture { Gesture, Tool, is_slip }
 import ./inks { Ink }
 import ./parcel { Parcel }
 import ./plant { Plant, Progress, grown }
@@ -59,6 +59,15 @@ pub var gesture: Gesture? = none
 // Which pointer is making the gesture, and whether its press cut the unfolding short.
 var pointer = 0
 var has_interrupted = false
+
+// Where it went down, in the screen's pixels, for as long as it may still be a tap.
+var tap_start: Point? = none
+
+// They couldn't see what they were tapping on, and only wanted the drawing back.
+live is_idle_tap = @tap_start is not none and @has_interrupted
+
+// What lifting the pointer would do.
+pub live acting_gesture = if @is_idle_tap { none } else { @gesture }
 
 pub live is_blank = @drawing == Drawing {}
 
@@ -136,25 +145,26 @@ pub fn hatch_specimen(specimen: Specimen) {
 
 pub fn bring_back(earlier: Drawing) { replace_drawing(earlier) }
 
-pub fn press(pointer: Int, point: Point) {
+pub fn press(pointer: Int, point: Point, pixel: Point) {
   if @is_visiting { return }
   if @gesture is not none and pointer != @pointer { return }
   @has_interrupted = @playback != Playback {}
   show_drawing()
   @pointer = pointer
+  @tap_start = pixel
   @gesture = Gesture(@tool, point)
 }
 
-pub fn move(pointer: Int, point: Point) {
-  if pointer == @pointer and edit @gesture is some(gesture) { gesture.move_to(point) }
+pub fn move(pointer: Int, point: Point, pixel: Point) {
+  if pointer != @pointer or @gesture is none { return }
+  if edit @gesture is some(gesture) { gesture.move_to(point) }
+  if @tap_start is some(start) and not is_slip(start, pixel) { @tap_start = none }
 }
 
 pub fn lift(pointer: Int) {
   if pointer != @pointer { return }
   ended = @gesture.take() else return
-
-  // They couldn't see what they were tapping on, and only wanted the drawing back.
-  if @has_interrupted and ended.is_tap() { return }
+  if @is_idle_tap { return }
   changed = ended.applied_to(@drawing) else {
     toasts.show("The egg can't hold that stroke. Erase something to make room.", kind: :warning)
     return
