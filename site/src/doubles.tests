@@ -1,0 +1,108 @@
+import test_tabs { BrowserTab, css, role, wait }
+import ./drawing { Drawing }
+import ./hands {
+  census, draw, drawer_of, open_drawing, open_mine, open_on_phone, point_at, saved_sheet, stage,
+  touch,
+}
+import ./sketches { at, comb, own, two_stroke_link }
+
+with test_tabs
+
+const leave = "Back to my drawing"
+const send = "Send this egg"
+const make_plate = "Make a botanical plate"
+
+fn click_here(tab: BrowserTab) {
+  tab.pointer_down()
+  tab.pointer_up()
+}
+
+// Unlike `tab.double_click`, the second click is on whatever has come under the pointer.
+fn click_twice(tab: BrowserTab) {
+  click_here(tab)
+  wait(150ms)
+  click_here(tab)
+}
+
+fn double_click(tab: BrowserTab, target: Str) {
+  tab.hover(target)
+  click_twice(tab)
+}
+
+test "a double click on Back to my drawing or on Close leaves my drawing and my Redo alone" {
+  set_time_limit(120s)
+  tab = open_drawing(comb())
+  draw(tab, [(0, 100), (-200, 100)])
+  tab.click("Undo")
+  tab.visit(two_stroke_link)
+  double_click(tab, leave)
+  for opener in [send, make_plate] {
+    tab.click(opener)
+    double_click(tab, "Close")
+    expect not tab.is_visible("Close")
+  }
+
+  expect saved_sheet(tab) == comb()
+  tab.click("Redo")
+  expect saved_sheet(tab).strokes.size == 5
+}
+
+test "a double click on the left end of Keep it gives just the visiting drawing" {
+  tab = open_drawing(comb())
+  tab.resize(1920, 1080)
+  tab.visit(two_stroke_link)
+  tab.point_at("Keep it", 4.0, 20.0)
+  click_twice(tab)
+  expect census(tab) == ["2 strokes in 2 generations"]
+}
+
+// A press at this place in the window, on whatever is there.
+fn press_at(tab: BrowserTab, x: F64, y: F64, is_finger: Bool) {
+  page = tab.bounding_box(css("html"))
+  if is_finger {
+    tab.finger_down(css("html"), x - page.x, y - page.y)
+    tab.finger_up()
+  } else {
+    tab.point_at(css("html"), x - page.x, y - page.y)
+    click_here(tab)
+  }
+}
+
+test "so does a double tap on it" {
+  tab = open_on_phone(comb())
+  tab.visit(two_stroke_link)
+  box = tab.bounding_box("Keep it")
+  press_at(tab, box.x + 8.0, box.y + 30.0, true)
+  wait(150ms)
+  press_at(tab, box.x + 4.0, box.y + 38.0, true)
+  expect census(tab) == ["2 strokes in 2 generations"]
+}
+
+test "a double click places the egg and no dot, but quick dots and quick presses of Undo count" {
+  tab = open_drawing(comb())
+  tab.click("Egg")
+  point_at(tab, (0, 0))
+  click_twice(tab)
+  expect saved_sheet(tab) == Drawing { ..comb(), egg: at(0, 0) }
+  draw(tab, [(-200, 0)])
+  draw(tab, [(-200, 100)])
+  expect saved_sheet(tab).strokes.size == 6
+  double_click(tab, "Undo")
+  expect saved_sheet(tab) == Drawing { ..comb(), egg: at(0, 0) }
+}
+
+test "a double click on my only last drawing swaps once" {
+  tab = open_mine(kept: "B")
+  double_click(tab, "Bring back drawing 1")
+  expect saved_sheet(tab) == own('B') and tab.stored(:local, "drawer") == drawer_of("A")
+}
+
+test "a double click that empties the list picks no ink" {
+  tab = open_drawing(Drawing {})
+  tab.store(:local, "drawer", drawer_of("B"))
+  tab.point_at("Bring back drawing 1", 30.0, 15.0)
+  click_twice(tab)
+  expect saved_sheet(tab) == own('B') and not tab.is_visible("Your last drawings")
+  expect tab.attribute("Herbarium", "aria-pressed") == "true"
+    and tab.stored(:local, "looks") is none
+}
