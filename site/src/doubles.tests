@@ -1,3 +1,4 @@
+import random
 import test_tabs { BrowserTab, css, role, wait }
 import ./drawing { Drawing }
 import ./hands {
@@ -58,12 +59,13 @@ test "a double click on the left end of Keep it gives just the visiting drawing"
 
 // A press at this place in the window, on whatever is there.
 fn press_at(tab: BrowserTab, x: F64, y: F64, is_finger: Bool) {
-  page = tab.bounding_box(css("html"))
+  top = if tab.count(css("dialog")) > 0 { css("dialog") } else { css("html") }
+  box = tab.bounding_box(top)
   if is_finger {
-    tab.finger_down(css("html"), x - page.x, y - page.y)
+    tab.finger_down(top, x - box.x, y - box.y)
     tab.finger_up()
   } else {
-    tab.point_at(css("html"), x - page.x, y - page.y)
+    tab.point_at(top, x - box.x, y - box.y)
     click_here(tab)
   }
 }
@@ -105,4 +107,46 @@ test "a double click that empties the list picks no ink" {
   expect saved_sheet(tab) == own('B') and not tab.is_visible("Your last drawings")
   expect tab.attribute("Herbarium", "aria-pressed") == "true"
     and tab.stored(:local, "looks") is none
+}
+
+fn all_there_is(tab: BrowserTab) -> List<Text?> {
+  [some(tab.screen())] + ["drawing", "drawer", "looks"].map(key => tab.stored(:local, key))
+}
+
+// Each press is somewhere in the target, and the second is a little way from the first.
+fn expect_second_is_idle(tab: BrowserTab, target: Str, edit rng: random.Rng, is_finger: Bool) {
+  wait(1s)
+  tab.hover(target)
+  box = tab.bounding_box(target)
+  x = box.x + box.width * (0.1 + 0.8 * rng.float())
+  y = box.y + box.height * (0.2 + 0.6 * rng.float())
+  before = all_there_is(tab)
+  press_at(tab, x, y, is_finger)
+  once = all_there_is(tab)
+  spread = if is_finger { 30.0 } else { 12.0 }
+  press_at(tab, x + spread * (rng.float() - 0.5), y + spread * (rng.float() - 0.5), is_finger)
+  expect once != before and all_there_is(tab) == once
+}
+
+test "whatever a first press changes, and wherever, the second leaves all as the first did" {
+  set_time_limit(120s)
+  (width, height, is_finger) = each((1280, 800, false), (390, 844, true), (844, 390, true))
+  var rng = random.new(width)
+  tab = open_mine()
+  tab.resize(width, height)
+  sheet = role(:img, "The sheet")
+  dialogs: List<Text> = [send, "Close", make_plate, "Close"]
+  tools: List<Text> = [role(:button, "Egg"), sheet, "Hatch", sheet, role(:button, "Knife")]
+  for target in dialogs + tools + dialogs + ["Bring back drawing 1", "Bring back drawing 4"] {
+    expect_second_is_idle(tab, target, edit rng, is_finger)
+  }
+
+  tab.press("p")
+  for target in [leave, "Keep it", "Bring back drawing 2"] {
+    tab.visit(two_stroke_link)
+    expect_second_is_idle(tab, target, edit rng, is_finger)
+  }
+
+  tab.visit("/#damaged")
+  expect_second_is_idle(tab, "Dismiss", edit rng, is_finger)
 }
