@@ -25,6 +25,14 @@ Undo goes back 100 steps, and Undo and Redo put the list back along with the she
 
 A *tap* is a press that stays within 10 screen pixels of where it began. On a plant that isn't fully open, a tap only brings the drawing back, whatever the tool. A press that goes further acts as usual, from where it began.
 
+A *double* click or tap is a second press that begins within half a second of the first being let go, and within 10 pixels of it by mouse, or 24 by finger or stylus, with no key or new egg in between. If the first changed the tool or what's under the pointer, the second does nothing. That's so when the first:
+
+- opened or closed a dialog, ended a visit, or otherwise took away, moved or covered what it pressed
+- picked a tool, brought a drawing back, or pressed Hatch or Pause
+- was a tap that placed the egg, erased a stroke, moved a cut or stopped the hatching
+
+A second press on the sheet that goes further than a tap still draws, rubs or drags. Quick dots with the Pen all count, and so do quick presses of any other button that stays put, such as Undo.
+
 A sheet holds 500 strokes or 12,000 points, which is about 48 times its height in ink, and the page says when it's full.
 
 ## Opening in the order drawn

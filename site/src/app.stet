@@ -3,6 +3,7 @@ import widgets/shortcuts
 import widgets/toasts
 import widgets/tooltips
 import ./commands { commands, run }
+import ./doubles
 import ./press { PlateDialog }
 import ./sending { BrowserCopier, Copier, SendDialog }
 import ./sheet { Sheet }
@@ -23,6 +24,8 @@ view Page() {
   <uploads.DropZone
     on.files={visiting.open_file(value)}
     on.keydown={if @listener.press(event, commands) is some(order) { run(order) }}
+    on.pointerdown={doubles.note_press(event)}
+    on.pointerup={doubles.note_lift(event)}
   >
     <Layout/>
   </uploads.DropZone>

@@ -95,6 +95,7 @@ test "the switch fits a phone, and works there" {
   tab = open_drawing(tall_flower())
   tab.resize(320, 640)
   tab.click("Color by generation")
+  wait(1s)
   tab.click(in_order)
   box = tab.bounding_box(css("label", text: in_order))
   expect box.x >= 0.0 and box.x + box.width <= 320.0 and tab.is_checked(in_order)

@@ -150,3 +150,53 @@ test "whatever a first press changes, and wherever, the second leaves all as the
   tab.visit("/#damaged")
   expect_second_is_idle(tab, "Dismiss", edit rng, is_finger)
 }
+
+test "a line straight afterward counts, and so do a later tap, a tap elsewhere and dots on one spot" {
+  set_time_limit(120s)
+  tab = open_drawing(comb())
+  ways = ["line", "later", "elsewhere", "key"]
+  for i, way in ways {
+    tab.click(role(:button, "Egg"))
+    draw(tab, [(-300, 0)])
+    match way {
+      "line" => draw(tab, [(-300, 0), (-300, 20)])
+      "elsewhere" => draw(tab, [(-300, 20)])
+      else => {
+        if way == "key" { tab.press("p") } else { wait(600ms) }
+        draw(tab, [(-300, 0)])
+      }
+    }
+
+    expect saved_sheet(tab).strokes.size == 5 + i
+  }
+
+  click_twice(tab)
+  expect saved_sheet(tab).strokes.size == 10
+}
+
+test "a double tap to stop the hatching erases nothing" {
+  tab = open_on_phone(comb())
+  tab.click("Eraser")
+  tab.type("Unfolding", "50000")
+  touch(tab, (0, -150))
+  wait(400ms)
+  touch(tab, (0, -150), slips: [(5, 0)])
+  expect stage(tab) == "As drawn" and saved_sheet(tab) == comb()
+}
+
+test "a double click that closes a dialog doesn't move the slider or stop the hatching behind it" {
+  set_time_limit(120s)
+  tab = open_drawing(comb())
+  tab.type("Unfolding", "50000")
+  is_finger = each(false, true)
+  for behind in [role(:img, "The sheet"), "Unfolding", "Go on"] {
+    box = tab.bounding_box(behind)
+    tab.click(send)
+    for _ in 0..2 {
+      press_at(tab, box.x + 30.0, box.y + box.height / 2.0, is_finger)
+    }
+
+    wait(1s)
+    expect not tab.is_visible("Close") and tab.value("Unfolding") == "50000"
+  }
+}

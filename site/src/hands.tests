@@ -98,11 +98,15 @@ pub fn draw(tab: BrowserTab, spots: [(Int, Int)]) {
   tab.pointer_up()
 }
 
-// A finger goes down on the spot, and then to each of these offsets from it, in the screen's pixels.
+// A finger goes down on the spot, and then to each of these offsets from it, in the screen's
+// pixels.
 pub fn touch(tab: BrowserTab, spot: (Int, Int), slips: [(Int, Int)] = []) {
   (x, y) = pixel_of(tab, spot)
   tab.finger_down(role(:img, sheet), x, y)
-  for (across, down) in slips { tab.finger_move(role(:img, sheet), x + F64(across), y + F64(down)) }
+  for (across, down) in slips {
+    tab.finger_move(role(:img, sheet), x + F64(across), y + F64(down))
+  }
+
   tab.finger_up()
 }
 

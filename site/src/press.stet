@@ -4,6 +4,7 @@ import icons { Icon }
 import widgets/dialog
 import widgets/toasts
 import ./census { Census }
+import ./doubles
 import ./looks
 import ./paint_plate { paint_plate }
 import ./plate { StageCount, fewest_stages, most_stages, plate_width }
@@ -79,7 +80,13 @@ pub view PlateDialog() {
     paint(document.element("canvas#plate"), (F64(width) * window.device_pixel_ratio).ceil())
   }
 
-  <dialog.Dialog class="press" aria-label="Botanical plate" on.close={@is_open = false}>
+  <dialog.Dialog
+    class="press"
+    aria-label="Botanical plate"
+    on.close={@is_open = false}
+    on.pointerdown={doubles.note_press(event)}
+    on.pointerup={doubles.note_lift(event)}
+  >
     <div class="mount">
       <canvas id="plate" role="img" aria-label="{@title}, in {@count} stages"></canvas>
     </div>

@@ -5,6 +5,7 @@ import unicode
 import widgets/dialog
 import widgets/toasts
 import ./address
+import ./doubles
 import ./drawing { Drawing }
 import ./inks { Ink }
 import ./looks
@@ -61,7 +62,13 @@ pub view SendDialog() {
     }
   }
 
-  <dialog.Dialog class="send" aria-labelledby="send" on.close={@is_open = false}>
+  <dialog.Dialog
+    class="send"
+    aria-labelledby="send"
+    on.close={@is_open = false}
+    on.pointerdown={doubles.note_press(event)}
+    on.pointerup={doubles.note_lift(event)}
+  >
     <h2 id="send">"Send this egg"</h2>
     <p>"It arrives closed, in {looks.ink.label}, for someone else to hatch."</p>
     <label>

@@ -1,6 +1,7 @@
 // The canvas that the drawing is made and hatched on.
 import browser
 import ./camera { Camera, drawing_view, hatching_view }
+import ./doubles
 import ./looks
 import ./point { Point }
 import ./scene { paint_scene }
@@ -66,7 +67,9 @@ pub view Sheet() {
     aria-label="The sheet"
     on.mount={watch_size(element)}
     on.pointerdown={
-      if event.button == 0 { studio.press(event.id, point_of(event), pixel_at(event)) }
+      if event.button == 0 {
+        studio.press(event.id, point_of(event), pixel_at(event), doubles.is_second(event))
+      }
     }
     on.pointermove={studio.move(event.id, point_of(event), pixel_at(event))}
     on.pointerup={studio.lift(event.id)}

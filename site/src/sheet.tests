@@ -159,6 +159,7 @@ test "a tap while it's hatching brings the drawing back, and leaves no dot" {
   wait(2s)
   draw(tab, [(-200, 0)])
   expect stage(tab) == "As drawn" and not is_inked(tab, (-200, 0))
+  wait(1s)
   draw(tab, [(-200, 0)])
   expect is_inked(tab, (-200, 0))
 }

@@ -4,6 +4,7 @@ import storage
 import extra/undo { History }
 import widgets/toasts
 import ./address
+import ./doubles
 import ./drawer { Drawer }
 import ./drawing { Drawing }
 import ./gesture { Gesture, Tool, is_slip }
@@ -56,15 +57,16 @@ pub live frame = @plant.map(plant => plant.frame(@playback.progress))
 pub var tool = Tool.pen
 pub var gesture: Gesture? = none
 
-// Which pointer is making the gesture, and whether its press cut the unfolding short.
+// Which pointer is making the gesture. Its tap is ignored if they couldn't see what they were
+// tapping on, because the plant wasn't open or the first click of a double has only just changed
+// it.
 var pointer = 0
-var has_interrupted = false
+var ignores_tap = false
 
 // Where it went down, in the screen's pixels, for as long as it may still be a tap.
 var tap_start: Point? = none
 
-// They couldn't see what they were tapping on, and only wanted the drawing back.
-live is_idle_tap = @tap_start is not none and @has_interrupted
+live is_idle_tap = @tap_start is not none and @ignores_tap
 
 // What lifting the pointer would do.
 pub live acting_gesture = if @is_idle_tap { none } else { @gesture }
@@ -84,6 +86,7 @@ pub fn play_or_pause() {
   if @plant is none { return }
   cancel_gesture()
   @playback.toggle()
+  doubles.ignore_second()
 }
 
 pub fn scrub_to(progress: Int) {
@@ -102,6 +105,7 @@ pub fn start_visit(parcel: Parcel, link_text: Str) {
   @visit = Visit { drawing: parcel.drawing(), ink: parcel.ink, note: parcel.note, link_text }
   @playback = Playback { progress: 0 }
   address.set_egg_text(link_text)
+  doubles.forget_first()
 }
 
 pub fn ink_visit(ink: Ink) {
@@ -124,6 +128,7 @@ pub fn pick_tool(tool: Tool) {
   if @is_visiting { return }
   @tool = tool
   show_drawing()
+  doubles.ignore_second()
 }
 
 pub live can_choose_order = not @is_visiting and @plant is not none
@@ -143,13 +148,18 @@ pub fn hatch_specimen(specimen: Specimen) {
   @playback = opening_playback()
 }
 
-pub fn bring_back(earlier: Drawing) { replace_drawing(earlier) }
+pub fn bring_back(earlier: Drawing) {
+  replace_drawing(earlier)
+  doubles.ignore_second()
+}
 
-pub fn press(pointer: Int, point: Point, pixel: Point) {
+pub fn press(pointer: Int, point: Point, pixel: Point, is_second: Bool) {
   if @is_visiting { return }
   if @gesture is not none and pointer != @pointer { return }
-  @has_interrupted = @playback != Playback {}
-  show_drawing()
+  @ignores_tap = is_second or @playback != Playback {}
+
+  // The second click of a double doesn't even stop the hatching.
+  if not is_second { show_drawing() }
   @pointer = pointer
   @tap_start = pixel
   @gesture = Gesture(@tool, point)
@@ -158,16 +168,25 @@ pub fn press(pointer: Int, point: Point, pixel: Point) {
 pub fn move(pointer: Int, point: Point, pixel: Point) {
   if pointer != @pointer or @gesture is none { return }
   if edit @gesture is some(gesture) { gesture.move_to(point) }
-  if @tap_start is some(start) and not is_slip(start, pixel) { @tap_start = none }
+  if @tap_start is some(start) and not is_slip(start, pixel) {
+    @tap_start = none
+    @playback = Playback {}
+  }
 }
 
 pub fn lift(pointer: Int) {
   if pointer != @pointer { return }
   ended = @gesture.take() else return
-  if @is_idle_tap { return }
+  if @is_idle_tap { return doubles.ignore_second() }
   changed = ended.applied_to(@drawing) else {
     toasts.show("The egg can't hold that stroke. Erase something to make room.", kind: :warning)
     return
+  }
+
+  // Quick dots all count, but any other tap that acts has changed what's there, or the tool.
+  if @tap_start is not none
+      and (ended.tool == :egg or (ended.tool != :pen and changed != @drawing)) {
+    doubles.ignore_second()
   }
 
   change_drawing(changed)

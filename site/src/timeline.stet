@@ -1,5 +1,6 @@
 // The Hatch button, and the slider that scrubs the unfolding.
 import icons { Icon }
+import ./doubles
 import ./plant { grown, hatched }
 import ./studio
 
@@ -32,6 +33,7 @@ pub view Timeline() {
       disabled={studio.plant is none}
       value={Int(@progress)}
       on.input={studio.scrub_to(value)}
+      on.touchstart={if doubles.is_muted { event.prevent_default() }}
     />
     <p class="stage">{@stage}</p>
   </div>

@@ -353,6 +353,7 @@ test "a damaged link is refused, and my own drawing stays, in this tab or a new 
     shown.visit(damaged)
     expect shown.is_visible(bad_link) and shows_a(shown) and all_saved(shown) == before
     if is_new_tab { shown.close() } else { shown.click("Dismiss") }
+    wait(1s)
   }
 }
 
@@ -453,6 +454,7 @@ test "an empty file, a plate, too many strokes or a huge file is refused, and wh
     expect tab.is_visible(bad_file) and all_saved(tab) == before
     expect if is_visiting { tab.value("Unfolding") == "250" } else { shows_a(tab) }
     tab.click("Dismiss")
+    wait(1s)
   }
 }
 
