@@ -5,6 +5,7 @@ A page test can't show this, since it waits for the page after each move of the 
 """
 import json
 import math
+import random
 import sys
 import time
 
@@ -56,6 +57,20 @@ def nearly_full_sheet():
     rows = [[{"x": 4 * n - 400, "y": 14 * row - 400} for n in range(200)] for row in range(57)]
     return {"strokes": [{"points": points} for points in rows], "egg": {"x": -400, "y": 400}}
 
+
+def scribble(rng):
+    trail, heading = [(0, 0)], 0
+    for _ in range(60):
+        heading += rng.uniform(-1.5, 1.5)
+        trail.append((trail[-1][0] + 6 * math.cos(heading), trail[-1][1] + 6 * math.sin(heading)))
+    return trail
+
+
+# Whatever the hand does, neither the device's speed nor the plant's size changes any point.
+for seed, device in enumerate([DESK, PHONE]):
+    trail = scribble(random.Random(seed))
+    at_ease = draw_slowed(device, {"strokes": []}, trail, slowing=1)
+    assert draw_slowed(device, nearly_full_sheet(), trail, slowing=6) == at_ease, f"scribble {seed} differs"
 
 circle = [(150 * math.cos(i * math.tau / 100), 150 * math.sin(i * math.tau / 100)) for i in range(101)]
 for device, drawing in [(DESK, None), (DESK, nearly_full_sheet()), (PHONE, None)]:
