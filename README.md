@@ -182,7 +182,7 @@ Only a line's end is ever trimmed, and never its beginning. So if the last appro
 
 ## Where the brief was silent
 
-- **The drawing is what the pen leaves.** It smooths the pointer's trail a little, and closes a line that ends near its start. You see both as you draw. Thickness and color are the page's own: a stem is thicker the more it carries.
+- **The drawing is what the pen leaves.** It smooths the pointer's trail a little, and closes a line that ends near its start. You see both as you draw. It follows every position that the browser reports, even while the page is too busy to paint them. Browsers give those only to a page that's served by https or from the same computer, and some older ones don't at all. Thickness and color are the page's own: a stem is thicker the more it carries.
 - **A parent is found by touch,** in whatever order and direction the strokes were drawn. Among the strokes that it touches, an older one is preferred, wherever it was begun. So a twig that starts on a third-generation branch and crosses the stem hangs from the stem by its middle, with a bead at its start, and may open before that branch. A stroke that's joined in its middle coils from both tips.
 - **A stroke that touches nothing hangs by a dotted thread** from the nearest part of the plant. However long the thread is, it coils as a stroke does, so that the stroke is tucked in too.
 - **A bead marks each opening.** A loop drawn in one stroke opens opposite its root, until the knife moves the bead. Any other ring opens where its lines touch without being joined, and the knife can't move that. Such a ring gets no bead if it's tiny, or if its two sides are never more than 10 units apart, as when a line turns sharply or goes back over itself. The egg closes a ring too, if it touches two strokes that meet further off. Openings that are very close share one bead.

@@ -50,13 +50,33 @@ task repaint {
 
 // A press always brings back the drawing, so this goes by the drawing's view, whatever is showing.
 // A pointer that's dragged off the canvas stays at its edge.
-fn point_of(event: PointerEvent) -> Point {
-  x = max(min(event.x, @size.x - rim), rim)
-  y = max(min(event.y, @size.y - rim), rim)
+fn point_under(pixel: Point) -> Point {
+  x = max(min(pixel.x, @size.x - rim), rim)
+  y = max(min(pixel.y, @size.y - rim), rim)
   Camera.fitting(drawing_view(@drawn), @size).point_under(Point { x, y })
 }
 
-fn pixel_at(event: PointerEvent) -> Point { Point { x: event.x, y: event.y } }
+fn press(event: PointerEvent) {
+  if event.button != 0 { return }
+  pixel = Point { x: event.x, y: event.y }
+  studio.press(event.id, point_under(pixel), pixel, doubles.is_second(event))
+}
+
+fn move(event: PointerEvent) {
+  for pixel in pixels_passed(event) { studio.move(event.id, point_under(pixel), pixel) }
+}
+
+// A busy page gets one event for all the moves that were made since the last. Some browsers tell
+// only where those ended.
+fn pixels_passed(event: PointerEvent) -> List<Point> {
+  last = Point { x: event.x, y: event.y }
+  merged = event_of(event.handle)?.as<browser.PointerEvent>() else return [last]
+  if not merged.supports("getCoalescedEvents") { return [last] }
+  corner = Point { x: event.client_x, y: event.client_y } - last
+  moves = merged.get_coalesced_events()
+  if moves.is_empty() { return [last] }
+  moves.map(it => Point { x: it.client_x, y: it.client_y } - corner)
+}
 
 pub view Sheet() {
   <canvas
@@ -66,12 +86,8 @@ pub view Sheet() {
     role="img"
     aria-label="The sheet"
     on.mount={watch_size(element)}
-    on.pointerdown={
-      if event.button == 0 {
-        studio.press(event.id, point_of(event), pixel_at(event), doubles.is_second(event))
-      }
-    }
-    on.pointermove={studio.move(event.id, point_of(event), pixel_at(event))}
+    on.pointerdown={press(event)}
+    on.pointermove={move(event)}
     on.pointerup={studio.lift(event.id)}
     on.pointercancel={studio.lose(event.id)}
   ></canvas>
