@@ -272,3 +272,21 @@ test "a specimen's marks are on its caps and its leaves" {
 
   expect counts == [0, 5, 7, 0]
 }
+
+// A spot that's colored in, by a hand that darts about in it.
+fn colored_in(radius: Int, darts: Int, edit rng: random.Rng) -> Stroke {
+  Stroke.along(List.filled_by(darts, _ => toward(rng.below(360), rng.below(radius + 1))))
+}
+
+// Each pair is the number of marks, and the sum of their joints' numbers.
+test "thick scribbles keep the marks that they had before the search had any limit" {
+  set_time_limit(120s)
+  var rng = random.new(1)
+  found = [(14, 1), (25, 1), (25, 12), (60, 1), (60, 40), (200, 1)].map(((radius, count)) => {
+    strokes = List.filled_by(count, _ => colored_in(radius, 15_000 / radius / count, edit rng))
+    openings = find_openings(skeleton_of(strokes))
+    (Int(openings.size), openings.sum(it => it.joint + it.other))
+  })
+
+  expect found == [(1, 4277), (4, 5200), (12, 34_337), (19, 25_577), (22, 21_753), (80, 179_406)]
+}
