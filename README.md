@@ -97,7 +97,7 @@ The first two are in site/src/parcel.stet, and the last is in visiting.stet and 
 
 Several changed characters could pass the checksum, about one time in four billion. It guards against accidents, so anyone can write an egg, and nothing says who sent one.
 
-By hand, in Chromium, a full sheet's link had about 35,000 characters and opened in under half a second, no request carried any of it, and a 3 GB file was refused at once. The slowest egg that was tried has all 12,000 points on one spot, and took 5 seconds to open. Some chat and mail apps cut long links short, so send a large drawing as a file.
+By hand, in Chromium, a full sheet's link had about 35,000 characters and opened in under half a second, no request carried any of it, and a 3 GB file was refused at once. Any egg should open, and reload once it's kept, in about 5 seconds at most on a desk computer. The slowest that were tried have all 12,000 points in a pile or two, and took 2 to 4. Some chat and mail apps cut long links short, so send a large drawing as a file.
 
 ### The format
 
@@ -153,7 +153,7 @@ Two smaller things are proved too. The circles that a coil is meant to follow ne
 These are tested on generated drawings as well as examples:
 
 - **Each branch lies inside its parent's curl** in the egg, with all that grows from it, and each coil tightens toward its tip. That's measured from the coiled points, in the specimens too.
-- **Every ring is marked,** whether it's made of several strokes or by one that crosses itself. A slow model in rings.tests looks for rings round 64 fixed spots, each at least 10 units clear of any line. A net has exactly one mark for each ring, and a fork, a corner or a tree has none.
+- **Every ring is marked,** whether it's made of several strokes or by one that crosses itself, except as Beads in piled ink says. A slow model in rings.tests looks for rings round 64 fixed spots, each at least 10 units clear of any line. A net has exactly one mark for each ring, and a fork, a corner or a tree has none.
 - A stroke is joined by a touch if it can be, and otherwise to about the nearest part of the plant. Which of several touching strokes is picked has only examples.
 - A thread is as long as the gap that it spans.
 - Each joint opens bit by bit, does overshoot, and never coils up again.
@@ -165,6 +165,15 @@ The painting, controls, counts and saving have examples, and the pen is describe
 ### Checked at run time
 
 A saved drawing is checked as it's read, and gives way to the fern if it's off the sheet, too large, or has points too far apart. The proofs also rely on a few checks that would panic: that no segment is more than 5 units across or down, that a plant has at most a million joints, and that the sines, cosines and powers in a pose or a coil are in range.
+
+## Beads in piled ink
+
+An egg can be written with its ink piled so that finding its rings would take minutes. So two searches each stop being exact after 250 million steps, which take about a second, and go on by a simpler rule. Steps are counted and not timed, so an egg has the same beads on every device.
+
+- **Where lines touch.** From then on, only the latest 8 points in each square of 6 units are looked at. Thinner ink is seen whole, but a ring that closes inside a pile may be missed, or marked more than once.
+- **Whether a ring is only a seam,** with its two sides never more than 10 units apart. From then on, a seam gets a bead as any ring does.
+
+Neither changes a parent or a frame, or the bead of a loop that's one stroke. No drawing by hand should get that far: some fifty hand-like scribbles, most of them of 12,000 points and some only 6 units across, each needed under half of the steps and kept its beads.
 
 ## How the pen closes a line
 

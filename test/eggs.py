@@ -1,6 +1,7 @@
 """Writes eggs, in the format that README.md gives."""
 import base64
 import math
+import struct
 import zlib
 
 
@@ -17,6 +18,9 @@ def moves(points):
     contents, last = b"", (0, 0)
     for point in points:
         for to, since in zip(point, last):
+            if round(to, 1) != to or round(since, 1) != since:
+                contents += b"\0" + number(int.from_bytes(struct.pack("<d", to), "little"))
+                continue
             move = notch(to) - notch(since)
             contents += number(2 * move + 1 if move >= 0 else -2 * move)
         last = point

@@ -73,5 +73,10 @@ def weave():
 
 
 check("a weave", weave())
-for seed in range(8):
+
+# The squares of these distances are subnormal, which a processor is slow at.
+check("specks", [[(1e-160 * n, 1e-160 * stroke) for n in range(24)] for stroke in range(500)])
+
+# slow/more_piles.sh asks for more.
+for seed in range(int(sys.argv[1]) if sys.argv[1:] else 3):
     check(f"the piles of seed {seed}", piles(random.Random(seed)))

@@ -21,10 +21,26 @@ const widest_seam = 10.0
 // One mark serves for all the openings that are this close to it.
 const mark_spacing = 14.0
 
+// Ink can be piled so that finding its contacts, or its seams, would take minutes. So each search
+// has this many steps, which take about a second, and then goes on by a simpler rule. A step is
+// about the work of comparing two points. The thickest scribbles that were tried need under half of
+// them.
+const most_steps = 250_000_000
+const steps_to_zip = 3
+const steps_to_trace = 20
+
+// The simpler rule for contacts sees only this many joints in each cell of the grid.
+const thin_cell = 8
+
+data Allowance { steps: Int }
+
+fn Allowance.spend(edit self, steps: Int) { @steps -= steps }
+fn Allowance.is_spent(self) -> Bool { @steps <= 0 }
+
 // Two joints that lie together in the drawing, and apart in the egg.
 pub data Opening { joint: Int, other: Int }
 
-pub fn find_openings(skeleton: Skeleton) -> List<Opening> {
+pub fn find_openings(skeleton: Skeleton, steps: Int = most_steps) -> List<Opening> {
   claim every limb in skeleton.limbs { not is_closed(limb.branch.line) or result.has(cut_of(limb)) }
   claim every opening in result { is_contact(opening, skeleton.joints) }
 
@@ -36,12 +52,13 @@ pub fn find_openings(skeleton: Skeleton) -> List<Opening> {
     if is_closed(line) { ends_touch(line[0], line[line.size - 1]) }
   }
 
-  for contact in find_contacts(skeleton) {
+  var allowance = Allowance { steps }
+  for contact in find_contacts(skeleton, steps) {
     spot = skeleton.joints[contact.joint].drawn
     is_marked = openings.any(it => skeleton.joints[it.joint].drawn.distance_to(spot) < mark_spacing)
-    if is_marked or is_seam(ring_closed_by(skeleton, contact)) { continue }
-    if skeleton.limbs.any(limb => is_seam_to_cut(limb, contact)) { continue }
-    openings.push(contact)
+    if not is_marked and not is_known_seam(skeleton, contact, edit allowance) {
+      openings.push(contact)
+    }
   }
 
   openings
@@ -68,15 +85,28 @@ pub fn cut_of(limb: Limb) -> Opening {
   Opening { joint: limb.joint_at(0), other: limb.joint_at(limb.branch.line.size - 1) }
 }
 
+// Once the allowance is spent nothing counts as a seam, since a ring must not go without its mark.
+fn is_known_seam(skeleton: Skeleton, contact: Opening, edit allowance: Allowance) -> Bool {
+  if allowance.is_spent() { return false }
+  ring = ring_closed_by(skeleton, contact, edit allowance)
+  if is_seam(ring, edit allowance) { return true }
+  for limb in skeleton.limbs {
+    if is_seam_to_cut(limb, contact, edit allowance) { return true }
+  }
+
+  false
+}
+
 // The way round from one side of a contact to the other, along the bones. It goes straight across
 // from one stem's root to another's, since their threads to the egg enclose nothing that was drawn.
-fn ring_closed_by(skeleton: Skeleton, contact: Opening) -> List<Point> {
+fn ring_closed_by(skeleton: Skeleton, contact: Opening, edit allowance: Allowance) -> List<Point> {
   var out: List<Int> = [contact.joint], back: List<Int> = [contact.other]
   while out.last() != back.last() {
     edit later = if out[out.size - 1] > back[back.size - 1] { out } else { back }
     later.push(skeleton.joints[later[later.size - 1]].parent)
   }
 
+  allowance.spend(steps_to_trace * (out.size + back.size))
   drawn = (out + back.reversed()).filter(joint => not is_egg_or_its_thread(skeleton, joint))
   evenly_spaced(drawn.map(joint => skeleton.joints[joint].drawn))
 }
@@ -88,28 +118,48 @@ fn is_egg_or_its_thread(skeleton: Skeleton, joint: Int) -> Bool {
 
 // Whether the limb is a loop whose two sides lie together all the way from the contact to its cut,
 // as they do along a tail. Then they're one opening. A contact's `other` is its earlier joint.
-fn is_seam_to_cut(limb: Limb, contact: Opening) -> Bool {
+fn is_seam_to_cut(limb: Limb, contact: Opening, edit allowance: Allowance) -> Bool {
   line = limb.branch.line
   if not is_closed(line) or contact.other < limb.first or contact.joint >= limb.end() {
     return false
   }
 
   (one, other) = (limb.point_at(contact.joint), limb.point_at(contact.other))
-  is_seam(line[max(one, other)..] + line[..min(one, other) + 1])
+  is_seam(line[max(one, other)..] + line[..min(one, other) + 1], edit allowance)
 }
 
-// Whether a line can be zipped up, by stepping in from its two ends until they meet.
-fn is_seam(line: [Point]) -> Bool {
-  var pairs: List<(Int, Int)> = [(0, line.size - 1)]
-  var tried = Set<(Int, Int)>()
-  while pairs.pop() is some((left, right)) {
-    if line[left].distance_to(line[right]) > widest_seam or tried.has((left, right)) { continue }
+// Whether a line can be zipped up, by stepping in from its two ends until they meet. Each step
+// moves one end or both, and the zip backs up when it's stuck.
+fn is_seam(line: [Point], edit allowance: Allowance) -> Bool {
+  allowance.spend(line.size)
+  if not can_zip(line, 0, line.size - 1) { return false }
+
+  // For each place of the left end, how far the right end has come. The left is always moved first,
+  // so a later try can't get to a place short of that without crossing one that has failed.
+  var rights = List.filled(line.size, Int(line.size)), left = 0
+  rights[0] = line.size - 1
+  while left >= 0 and not allowance.is_spent() {
+    allowance.spend(steps_to_zip)
+    right = rights[left]
     if right - left <= 1 { return true }
-    tried.add((left, right))
-    pairs.extend([(left + 1, right), (left, right - 1), (left + 1, right - 1)])
+    if right < rights[left + 1] and can_zip(line, left + 1, right) {
+      left += 1
+      rights[left] = right
+    } else if right - 1 < rights[left + 1] and can_zip(line, left + 1, right - 1) {
+      left += 1
+      rights[left] = right - 1
+    } else if can_zip(line, left, right - 1) {
+      rights[left] = right - 1
+    } else {
+      left -= 1
+    }
   }
 
   false
+}
+
+fn can_zip(line: [Point], left: Int, right: Int) -> Bool {
+  line[left].distance_to(line[right]) <= widest_seam
 }
 
 // Joints by the square of the sheet that they were drawn in.
@@ -122,10 +172,11 @@ fn cell_of(spot: Point) -> (Int, Int) {
 // A ring closes wherever a stroke meets a line that's apart from all that it was touching already.
 // So a branch closes none by lying along its parent, and nor does a sharp corner. But a patch does,
 // even if it's so short that it's still touching one side of a gap when it reaches the other.
-fn find_contacts(skeleton: Skeleton) -> List<Opening> {
+fn find_contacts(skeleton: Skeleton, steps: Int) -> List<Opening> {
   claim every contact in result { is_contact(contact, skeleton.joints) }
 
   var grid: Grid = Map()
+  var allowance = Allowance { steps }
   var contacts = List<Opening>()
   for limb in skeleton.limbs {
     var touched = List<Int>()
@@ -136,7 +187,7 @@ fn find_contacts(skeleton: Skeleton) -> List<Opening> {
     // Where the stroke is now on the line that it last met, for as long as it stays beside it.
     var beside: Int? = none
     for joint in limb.first..limb.end() {
-      neighbors = joints_near(grid, skeleton, joint)
+      neighbors = joints_near(grid, skeleton, joint, is_thinned: allowance.is_spent())
       if joint == limb.first {
         touched = neighbors.filter(other => are_within(skeleton, joint, other, smallest_ring))
       } else if skeleton.joints[joint].parent != joint - 1 {
@@ -147,15 +198,15 @@ fn find_contacts(skeleton: Skeleton) -> List<Opening> {
         beside = follow(edit contacts, skeleton, joint, neighbors, last)
       }
 
-      var strangers = apart_from(skeleton, touched, neighbors)
+      var strangers = apart_from(skeleton, touched, neighbors, edit allowance)
       while nearest_touching(skeleton, joint, strangers) is some(other) {
-        strangers = apart_from(skeleton, [other], strangers)
+        strangers = apart_from(skeleton, [other], strangers, edit allowance)
         if is_blot(skeleton, joint, other) { continue }
         contacts.push(Opening { joint, other })
         beside = other
       }
 
-      touched = [joint] + neighbors.filter(other => not strangers.has(other))
+      touched = touched_by(joint, neighbors, strangers)
       if joint == limb.first {
         at_root = copy touched
       } else if touched.has(limb.first) {
@@ -169,6 +220,16 @@ fn find_contacts(skeleton: Skeleton) -> List<Opening> {
   contacts
 }
 
+// The joint and its neighbors, but for the strangers, which are among those in the same order.
+fn touched_by(joint: Int, neighbors: [Int], strangers: [Int]) -> List<Int> {
+  var touched: List<Int> = [joint], passed = 0
+  for other in neighbors {
+    if strangers.get(passed) == other { passed += 1 } else { touched.push(other) }
+  }
+
+  touched
+}
+
 fn nearest_touching(skeleton: Skeleton, joint: Int, others: [Int]) -> Int? {
   claim if result is some(other) { do_touch(skeleton.joints, joint, other) }
 
@@ -177,17 +238,24 @@ fn nearest_touching(skeleton: Skeleton, joint: Int, others: [Int]) -> Int? {
 }
 
 // The joints that touch none of the known ones, even by way of each other.
-fn apart_from(skeleton: Skeleton, take known: List<Int>, take joints: List<Int>) -> List<Int> {
+fn apart_from(
+  skeleton: Skeleton,
+  take known: List<Int>,
+  take joints: List<Int>,
+  edit allowance: Allowance,
+) -> List<Int> {
   while not joints.is_empty() and not known.is_empty() {
     var reached = List<Int>(), left = List<Int>()
     for joint in joints {
       at = known.find_where(other => gap(skeleton, joint, other) <= contact_gap) else {
+        allowance.spend(known.size)
         left.push(joint)
         continue
       }
 
       // The next joint is likely to touch the same one, which saves a search in a dense scribble.
       known.swap(0, at)
+      allowance.spend(at)
       reached.push(joint)
     }
 
@@ -225,13 +293,17 @@ fn gap(skeleton: Skeleton, joint: Int, other: Int) -> F64 {
   skeleton.joints[joint].drawn.distance_to(skeleton.joints[other].drawn)
 }
 
-fn joints_near(grid: Grid, skeleton: Skeleton, joint: Int) -> List<Int> {
-  (column, row) = cell_of(skeleton.joints[joint].drawn)
+// If it's thinned, only the latest few joints in each cell are looked at.
+fn joints_near(grid: Grid, skeleton: Skeleton, joint: Int, is_thinned: Bool) -> List<Int> {
+  spot = skeleton.joints[joint].drawn
+  (column, row) = cell_of(spot)
   var near = List<Int>()
   for x in column - 1..=column + 1 {
     for y in row - 1..=row + 1 {
-      for other in grid.get((x, y)) else continue {
-        if gap(skeleton, joint, other) <= parting_gap { near.push(other) }
+      cell = grid.get((x, y)) else continue
+      first = if is_thinned { max(cell.size - thin_cell, 0) } else { 0 }
+      for at in first..cell.size {
+        if spot.distance_to(skeleton.joints[cell[at]].drawn) <= parting_gap { near.push(cell[at]) }
       }
     }
   }

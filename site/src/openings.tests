@@ -290,3 +290,45 @@ test "thick scribbles keep the marks that they had before the search had any lim
 
   expect found == [(1, 4277), (4, 5200), (12, 34_337), (19, 25_577), (22, 21_753), (80, 179_406)]
 }
+
+test "with no steps to spare, every ring still has a mark, even beside a pile" (seed: u32) {
+  var rng = random.new(seed)
+  trails =
+    List.filled_by(3, _ => List.filled_by(3, _ => (rng.below(181) - 90, rng.below(181) - 90)))
+  pile = Stroke { points: List.filled_by(100, i => at(200, 4 * (i % 2))) }
+  skeleton = skeleton_of([pile] + trails.map(trail => through(trail)))
+  expect unmarked_rings(skeleton, find_openings(skeleton, steps: 0)) == []
+}
+
+test "with no steps to spare, a loop opens at its cut, and a seam is marked as a ring is" {
+  looped = skeleton_of([stem(), square()])
+  expect find_openings(looped, steps: 0) == [cut_of(looped.limbs[1])]
+  seamed = skeleton_of([through([(0, 0), (0, -300), (8, -280), (8, -200), (-50, -190)])])
+  expect find_openings(seamed) == [] and find_openings(seamed, steps: 0).size == 1
+}
+
+// It tries every pair of places that the two ends could get to.
+fn can_be_zipped(line: [Point]) -> Bool {
+  var reached = Set.of([(0, line.size - 1)])
+  for left in 0..line.size {
+    for right in reverse left..line.size {
+      if not reached.has((left, right)) or line[left].distance_to(line[right]) > 10.0 { continue }
+      if right - left <= 1 { return true }
+      for next in [(left + 1, right), (left, right - 1), (left + 1, right - 1)] {
+        reached.add(next)
+      }
+    }
+  }
+
+  false
+}
+
+test "a seam is found just where a slow search finds one" (seed: u32) {
+  var rng = random.new(seed)
+  for _ in 0..50 {
+    size = 10 + rng.below(12)
+    line = List.filled_by(1 + rng.below(30), _ => at(rng.below(size), rng.below(size)))
+    var allowance = Allowance { steps: most_steps }
+    expect is_seam(line, edit allowance) == can_be_zipped(line)
+  }
+}

@@ -13,9 +13,13 @@ pub fn Point.length(self) -> F64 { @length_squared().sqrt() }
 pub fn Point.angle(self) -> F64 { @y.atan2(@x) }
 
 pub fn Point.distance_to(self, other: Point) -> F64 {
-  (dx, dy) = (other.x - @x, other.y - @y)
+  (dx, dy) = (coarse(other.x - @x), coarse(other.y - @y))
   (dx * dx + dy * dy).sqrt()
 }
+
+// A processor takes some thirty times as long to square a number near 1e-160, and an egg's points can
+// be that close together. This rounds such a number to 0, and leaves any over 1e-80 just as it is.
+fn coarse(length: F64) -> F64 { length + 1e-100 - 1e-100 }
 
 // The point that's `share` of the way from this one to the other.
 pub fn Point.blend(self, other: Point, share: F64) -> Point { self + (other - self) * share }
@@ -82,7 +86,7 @@ pub fn Bounds.widened(self, margin: F64) -> Bounds {
 
 // It's 0 for a point that's inside.
 pub fn Bounds.distance_to(self, point: Point) -> F64 {
-  dx = max(max(@left - point.x, point.x - @right), 0.0)
-  dy = max(max(@top - point.y, point.y - @bottom), 0.0)
+  dx = coarse(max(max(@left - point.x, point.x - @right), 0.0))
+  dy = coarse(max(max(@top - point.y, point.y - @bottom), 0.0))
   (dx * dx + dy * dy).sqrt()
 }
