@@ -4,6 +4,7 @@ Whatever you draw is rolled up into an egg. Then it hatches, and unfurls branch 
 
     stet run --watch    # serves the page at http://127.0.0.1:8080
     stet test           # most of the page tests need Chromium
+    stet test --scripts # also runs the built page in real time, which needs Python 3
     stet prove
     stet release        # writes the site to site/dist
 
@@ -21,7 +22,7 @@ Press **Draw your own**, draw a stem and some branches, **place the egg** at the
 
 The drawing is kept in the browser. When a specimen or a new sheet takes its place, it goes to **Your last drawings**, which keeps the latest four. A specimen goes there only if you've changed it, and a sheet with no strokes never does. Bringing a drawing back is a swap: it leaves the list, and the sheet's drawing goes to the front. A visiting egg that's kept leaves the list too, if the very same drawing was there.
 
-Undo goes back 100 steps, and Undo and Redo put the list back along with the sheet. They last until the page is closed, or another tab changes the drawing or the list.
+Undo goes back 100 steps, and Undo and Redo put the list back along with the sheet. They last until the page is closed, or another tab changes the drawing or the list. On a phone that's under 360 pixels wide, the Redo button may be cut off.
 
 A *tap* is a press that stays within 10 screen pixels of where it began. On a plant that isn't fully open, a tap only brings the drawing back, whatever the tool. A press that goes further acts as usual, from where it began.
 
@@ -77,7 +78,7 @@ A note has up to 140 characters as a reader counts them, so a flag or a letter w
 
 **Back to my drawing** shows your sheet as it now stands, and so does the browser's Back, if it leads to the plain address. **Keep it** puts the visiting drawing on your sheet, open, as one step of Undo, and what it replaces goes to Your last drawings as usual. It then counts as your own, even if it began as a specimen. Your ink stays, and the note is dropped. Draw your own, a specimen or one of your last drawings ends the visit, and then acts as usual. However a visit ends, its link leaves the address, so a reload doesn't bring it back.
 
-**A damaged egg is refused,** with a message, and whatever was showing stays. That's a link or a file that's cut short, has a character changed, holds more than a sheet allows, or isn't an egg, which goes for anything else after the address's `#`. A file of over a million bytes is refused unread.
+**A damaged egg is refused,** with a message, and whatever was showing stays. That's a link or a file that's cut short, has a character changed or added (even a line break at a file's end), holds more than a sheet allows, or isn't an egg, which goes for anything else after the address's `#`. A file of over a million bytes is refused unread.
 
 These must always hold:
 
@@ -137,6 +138,8 @@ These hold for every drawing and every position of the slider. The claims are in
 - **A branch always hangs from its attachment,** and the egg never moves. A root that was drawn within 4 units of its attachment stays at that distance. A longer thread may bend, but keeps its length.
 - **The last frame is the original drawing,** with every point exactly where the pen left it.
 
+**Bringing a drawing back loses no other** from a list of up to four, and what was on the sheet goes to its front, unless that has no strokes or is an unchanged specimen. That claim is about the list, in drawer.stet. That the page saves it, and that Undo and Redo put it back, is only tested.
+
 Two smaller things are proved too. The circles that a coil is meant to follow never get larger toward a tip (coil.stet), and the pieces that a stroke is painted in leave no gap (paint_plant.stet).
 
 ### Where the proofs stop
@@ -159,6 +162,8 @@ These are tested on generated drawings as well as examples:
 - Each joint opens bit by bit, does overshoot, and never coils up again.
 - The whole coil fits inside the egg, and no coil leaves the view.
 - A plate's figures are in order, apart and at one scale.
+
+Taps and doubles are tested at drawn places, by mouse and by finger. Two scripts in test/ run the built page in real time: one draws with the processor slowed, and one times eggs of piled ink. slow/more_piles.sh times more of those.
 
 The painting, controls, counts and saving have examples, and the pen is described below. The page tests read pixels back from the sheet and the plate, and compare some lines, beads and a loop's fill with the frame's points part of the way through hatching.
 
@@ -192,7 +197,7 @@ Only a line's end is ever trimmed, and never its beginning. So if the last appro
 ## Where the brief was silent
 
 - **The drawing is what the pen leaves.** It smooths the pointer's trail a little, and closes a line that ends near its start. You see both as you draw. It follows every position that the browser reports, even while the page is too busy to paint them. Browsers give those only to a page that's served by https or from the same computer, and some older ones don't at all. Thickness and color are the page's own: a stem is thicker the more it carries.
-- **A parent is found by touch,** in whatever order and direction the strokes were drawn. Among the strokes that it touches, an older one is preferred, wherever it was begun. So a twig that starts on a third-generation branch and crosses the stem hangs from the stem by its middle, with a bead at its start, and may open before that branch. A stroke that's joined in its middle coils from both tips.
+- **A parent is found by touch,** in whatever order and direction the strokes were drawn. Among the strokes that it touches, three things are weighed: a parent of an earlier generation is preferred, and so is a closer touch, and so is a touch at the stroke's start, or else at its end. A start counts for a little more than one generation, and for less than two. So a twig that starts on a bough and crosses the older stem can hang from the bough. One that starts on a third-generation branch and crosses the stem usually hangs from the stem by its middle, with a bead at its start, and may open before that branch. A stroke that's joined in its middle coils from both tips.
 - **A stroke that touches nothing hangs by a dotted thread** from the nearest part of the plant. However long the thread is, it coils as a stroke does, so that the stroke is tucked in too.
 - **A bead marks each opening.** A loop drawn in one stroke opens opposite its root, until the knife moves the bead. Any other ring opens where its lines touch without being joined, and the knife can't move that. Such a ring gets no bead if it's tiny, or if its two sides are never more than 10 units apart, as when a line turns sharply or goes back over itself. The egg closes a ring too, if it touches two strokes that meet further off. Openings that are very close share one bead.
 - **A closed stroke is a loop even with nothing inside it.** A twig that's drawn out and back to its start, or a scribbled dot, gets a bead and is counted.
@@ -201,6 +206,6 @@ Only a line's end is ever trimmed, and never its beginning. So if the last appro
 
 ## The code
 
-It's all in site/src. The rules have no vars or views, and each builds on the one before: stroke, lineage (who grows from whom), skeleton (one tree of short, stiff bones), coil, timing, order (the strokes' turns), pose and plant. The lemmas for plant.stet and order.stet are in site/src/proofs. coil.stet explains how the children get tucked in. studio.stet has the state, drawer.stet keeps the last drawings, scene.stet and the paint_ files do the painting, and app.stet puts the views together. For eggs that are sent, parcel.stet has the format, with notch.stet and seal.stet, and sending.stet and visiting.stet have the views. A visit's state is in studio.stet, and address.stet keeps its link in the address.
+It's all in site/src. The rules have no vars or views, and each builds on the one before: stroke, lineage (who grows from whom), skeleton (one tree of short, stiff bones), coil, timing, order (the strokes' turns), pose and plant. The lemmas for plant.stet and order.stet are in site/src/proofs. coil.stet explains how the children get tucked in. studio.stet has the state, drawer.stet keeps the last drawings, doubles.stet tells the second click of a double, scene.stet and the paint_ files do the painting, and app.stet puts the views together. For eggs that are sent, parcel.stet has the format, with notch.stet and seal.stet, and sending.stet and visiting.stet have the views. A visit's state is in studio.stet, and address.stet keeps its link in the address.
 
 It uses Stet's look, icons, dialog, toasts, tooltips, shortcuts, extra/undo, and the file button and drop zone of uploads, though not its queue, since nothing is uploaded. It leaves out extra/zoomable and extra/gestures, since a drag here is a stroke, and the view is moved by the hatching and not by hand. It leaves out the menus too, since each choice has few enough options to show them all.

@@ -17,6 +17,15 @@ test "a twig grows from its bough and that from the stem, in whatever order they
   expect find_family([twig, bough, stem()], at(0, 0)).map(branch => branch.generation) == [1, 2, 3]
 }
 
+test "a twig that crosses the stem hangs from the bough it starts on, but not from a younger branch" {
+  bough = through([(0, -200), (300, -200)])
+  from_bough = through([(152, -200), (-100, -380)])
+  expect parents([stem(), bough, from_bough], at(0, 0)) == [none, 0, 1]
+  branch = through([(152, -200), (152, -100)])
+  from_branch = through([(152, -120), (-100, -120)])
+  expect parents([stem(), bough, branch, from_branch], at(0, 0)) == [none, 0, 1, 0]
+}
+
 test "moving the egg turns the family round" {
   bough = through([(0, -200), (200, -200)])
   expect parents([stem(), bough], at(200, -200)) == [1, none]
