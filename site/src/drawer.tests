@@ -92,6 +92,15 @@ test "Undo can't wipe out what another tab has put in the list" with test_tabs {
   expect tab.is_disabled("Undo")
 }
 
+test "nor what this tab only finds there as it replaces its drawing" with test_tabs {
+  tab = open_mine(kept: "B")
+  draw(tab, [(0, 0), (0, 100)])
+  tab.store(:local, "drawer", drawer_of("CB"), is_heard: false)
+  tab.click("Draw your own")
+  for _ in 0..2 { tab.press("ctrl+z") }
+  expect saved_sheet(tab).strokes.size == 2 and tab.stored(:local, "drawer") == drawer_of("CB")
+}
+
 // All of someone's work that a reload would find.
 data Work { sheet: Drawing, kept: List<Drawing> }
 

@@ -58,8 +58,7 @@ pub var tool = Tool.pen
 pub var gesture: Gesture? = none
 
 // Which pointer is making the gesture. Its tap is ignored if they couldn't see what they were
-// tapping on, because the plant wasn't open or the first click of a double has only just changed
-// it.
+// tapping on, because the plant wasn't open or this is the second click of a double.
 var pointer = 0
 var ignores_tap = false
 
@@ -207,9 +206,16 @@ fn show_drawing() {
 fn replace_drawing(other: Drawing) {
   end_visit()
   show_drawing()
-  before = copy @work
-  @drawer.change(it => it.swap(before.drawing, other))
-  if other != @drawing { @saved.set(other) }
+  leaving = copy @drawing
+
+  // The drawer that's saved may be newer than the one that this tab has heard of.
+  before = @drawer.change(it => {
+    found = Work { drawing: leaving, drawer: Frozen.of(it) }
+    it.swap(leaving, other)
+    found
+  })
+
+  if other != leaving { @saved.set(other) }
   if @work != before { @history.record(before) }
 }
 
