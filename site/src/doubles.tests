@@ -93,6 +93,22 @@ test "a double click places the egg and no dot, but quick dots and quick presses
   expect saved_sheet(tab) == Drawing { ..comb(), egg: at(0, 0) }
 }
 
+test "a double click on Hatch plays, and another click 0.7 seconds later pauses" {
+  tab = open_drawing(comb())
+  double_click(tab, "Hatch")
+  wait(700ms)
+  expect tab.is_visible("Pause") and tab.value("Unfolding") != "100000"
+  click_here(tab)
+  expect tab.is_visible("Go on")
+}
+
+test "a double click that slips from one tool onto the next picks the first" {
+  tab = open_drawing(comb())
+  box = tab.bounding_box(role(:button, "Knife"))
+  for x in [box.x + 3.0, box.x - 5.0] { press_at(tab, x, box.y + box.height / 2.0, false) }
+  expect tab.attribute("Knife", "aria-pressed") == "true"
+}
+
 test "a double click on my only last drawing swaps once" {
   tab = open_mine(kept: "B")
   double_click(tab, "Bring back drawing 1")

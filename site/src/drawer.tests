@@ -70,6 +70,29 @@ test "Undo returns the drawing that was pushed out of the list, for good" with t
   expect has_saved(tab, 'E', "ABCD")
 }
 
+fn keep_two_strokes(tab: BrowserTab) {
+  tab.visit(two_stroke_link)
+  tab.click("Keep it")
+}
+
+test "keeping the same egg again adds no step of Undo, and takes it off the list" with test_tabs {
+  set_time_limit(120s)
+  tab = open_mine(kept: "B")
+  keep_two_strokes(tab)
+  kept = saved_sheet(tab)
+  expect kept.strokes.size == 2 and tab.stored(:local, "drawer") == drawer_of("AB")
+  keep_two_strokes(tab)
+  expect saved_sheet(tab) == kept and tab.stored(:local, "drawer") == drawer_of("AB")
+  tab.click("Undo")
+  expect has_saved(tab, 'A', "B")
+
+  tab.click("Redo")
+  tab.click("Bring back drawing 1")
+  expect saved_work(tab) == Work { sheet: own('A'), kept: [kept, own('B')] }
+  keep_two_strokes(tab)
+  expect saved_sheet(tab) == kept and tab.stored(:local, "drawer") == drawer_of("AB")
+}
+
 test "a drawing that's added to between looks at the fern pushes no other out" with test_tabs {
   set_time_limit(120s)
   tab = open_mine(kept: "BCD")
@@ -139,10 +162,7 @@ test "in any run of steps, bringing back loses nothing, and Undo and Redo restor
       }
       4 => draw(tab, [(0, 0), (100, rng.below(300))])
       5 => tab.click(["Draw your own", "Vine"][rng.below(2)])
-      6 => {
-        tab.visit(two_stroke_link)
-        tab.click("Keep it")
-      }
+      6 => keep_two_strokes(tab)
       else => {
         at = rng.below(before.kept.size)
         tab.click("Bring back drawing {at + 1}")

@@ -1,5 +1,7 @@
-import test_tabs { TestColor, css }
-import ./hands { census, color_of, draw, open_new_sheet, open_sapling }
+import test_tabs { TestColor, css, wait }
+import ./drawing { Drawing }
+import ./hands { census, color_of, draw, open_drawing, open_new_sheet, open_sapling }
+import ./sketches { at, through }
 
 with test_tabs
 
@@ -38,6 +40,23 @@ test "generations are colored as the key says, and follow the egg when it's move
   tab.click("Egg")
   draw(tab, [(150, -200)])
   expect spots.map(spot => color_of(tab, spot)) == [purple, orange, green]
+}
+
+test "the sixth generation has the first one's color, and its plate has the last of the names" {
+  set_time_limit(120s)
+  chain = List.filled_by(6, i => through([(0, 400 - 120 * i), (0, 280 - 120 * i)]))
+  tab = open_drawing(Drawing { strokes: chain, egg: at(0, 400) })
+  expect census(tab) == ["6 strokes in 6 generations"]
+  tab.click("Color by generation")
+  expect tab.texts(css(".key li")) == ["1", "2", "3", "4", "5"]
+  colors = List.filled_by(6, i => color_of(tab, (0, 340 - 120 * i)))
+  expect Set.of(colors[..5].map(it => (it.r, it.g, it.b))).size == 5 and colors[5] == colors[0]
+
+  tab.click("Make a botanical plate")
+  expect tab.name_of(css("#plate")) == "Arbuscula ramosissima, in 6 stages"
+  tab.click("Save as PNG")
+  wait(1s)
+  expect tab.downloads().map(file => file.name) == ["arbuscula-ramosissima-plate.png"]
 }
 
 test "an ink changes the paper, and is remembered" {

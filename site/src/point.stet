@@ -17,8 +17,9 @@ pub fn Point.distance_to(self, other: Point) -> F64 {
   (dx * dx + dy * dy).sqrt()
 }
 
-// A processor takes some thirty times as long to square a number near 1e-160, and an egg's points can
-// be that close together. This rounds such a number to 0, and leaves any over 1e-80 just as it is.
+// A processor takes some thirty times as long to square a number near 1e-160, and an egg's points
+// can be that close together. This rounds such a number to 0, and leaves any over 1e-80 just as it
+// is.
 fn coarse(length: F64) -> F64 { length + 1e-100 - 1e-100 }
 
 // The point that's `share` of the way from this one to the other.

@@ -91,6 +91,22 @@ test "a loop gets a bead opposite its stem, which the knife moves" {
   expect is_bead(tab, (-80, -380)) and not is_bead(tab, (0, -460))
 }
 
+test "the knife cuts a loop before there's an egg, but only from within its reach" {
+  tab = open_new_sheet()
+  draw(tab, [(0, 400), (0, 0)])
+  draw(tab, [(0, 0), (100, 0), (100, -200), (-100, -200), (-100, 0), (0, 0)])
+  tab.click("Knife")
+  expect hint(tab) == "Press on a loop to choose where it opens. The egg will show its bead."
+  uncut = saved_sheet(tab)
+  draw(tab, [(170, -100)])
+  expect saved_sheet(tab) == uncut
+  draw(tab, [(150, -100)])
+  tab.click("Place the egg")
+  draw(tab, [(0, 400)])
+  expect census(tab) == ["2 strokes in 2 generations, with 1 loop opened"]
+  expect is_bead(tab, (100, -100)) and not is_bead(tab, (0, -200))
+}
+
 test "a bead shows when the knife puts it where the egg is" {
   tab = open_new_sheet()
   draw(tab, [(0, 300), (150, 150), (0, 0), (-150, 150), (0, 300)])

@@ -2,7 +2,7 @@ import json
 import test_tabs { BrowserTab, open_tab, wait }
 import ./hands {
   census, draw, expect_order, in_order, is_inked, open_drawing, open_new_sheet, open_sapling,
-  open_still, point_at, stage, start_drawing,
+  open_still, point_at, saved_sheet, stage, start_drawing,
 }
 import ./sketches { at, bristly_stem, circling, comb, trimmed_comb }
 import ./stroke { Stroke, evenly_spaced, on_sheet }
@@ -291,4 +291,26 @@ test "a full sheet hatches in the order drawn within 15 seconds" {
   expect stage(tab).ends_with(" of 500 unfurling")
   wait(8s)
   expect stage(tab) == "As drawn"
+}
+
+test "Undo goes back 100 strokes and no further, and Redo returns them all" {
+  set_time_limit(120s)
+  tab = open_new_sheet()
+  for i in 0..110 {
+    (x, y) = (60 * (i % 11) - 300, 60 * (i / 11) - 300)
+    draw(tab, [(x, y), (x + 30, y)])
+  }
+
+  drawn = saved_sheet(tab).strokes
+  for _ in 0..110 { tab.press("ctrl+z") }
+  expect drawn.size == 110 and saved_sheet(tab).strokes == drawn[..10] and tab.is_disabled("Undo")
+
+  // `tab.click` would refuse the button once it's disabled.
+  tab.hover("Redo")
+  for _ in 0..110 {
+    tab.pointer_down()
+    tab.pointer_up()
+  }
+
+  expect saved_sheet(tab).strokes == drawn
 }

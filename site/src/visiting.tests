@@ -50,6 +50,12 @@ fn shows_a(tab: BrowserTab) -> Bool {
     and is_inked(tab, (-400, 150))
 }
 
+fn shows_comb(tab: BrowserTab) -> Bool {
+  stage(tab) == "As drawn"
+    and census(tab) == ["4 strokes in 2 generations"]
+    and is_inked(tab, (100, -350))
+}
+
 test "a link shows a closed egg in the sender's ink with its note, and waits to be hatched" {
   set_time_limit(120s)
   tab = open_tab(link(), browser: "friend")
@@ -261,6 +267,14 @@ test "however a visit ends, a reload doesn't bring it back, but its link does" {
   expect tab.is_visible(leave) and is_closed(tab)
 }
 
+test "an address with nothing after its # ends a visit, with no message" {
+  tab = open_drawing(comb())
+  tab.visit(two_stroke_link)
+  expect tab.is_visible(leave)
+  tab.visit("/#")
+  expect not tab.is_visible(leave) and shows_comb(tab) and not tab.is_visible("Dismiss")
+}
+
 test "a link can be left whatever else is in its address, which stays" {
   tab = open_mine()
   tab.visit("/?from=a\\b#{lollipop_parcel().text()}")
@@ -418,6 +432,20 @@ test "a file replaces a link's egg, and a reload brings back neither" {
   expect note(tab) == [lollipop_parcel().note] and tab.address() == "/"
   tab.reload()
   expect shows_a(tab)
+}
+
+test "of several files that are dropped, only the first is tried, even if it's damaged" {
+  tab = open_drawing(comb())
+  good = two_stroke_link[2..]
+  tab.add_file("harmed.egg", "", "{good}\n".bytes)
+  tab.add_file("good.egg", "", good.bytes)
+  tab.add_file("other.egg", "", lollipop_parcel().text().bytes)
+  tab.drop_files(css("#sheet"), ["harmed.egg", "good.egg"])
+  wait(200ms)
+  expect tab.is_visible(bad_file) and not tab.is_visible(leave) and shows_comb(tab)
+  tab.drop_files(css("#sheet"), ["good.egg", "other.egg"])
+  wait(200ms)
+  expect note(tab) == ["Hi"]
 }
 
 // A well-formed egg of this many dots.
