@@ -1,6 +1,7 @@
 import test_tabs { css, open_blank_tab, open_tab, wait }
 import ./drawing { Drawing }
-import ./hands { draw, in_order, is_inked, open_drawing, open_sapling, open_still, stage }
+import ./hands { draw, is_inked, open_drawing, open_sapling, open_still, stage }
+import ./labels { in_order }
 import ./sketches { at, through }
 
 with test_tabs

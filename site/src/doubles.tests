@@ -2,21 +2,13 @@ import random
 import test_tabs { BrowserTab, css, role, wait }
 import ./drawing { Drawing }
 import ./hands {
-  census, draw, drawer_of, open_drawing, open_mine, open_on_phone, point_at, saved_sheet, stage,
-  touch,
+  census, click_here, draw, open_drawing, open_mine, open_on_phone, point_at, stage, touch,
 }
+import ./labels { leave, make_plate, send, sheet }
+import ./saves { drawer_of, saved }
 import ./sketches { at, comb, own, two_stroke_link }
 
 with test_tabs
-
-const leave = "Back to my drawing"
-const send = "Send this egg"
-const make_plate = "Make a botanical plate"
-
-fn click_here(tab: BrowserTab) {
-  tab.pointer_down()
-  tab.pointer_up()
-}
 
 // Unlike `tab.double_click`, the second click is on whatever has come under the pointer.
 fn click_twice(tab: BrowserTab) {
@@ -43,9 +35,9 @@ test "a double click on Back to my drawing or on Close leaves my drawing and my 
     expect not tab.is_visible("Close")
   }
 
-  expect saved_sheet(tab) == comb()
+  expect saved(tab).sheet() == comb()
   tab.click("Redo")
-  expect saved_sheet(tab).strokes.size == 5
+  expect saved(tab).sheet().strokes.size == 5
 }
 
 test "a double click on the left end of Keep it gives just the visiting drawing" {
@@ -85,12 +77,12 @@ test "a double click places the egg and no dot, but quick dots and quick presses
   tab.click("Egg")
   point_at(tab, (0, 0))
   click_twice(tab)
-  expect saved_sheet(tab) == Drawing { ..comb(), egg: at(0, 0) }
+  expect saved(tab).sheet() == Drawing { ..comb(), egg: at(0, 0) }
   draw(tab, [(-200, 0)])
   draw(tab, [(-200, 100)])
-  expect saved_sheet(tab).strokes.size == 6
+  expect saved(tab).sheet().strokes.size == 6
   double_click(tab, "Undo")
-  expect saved_sheet(tab) == Drawing { ..comb(), egg: at(0, 0) }
+  expect saved(tab).sheet() == Drawing { ..comb(), egg: at(0, 0) }
 }
 
 test "a double click on Hatch plays, and another click 0.7 seconds later pauses" {
@@ -112,7 +104,7 @@ test "a double click that slips from one tool onto the next picks the first" {
 test "a double click on my only last drawing swaps once" {
   tab = open_mine(kept: "B")
   double_click(tab, "Bring back drawing 1")
-  expect saved_sheet(tab) == own('B') and tab.stored(:local, "drawer") == drawer_of("A")
+  expect saved(tab).sheet() == own('B') and saved(tab).text("drawer") == drawer_of("A")
 }
 
 test "a double click that empties the list picks no ink" {
@@ -120,13 +112,8 @@ test "a double click that empties the list picks no ink" {
   tab.store(:local, "drawer", drawer_of("B"))
   tab.point_at("Bring back drawing 1", 30.0, 15.0)
   click_twice(tab)
-  expect saved_sheet(tab) == own('B') and not tab.is_visible("Your last drawings")
-  expect tab.attribute("Herbarium", "aria-pressed") == "true"
-    and tab.stored(:local, "looks") is none
-}
-
-fn all_there_is(tab: BrowserTab) -> List<Text?> {
-  [some(tab.screen())] + ["drawing", "drawer", "looks"].map(key => tab.stored(:local, key))
+  expect saved(tab).sheet() == own('B') and not tab.is_visible("Your last drawings")
+  expect tab.attribute("Herbarium", "aria-pressed") == "true" and not saved(tab).texts.has("looks")
 }
 
 // Each press is somewhere in the target, and the second is a little way from the first.
@@ -136,12 +123,12 @@ fn expect_second_is_idle(tab: BrowserTab, target: Str, edit rng: random.Rng, is_
   box = tab.bounding_box(target)
   x = box.x + box.width * (0.1 + 0.8 * rng.float())
   y = box.y + box.height * (0.2 + 0.6 * rng.float())
-  before = all_there_is(tab)
+  before = (tab.screen(), saved(tab))
   press_at(tab, x, y, is_finger)
-  once = all_there_is(tab)
+  once = (tab.screen(), saved(tab))
   spread = if is_finger { 30.0 } else { 12.0 }
   press_at(tab, x + spread * (rng.float() - 0.5), y + spread * (rng.float() - 0.5), is_finger)
-  expect once != before and all_there_is(tab) == once
+  expect once != before and (tab.screen(), saved(tab)) == once
 }
 
 test "whatever a first press changes, and wherever, the second leaves all as the first did" {
@@ -150,7 +137,6 @@ test "whatever a first press changes, and wherever, the second leaves all as the
   var rng = random.new(width)
   tab = open_mine()
   tab.resize(width, height)
-  sheet = role(:img, "The sheet")
   dialogs: List<Text> = [send, "Close", make_plate, "Close"]
   tools: List<Text> = [role(:button, "Egg"), sheet, "Hatch", sheet, role(:button, "Knife")]
   for target in dialogs + tools + dialogs + ["Bring back drawing 1", "Bring back drawing 4"] {
@@ -183,11 +169,11 @@ test "a line straight afterward counts, and so do a later tap, a tap elsewhere a
       }
     }
 
-    expect saved_sheet(tab).strokes.size == 5 + i
+    expect saved(tab).sheet().strokes.size == 5 + i
   }
 
   click_twice(tab)
-  expect saved_sheet(tab).strokes.size == 10
+  expect saved(tab).sheet().strokes.size == 10
 }
 
 test "a double tap to stop the hatching erases nothing" {
@@ -197,7 +183,7 @@ test "a double tap to stop the hatching erases nothing" {
   touch(tab, (0, -150))
   wait(400ms)
   touch(tab, (0, -150), slips: [(5, 0)])
-  expect stage(tab) == "As drawn" and saved_sheet(tab) == comb()
+  expect stage(tab) == "As drawn" and saved(tab).sheet() == comb()
 }
 
 test "a double click that closes a dialog doesn't move the slider or stop the hatching behind it" {
@@ -205,7 +191,7 @@ test "a double click that closes a dialog doesn't move the slider or stop the ha
   tab = open_drawing(comb())
   tab.type("Unfolding", "50000")
   is_finger = each(false, true)
-  for behind in [role(:img, "The sheet"), "Unfolding", "Go on"] {
+  for behind in [sheet, "Unfolding", "Go on"] {
     box = tab.bounding_box(behind)
     tab.click(send)
     for _ in 0..2 {

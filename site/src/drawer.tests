@@ -2,7 +2,8 @@ import json
 import random
 import test_tabs { BrowserTab, role, wait }
 import ./gesture { Gesture, Tool }
-import ./hands { draw, drawer_of, open_mine, saved_sheet }
+import ./hands { draw, open_mine }
+import ./saves { Saved, drawer_of, saved }
 import ./sketches { at, own, through, two_stroke_link }
 import ./specimens { Specimen }
 
@@ -42,8 +43,8 @@ test "a specimen is someone's own once any tool has changed it, but not if the t
   for tool in [Tool.eraser, :knife] { expect Gesture(tool, at(900, 0)).applied_to(vine) == vine }
 }
 
-fn has_saved(tab: BrowserTab, sheet: Char, kept: Str) -> Bool {
-  saved_sheet(tab) == own(sheet) and tab.stored(:local, "drawer") == drawer_of(kept)
+fn has_saved(tab: BrowserTab, mine: Char, kept: Str) -> Bool {
+  saved(tab).sheet() == own(mine) and saved(tab).text("drawer") == drawer_of(kept)
 }
 
 test "bringing a drawing back is a swap, which Undo and Redo take back and repeat" with test_tabs {
@@ -62,7 +63,7 @@ test "Undo returns the drawing that was pushed out of the list, for good" with t
   button = each("Fern", "Draw your own", "Keep it")
   if button == "Keep it" { tab.visit(two_stroke_link) }
   tab.click(button)
-  expect tab.stored(:local, "drawer") == drawer_of("ABCD")
+  expect saved(tab).text("drawer") == drawer_of("ABCD")
   tab.click("Undo")
   expect has_saved(tab, 'A', "BCDE")
   tab.reload()
@@ -79,18 +80,18 @@ test "keeping the same egg again adds no step of Undo, and takes it off the list
   set_time_limit(120s)
   tab = open_mine(kept: "B")
   keep_two_strokes(tab)
-  kept = saved_sheet(tab)
-  expect kept.strokes.size == 2 and tab.stored(:local, "drawer") == drawer_of("AB")
+  kept = saved(tab).sheet()
+  expect kept.strokes.size == 2 and saved(tab).text("drawer") == drawer_of("AB")
   keep_two_strokes(tab)
-  expect saved_sheet(tab) == kept and tab.stored(:local, "drawer") == drawer_of("AB")
+  expect saved(tab).sheet() == kept and saved(tab).text("drawer") == drawer_of("AB")
   tab.click("Undo")
   expect has_saved(tab, 'A', "B")
 
   tab.click("Redo")
   tab.click("Bring back drawing 1")
-  expect saved_work(tab) == Work { sheet: own('A'), kept: [kept, own('B')] }
+  expect saved(tab).sheet() == own('A') and saved(tab).drawer() == [kept, own('B')]
   keep_two_strokes(tab)
-  expect saved_sheet(tab) == kept and tab.stored(:local, "drawer") == drawer_of("AB")
+  expect saved(tab).sheet() == kept and saved(tab).text("drawer") == drawer_of("AB")
 }
 
 test "a drawing that's added to between looks at the fern pushes no other out" with test_tabs {
@@ -103,8 +104,9 @@ test "a drawing that's added to between looks at the fern pushes no other out" w
     wait(1s)
   }
 
-  expect saved_sheet(tab).strokes.size == 4 and saved_sheet(tab).strokes[0] == own('A').strokes[0]
-  expect tab.stored(:local, "drawer") == drawer_of("BCD")
+  expect saved(tab).sheet().strokes.size == 4
+    and saved(tab).sheet().strokes[0] == own('A').strokes[0]
+  expect saved(tab).text("drawer") == drawer_of("BCD")
 }
 
 test "Undo can't wipe out what another tab has put in the list" with test_tabs {
@@ -121,20 +123,13 @@ test "nor what this tab only finds there as it replaces its drawing" with test_t
   tab.store(:local, "drawer", drawer_of("CB"), is_heard: false)
   tab.click("Draw your own")
   for _ in 0..2 { tab.press("ctrl+z") }
-  expect saved_sheet(tab).strokes.size == 2 and tab.stored(:local, "drawer") == drawer_of("CB")
-}
-
-// All of someone's work that a reload would find.
-data Work { sheet: Drawing, kept: List<Drawing> }
-
-fn saved_work(tab: BrowserTab) -> Work {
-  drawer = json.try_decode<Drawer>(tab.stored(:local, "drawer") else "") else panic("no drawer")
-  Work { sheet: saved_sheet(tab), kept: drawer.drawings }
+  expect saved(tab).sheet().strokes.size == 2 and saved(tab).text("drawer") == drawer_of("CB")
 }
 
 // It's in no particular order, and has a drawing as often as it's saved.
-fn Work.own_drawings(self) -> List<Text> {
-  own_ones = ([@sheet] + @kept).filter(it => not it.is_specimen and not it.strokes.is_empty())
+fn own_drawings(work: Saved) -> List<Text> {
+  own_ones =
+    ([work.sheet()] + work.drawer()).filter(it => not it.is_specimen and not it.strokes.is_empty())
   own_ones.map(it => json.encode(it)).sorted()
 }
 
@@ -143,20 +138,20 @@ test "in any run of steps, bringing back loses nothing, and Undo and Redo restor
   set_time_limit(120s)
   var rng = random.new(each(1, 2, 3))
   tab = open_mine()
-  var past = List<Work>(), future = List<Work>()
+  var past = List<Saved>(), future = List<Saved>()
   for _ in 0..25 {
-    before = saved_work(tab)
+    before = saved(tab)
     wait(600ms)
     match rng.below(9) {
       0 | 1 if not past.is_empty() => {
         tab.click(role(:button, "Undo"))
-        expect saved_work(tab) == past.pop()
+        expect saved(tab) == past.pop()
         future.push(before)
         continue
       }
       2 | 3 if not future.is_empty() => {
         tab.click(role(:button, "Redo"))
-        expect saved_work(tab) == future.pop()
+        expect saved(tab) == future.pop()
         past.push(before)
         continue
       }
@@ -164,14 +159,14 @@ test "in any run of steps, bringing back loses nothing, and Undo and Redo restor
       5 => tab.click(["Draw your own", "Vine"][rng.below(2)])
       6 => keep_two_strokes(tab)
       else => {
-        at = rng.below(before.kept.size)
+        at = rng.below(before.drawer().size)
         tab.click("Bring back drawing {at + 1}")
-        expect saved_sheet(tab) == before.kept[at]
-        expect saved_work(tab).own_drawings() == before.own_drawings()
+        expect saved(tab).sheet() == before.drawer()[at]
+        expect own_drawings(saved(tab)) == own_drawings(before)
       }
     }
 
-    if saved_work(tab) != before {
+    if saved(tab) != before {
       past.push(before)
       future.clear()
     }

@@ -1,9 +1,8 @@
 import math { pi, tau }
 import ./census { Census }
 import ./drawing { most_points, most_strokes }
-import ./plant { Plant }
 import ./point { length_of }
-import ./sketches { at, circling, square, stem, through }
+import ./sketches { at, circling, plant_of, square, stem, through }
 
 fn follow(tool: Tool, reports: [Point]) -> Gesture {
   var gesture = Gesture(tool, reports[0])
@@ -66,8 +65,6 @@ fn on_stem(pen: Gesture) -> Drawing {
   stalk = Drawing { strokes: [through([(0, 400), (0, 0)])], egg: at(0, 400) }
   pen.applied_to(stalk) else panic("there was room")
 }
-
-fn plant_of(drawing: Drawing) -> Plant { Plant(drawing.strokes, drawing.egg else panic("no egg")) }
 
 fn beads(drawing: Drawing) -> List<Point> {
   plant = plant_of(drawing)

@@ -1,15 +1,13 @@
 // What the page tests do and look at, in the sheet's own units.
 import json
-import test_tabs { BrowserTab, TestColor, css, open_blank_tab, role }
+import test_tabs { BrowserTab, TestColor, css, open_blank_tab, wait }
 import ./camera { Camera, hatching_view }
-import ./drawer { Drawer }
 import ./drawing { Drawing }
+import ./labels { in_order, sheet }
 import ./plant { Plant, Progress, grown }
 import ./point { Bounds, Point }
-import ./sketches { own }
-
-const sheet = "The sheet"
-pub const in_order = "Open in the order drawn"
+import ./saves { drawer_of }
+import ./sketches { own, plant_of }
 
 // The page as it first opens, but at rest.
 pub fn open_still() -> BrowserTab {
@@ -27,23 +25,11 @@ pub fn open_drawing(drawing: Drawing) -> BrowserTab {
   tab
 }
 
-pub fn drawer_of(letters: Str) -> Text {
-  var drawings = List<Drawing>()
-  for letter in letters.chars { drawings.push(own(letter)) }
-  json.encode(Drawer { drawings })
-}
-
 // A is on the sheet, and the others are the last drawings.
 pub fn open_mine(kept: Str = "BCDE") -> BrowserTab {
   tab = open_drawing(own('A'))
   tab.store(:local, "drawer", drawer_of(kept))
   tab
-}
-
-pub fn saved_sheet(tab: BrowserTab) -> Drawing {
-  json.decode<Drawing>(tab.stored(:local, "drawing") else panic("no drawing was saved")) catch e {
-    panic("{e}")
-  }
 }
 
 // As `open_drawing`, on a touch screen of 390 by 844.
@@ -77,14 +63,14 @@ pub fn open_sapling() -> BrowserTab {
 
 // The canvas shows 500 units each way from its middle, or more along its longer side.
 pub fn pixel_of(tab: BrowserTab, spot: (Int, Int)) -> (F64, F64) {
-  box = tab.bounding_box(role(:img, sheet))
+  box = tab.bounding_box(sheet)
   scale = min(box.width, box.height) / 1000.0
   (box.width / 2.0 + F64(spot.0) * scale, box.height / 2.0 + F64(spot.1) * scale)
 }
 
 pub fn point_at(tab: BrowserTab, spot: (Int, Int)) {
   (x, y) = pixel_of(tab, spot)
-  tab.point_at(role(:img, sheet), x, y)
+  tab.point_at(sheet, x, y)
 }
 
 pub fn start_drawing(tab: BrowserTab, spots: [(Int, Int)]) {
@@ -98,21 +84,35 @@ pub fn draw(tab: BrowserTab, spots: [(Int, Int)]) {
   tab.pointer_up()
 }
 
+pub fn click_here(tab: BrowserTab) {
+  tab.pointer_down()
+  tab.pointer_up()
+}
+
 // A finger goes down on the spot, and then to each of these offsets from it, in the screen's
 // pixels.
 pub fn touch(tab: BrowserTab, spot: (Int, Int), slips: [(Int, Int)] = []) {
   (x, y) = pixel_of(tab, spot)
-  tab.finger_down(role(:img, sheet), x, y)
-  for (across, down) in slips {
-    tab.finger_move(role(:img, sheet), x + F64(across), y + F64(down))
-  }
+  tab.finger_down(sheet, x, y)
+  for (across, down) in slips { tab.finger_move(sheet, x + F64(across), y + F64(down)) }
 
   tab.finger_up()
 }
 
+// These two are for when the Send dialog is open.
+pub fn copied_link(tab: BrowserTab) -> Text {
+  tab.click("Copy link")
+  wait(100ms)
+  tab.copied() else panic("nothing was copied")
+}
+
+pub fn copied_egg_text(tab: BrowserTab) -> Text {
+  copied_link(tab).cut('#').1 else panic("the link has no egg")
+}
+
 pub fn color_of(tab: BrowserTab, spot: (Int, Int)) -> TestColor {
   (x, y) = pixel_of(tab, spot)
-  tab.color_at(role(:img, sheet), x, y)
+  tab.color_at(sheet, x, y)
 }
 
 // The paper is pale, and all that's painted on it has less red.
@@ -130,15 +130,16 @@ pub fn is_bead(tab: BrowserTab, spot: (Int, Int)) -> Bool {
 // Moves the slider, and returns the camera that the sheet should then have.
 pub fn scrub(tab: BrowserTab, plant: Plant, progress: Progress) -> Camera {
   tab.type("Unfolding", "{progress}")
-  box = tab.bounding_box(role(:img, sheet))
+  box = tab.bounding_box(sheet)
   drawn = Bounds.enclosing(plant.frame(grown).places)
   view = hatching_view(plant, plant.frame(progress), progress, drawn)
   Camera.fitting(view, Point { x: box.width, y: box.height })
 }
 
-pub fn on_sheet(tab: BrowserTab, camera: Camera, spot: Point) -> TestColor {
+// As `color_of`, while the hatching has moved the view.
+pub fn color_in_view(tab: BrowserTab, camera: Camera, spot: Point) -> TestColor {
   pixel = camera.origin + spot * camera.scale
-  tab.color_at(role(:img, sheet), pixel.x, pixel.y)
+  tab.color_at(sheet, pixel.x, pixel.y)
 }
 
 // Whether the sheet has ink all along this plant's strokes, twice in the middle of its unfolding.
@@ -146,7 +147,7 @@ fn unfolds_as(tab: BrowserTab, plant: Plant) -> Bool {
   for progress in [45_000, 65_000] {
     (camera, frame) = (scrub(tab, plant, progress), plant.frame(progress))
     for joint in 5..frame.places.size by 30 {
-      if on_sheet(tab, camera, frame.places[joint]).r >= 225 { return false }
+      if color_in_view(tab, camera, frame.places[joint]).r >= 225 { return false }
     }
   }
 
@@ -155,7 +156,7 @@ fn unfolds_as(tab: BrowserTab, plant: Plant) -> Bool {
 
 // The switch and the painted frames both have to agree. It moves the slider.
 pub fn expect_order(tab: BrowserTab, drawing: Drawing, is_on: Bool) {
-  usual = Plant(drawing.strokes, drawing.egg else panic("no egg"))
+  usual = plant_of(drawing)
   expect tab.is_checked(in_order) == is_on
   expect unfolds_as(tab, usual.in_drawn_order()) == is_on and unfolds_as(tab, usual) != is_on
 }

@@ -1,6 +1,7 @@
 import test_tabs { TestColor, css, wait }
 import ./drawing { Drawing }
 import ./hands { census, color_of, draw, open_drawing, open_new_sheet, open_sapling }
+import ./labels { make_plate }
 import ./sketches { at, through }
 
 with test_tabs
@@ -52,7 +53,7 @@ test "the sixth generation has the first one's color, and its plate has the last
   colors = List.filled_by(6, i => color_of(tab, (0, 340 - 120 * i)))
   expect Set.of(colors[..5].map(it => (it.r, it.g, it.b))).size == 5 and colors[5] == colors[0]
 
-  tab.click("Make a botanical plate")
+  tab.click(make_plate)
   expect tab.name_of(css("#plate")) == "Arbuscula ramosissima, in 6 stages"
   tab.click("Save as PNG")
   wait(1s)

@@ -1,16 +1,14 @@
 import ./drawing { Drawing }
 import ./plant { Plant, grown, hatched }
 import ./playback { Playback }
-import ./sketches { Cell, Scribble, at, bristly_stem, comb, on_grid, through, trimmed_comb }
+import ./sketches {
+  Cell, Scribble, at, bristly_stem, comb, on_grid, plant_of, through, trimmed_comb,
+}
 import ./specimens { Specimen }
 
 const slider_step = 250
 
-fn usual_plant(drawing: Drawing) -> Plant {
-  Plant(drawing.strokes, drawing.egg else panic("no egg"))
-}
-
-fn ordered_plant(drawing: Drawing) -> Plant { usual_plant(drawing).in_drawn_order() }
+fn ordered_plant(drawing: Drawing) -> Plant { plant_of(drawing).in_drawn_order() }
 
 // The strokes that begin at each step of the slider, leaving out the steps at which none does.
 fn beginnings(plant: Plant) -> List<List<Size>> {
@@ -35,7 +33,7 @@ fn order_of(plant: Plant) -> List<Size> {
 }
 
 test "the comb's twigs begin from the bottom up, or else in the order drawn" {
-  expect order_of(usual_plant(comb())) == [0, 3, 2, 1]
+  expect order_of(plant_of(comb())) == [0, 3, 2, 1]
   expect order_of(ordered_plant(comb())) == [0, 1, 2, 3]
 }
 
@@ -50,7 +48,7 @@ test "while only two of the comb's strokes have begun, the other twigs keep all 
 }
 
 test "a loop and a loose dash take their turns, and the egg and the last frame stay the same" {
-  (usual, ordered) = (usual_plant(trimmed_comb()), ordered_plant(trimmed_comb()))
+  (usual, ordered) = (plant_of(trimmed_comb()), ordered_plant(trimmed_comb()))
   expect order_of(usual) == [0, 3, 5, 2, 4, 1] and order_of(ordered) == [0, 1, 2, 3, 4, 5]
   expect [0, hatched, grown].all(progress => ordered.frame(progress) == usual.frame(progress))
 }
@@ -67,13 +65,13 @@ fn count_before_thread(plant: Plant) -> Int {
 }
 
 test "a loose dash's thread waits with it, while the stem's three twigs begin" {
-  expect count_before_thread(usual_plant(trimmed_comb())) == 1
+  expect count_before_thread(plant_of(trimmed_comb())) == 1
   expect count_before_thread(ordered_plant(trimmed_comb())) == 4
 }
 
 // These numbers came from the page as it was before it had the switch.
 test "a plant that isn't put in order unfolds as it always has" {
-  plant = usual_plant(trimmed_comb())
+  plant = plant_of(trimmed_comb())
   expect plant.schedule.duration == 9214 and plant.schedule.starts.sum() == 1_959_442
   for (progress, sum) in [
     (20_000, 166_587.940921), (40_000, 37_707.579360), (60_000, -7193.668438),
@@ -99,7 +97,7 @@ test "a smile that's drawn last begins last, though it's nearest the egg" {
   eyes = [through([(-110, -100)]), through([(110, -100)])]
   smile = through([(-100, 130), (0, 200), (100, 130)])
   drawing = Drawing { strokes: [face] + eyes + [smile], egg: at(0, 300) }
-  expect order_of(usual_plant(drawing))[1] == 3 and order_of(ordered_plant(drawing)) == [0, 1, 2, 3]
+  expect order_of(plant_of(drawing))[1] == 3 and order_of(ordered_plant(drawing)) == [0, 1, 2, 3]
 }
 
 // The rule in README.md, by the strokes' numbers alone.

@@ -1,9 +1,8 @@
 import test_tabs { BrowserTab, css, open_tab, role, wait }
 import ./hands { draw, open_new_sheet, open_sapling }
+import ./labels { make_plate }
 
 with test_tabs
-
-const make = "Make a botanical plate"
 
 // A PNG's header has its width and its height.
 fn saved_plates(tab: BrowserTab) -> List<(Text, u32?, u32?)> {
@@ -28,7 +27,7 @@ fn open_plate_of_stem() -> BrowserTab {
   draw(tab, [(0, 450), (0, -450)])
   tab.click("Place the egg")
   draw(tab, [(0, 450)])
-  tab.click(make)
+  tab.click(make_plate)
   tab
 }
 
@@ -81,7 +80,7 @@ test "a plate is saved under its Latin name, or the title that it's given" {
 
 test "the sheet's keys do nothing behind the plate, and Escape closes it" {
   tab = open_sapling()
-  tab.click(make)
+  tab.click(make_plate)
   tab.press("ctrl+z")
   tab.press("h")
   tab.press("escape")
@@ -90,9 +89,9 @@ test "the sheet's keys do nothing behind the plate, and Escape closes it" {
 
 test "there's no plate without a plant, even if another tab takes it away" {
   tab = open_sapling()
-  tab.click(make)
+  tab.click(make_plate)
   expect tab.is_visible("Save as PNG")
   open_tab("/").click("Draw your own")
   wait(500ms)
-  expect not tab.is_visible("Save as PNG") and tab.is_disabled(make)
+  expect not tab.is_visible("Save as PNG") and tab.is_disabled(make_plate)
 }

@@ -2,11 +2,12 @@
 // frames that are painted, part of the way through hatching.
 import test_tabs { BrowserTab, TestColor, css }
 import ./drawing { Drawing }
-import ./hands { in_order, on_sheet, open_drawing, scrub }
+import ./hands { color_in_view, open_drawing, scrub }
+import ./labels { in_order, make_plate }
 import ./plant { Frame, Plant, grown }
 import ./plate { Plate, plate_width }
 import ./point { Bounds, Point }
-import ./sketches { at, comb, through }
+import ./sketches { at, comb, plant_of, through }
 import ./stroke { Stroke }
 
 with test_tabs
@@ -21,8 +22,6 @@ fn sample() -> Drawing {
   ]
   Drawing { strokes, egg: at(0, 400) }
 }
-
-fn sample_plant() -> Plant { Plant(sample().strokes, at(0, 400)) }
 
 fn open_sample() -> BrowserTab { open_drawing(sample()) }
 
@@ -44,21 +43,21 @@ fn expect_painted(plant: Plant, frame: Frame, color_at: fn(Point) -> TestColor) 
 test "the sheet paints the frame's strokes, beads and thread where the frame has them" {
   set_time_limit(120s)
   progress = each(40_000, 65_000, 80_000)
-  (tab, plant) = (open_sample(), sample_plant())
+  (tab, plant) = (open_sample(), plant_of(sample()))
   frame = plant.frame(progress)
   camera = scrub(tab, plant, progress)
-  expect_painted(plant, frame, spot => on_sheet(tab, camera, spot))
+  expect_painted(plant, frame, spot => color_in_view(tab, camera, spot))
 
   [opening] = plant.openings else panic("the sample has one loop")
   for joint in [opening.joint, opening.other] {
-    bead = on_sheet(tab, camera, frame.places[joint])
+    bead = color_in_view(tab, camera, frame.places[joint])
     expect bead.r > 150 and bead.g < 100
   }
 
   // Every other joint of a thread has a dot, which is darker than the paper and the halo.
   hung = plant.skeleton.limbs[3]
   for joint in hung.stalk..hung.first - 1 by 6 {
-    expect [joint, joint + 1].any(it => on_sheet(tab, camera, frame.places[it]).r < 232)
+    expect [joint, joint + 1].any(it => color_in_view(tab, camera, frame.places[it]).r < 232)
   }
 }
 
@@ -78,7 +77,7 @@ test "a loop's fill goes with its line" {
   set_time_limit(120s)
   leaf = through([(0, -300), (35, -335), (0, -370), (-35, -335), (0, -300)])
   drawing = Drawing { strokes: [through([(0, 400), (0, -300)]), leaf], egg: at(0, 400) }
-  (tab, plant) = (open_drawing(drawing), Plant(drawing.strokes, at(0, 400)))
+  (tab, plant) = (open_drawing(drawing), plant_of(drawing))
   limb = plant.skeleton.limbs[1]
   progress = List
       .filled_by(100, i => 1000 * i)
@@ -93,7 +92,7 @@ test "a loop's fill goes with its line" {
 
   expect spots.size >= 5
   for spot in spots {
-    expect (on_sheet(tab, camera, spot).r < 228) == encloses(line, spot)
+    expect (color_in_view(tab, camera, spot).r < 228) == encloses(line, spot)
   }
 }
 
@@ -111,13 +110,13 @@ fn crowded() -> Drawing {
 
 test "nothing hides either side of any opening, once the shell has gone" {
   set_time_limit(120s)
-  (tab, plant) = (open_drawing(crowded()), Plant(crowded().strokes, at(0, 400)))
+  (tab, plant) = (open_drawing(crowded()), plant_of(crowded()))
   tab.click("Color by generation")
   expect plant.openings.size == 4
   for progress in [30_000, 50_000, 75_000, grown] {
     (camera, frame) = (scrub(tab, plant, progress), plant.frame(progress))
     for joint in plant.openings.flat_map(opening => [opening.joint, opening.other]) {
-      bead = on_sheet(tab, camera, frame.places[joint])
+      bead = color_in_view(tab, camera, frame.places[joint])
       expect bead.r > 150 and bead.g < 100
     }
   }
@@ -125,29 +124,29 @@ test "nothing hides either side of any opening, once the shell has gone" {
 
 test "a root's pin goes with its stroke" {
   set_time_limit(120s)
-  (tab, plant) = (open_sample(), sample_plant())
+  (tab, plant) = (open_sample(), plant_of(sample()))
   tab.click("Color by generation")
 
   // A pin is the color of the paper, and the stem that it's on is dark.
   camera = scrub(tab, plant, 40_000)
   root = plant.frame(40_000).places[plant.skeleton.limbs[1].first]
-  expect on_sheet(tab, camera, root).r > 200
+  expect color_in_view(tab, camera, root).r > 200
 }
 
 test "each figure of a plate, once the shell has gone, is the frame for its stage" {
   set_time_limit(120s)
-  expect_plate_of(open_sample(), sample_plant())
+  expect_plate_of(open_sample(), plant_of(sample()))
 }
 
 test "so it is when the strokes open in the order drawn" {
   set_time_limit(120s)
   tab = open_drawing(comb())
   tab.click(in_order)
-  expect_plate_of(tab, Plant(comb().strokes, at(0, 400)).in_drawn_order())
+  expect_plate_of(tab, plant_of(comb()).in_drawn_order())
 }
 
 fn expect_plate_of(tab: BrowserTab, plant: Plant) {
-  tab.click("Make a botanical plate")
+  tab.click(make_plate)
   zoom = tab.bounding_box(css("#plate")).width / plate_width
   for figure in Plate(plant, 6).figures[2..] {
     expect_painted(plant, plant.frame(figure.progress), spot => {

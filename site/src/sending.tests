@@ -1,17 +1,9 @@
 import test_tabs { BrowserTab, css, open_tab, wait }
-import ./hands { draw, open_drawing, open_new_sheet, open_sapling }
+import ./hands { copied_link, draw, open_drawing, open_new_sheet, open_sapling }
+import ./labels { note_field, send }
 import ./sketches { full_sheet, lollipop, lollipop_parcel }
 
 with test_tabs
-
-const send = "Send this egg"
-const note_field = "A note, if you like"
-
-fn copied_link(tab: BrowserTab) -> Text {
-  tab.click("Copy link")
-  wait(100ms)
-  tab.copied() else panic("nothing was copied")
-}
 
 fn parcel_in(link: Str) -> Parcel? { Parcel.read(try link.cut('#').1) }
 

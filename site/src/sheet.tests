@@ -4,8 +4,10 @@ import test_tabs { BrowserTab, TestColor, open_blank_tab, role, wait }
 import ./drawing { Drawing }
 import ./hands {
   census, color_of, draw, hint, is_bead, is_inked, open_new_sheet, open_on_phone, open_sapling,
-  open_still, pixel_of, point_at, saved_sheet, stage, start_drawing, touch,
+  open_still, pixel_of, point_at, stage, start_drawing, touch,
 }
+import ./labels { sheet }
+import ./saves { saved }
 import ./sketches { at, circling, comb, through }
 import ./stroke { Stroke }
 
@@ -97,9 +99,9 @@ test "the knife cuts a loop before there's an egg, but only from within its reac
   draw(tab, [(0, 0), (100, 0), (100, -200), (-100, -200), (-100, 0), (0, 0)])
   tab.click("Knife")
   expect hint(tab) == "Press on a loop to choose where it opens. The egg will show its bead."
-  uncut = saved_sheet(tab)
+  uncut = saved(tab).sheet()
   draw(tab, [(170, -100)])
-  expect saved_sheet(tab) == uncut
+  expect saved(tab).sheet() == uncut
   draw(tab, [(150, -100)])
   tab.click("Place the egg")
   draw(tab, [(0, 400)])
@@ -187,7 +189,7 @@ test "on a phone, a tap that slips only stops the hatching, whatever the tool" {
     tab.click(tool)
     tab.type("Unfolding", "50000")
     touch(tab, (0, -150), slips: [(8, 0)])
-    expect stage(tab) == "As drawn" and saved_sheet(tab) == comb() and tab.is_disabled("Undo")
+    expect stage(tab) == "As drawn" and saved(tab).sheet() == comb() and tab.is_disabled("Undo")
   }
 
   wait(1s)
@@ -198,7 +200,7 @@ test "on a phone, a tap that slips only stops the hatching, whatever the tool" {
     touch(tab, (0, -150))
   }
 
-  expect saved_sheet(tab).strokes == comb().strokes[1..]
+  expect saved(tab).sheet().strokes == comb().strokes[1..]
 }
 
 test "a press on a half-open plant shows no ink until it has gone far enough to leave some" {
@@ -227,7 +229,7 @@ test "at any scale, a press on a half-open plant acts just if it ever goes over 
     if rng.below(2) == 0 { tab.press("h") }
     touch(tab, (0, 0), slips: slips)
     has_strayed = slips.any(((x, y)) => x * x + y * y > 100)
-    expect stage(tab) == "As drawn" and (saved_sheet(tab) != drawing) == has_strayed
+    expect stage(tab) == "As drawn" and (saved(tab).sheet() != drawing) == has_strayed
     if has_strayed { tab.press("ctrl+z") }
     expect tab.is_disabled("Undo")
   }
@@ -251,7 +253,6 @@ test "a second finger is ignored, and an interrupted touch leaves nothing" {
   tab.add_touch_screen()
   tab.visit("/")
   tab.click("Draw your own")
-  sheet = role(:img, "The sheet")
   (x, y) = pixel_of(tab, (0, 0))
   tab.finger_down(sheet, x, y)
   tab.finger_down(sheet, x + 100.0, y, finger: 2)

@@ -3,6 +3,7 @@ import math { pi }
 import ./drawing { Drawing, most_strokes }
 import ./lineage { find_family }
 import ./parcel { Parcel }
+import ./plant { Plant }
 import ./point { Point }
 import ./skeleton { Skeleton }
 import ./stroke { Stroke }
@@ -51,6 +52,10 @@ pub fn Scribble.stroke(self) -> Stroke {
 
 pub fn skeleton_of(strokes: [Stroke], egg: Point = Point {}) -> Skeleton {
   Skeleton(find_family(strokes, egg), egg)
+}
+
+pub fn plant_of(drawing: Drawing) -> Plant {
+  Plant(drawing.strokes, drawing.egg else panic("no egg"))
 }
 
 // A stem with a twig, a ring on its tip and a dot beside it. The ring is cut on its right side.

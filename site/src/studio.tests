@@ -1,9 +1,11 @@
 import json
 import test_tabs { BrowserTab, open_tab, wait }
 import ./hands {
-  census, draw, expect_order, in_order, is_inked, open_drawing, open_new_sheet, open_sapling,
-  open_still, point_at, saved_sheet, stage, start_drawing,
+  census, click_here, draw, expect_order, is_inked, open_drawing, open_new_sheet, open_sapling,
+  open_still, point_at, stage, start_drawing,
 }
+import ./labels { in_order }
+import ./saves { saved }
 import ./sketches { at, bristly_stem, circling, comb, trimmed_comb }
 import ./stroke { Stroke, evenly_spaced, on_sheet }
 
@@ -82,12 +84,10 @@ test "a drawing can be brought back after a look at a specimen and a reload" {
   expect census(tab) == ["3 strokes in 3 generations"]
 }
 
-fn saved_drawing(tab: BrowserTab) -> Text? { tab.stored(:local, "drawing") }
-
 test "whichever buttons replace a drawing, and however Undo forgets it, it comes back as it was" {
   set_time_limit(120s)
   tab = open_sapling()
-  drawn = saved_drawing(tab)
+  drawn = saved(tab).text("drawing")
 
   // There are more presses than there's room to keep drawings.
   for label in [each("Draw your own", "Fungus"), "Fern", "Vine", "Draw your own", "Umbel", "Vine"] {
@@ -101,30 +101,30 @@ test "whichever buttons replace a drawing, and however Undo forgets it, it comes
     wait(200ms)
   }
 
-  expect tab.is_disabled("Undo") and saved_drawing(tab) != drawn
+  expect tab.is_disabled("Undo") and saved(tab).text("drawing") != drawn
   tab.click("Bring back drawing 1")
-  expect saved_drawing(tab) == drawn
+  expect saved(tab).text("drawing") == drawn
 }
 
 test "bringing a drawing back keeps the one on the sheet, and Undo returns it to a full drawer" {
   set_time_limit(120s)
   tab = open_new_sheet()
-  var drawn = List<Text?>()
+  var drawn = List<Text>()
   for i in 0..5 {
     tab.click("Draw your own")
     draw(tab, [(50 * i, 0), (50 * i, 200)])
-    drawn.push(saved_drawing(tab))
+    drawn.push(saved(tab).text("drawing"))
   }
 
   tab.click("Bring back drawing 4")
-  expect saved_drawing(tab) == drawn[0]
+  expect saved(tab).text("drawing") == drawn[0]
   tab.click("Undo")
-  expect saved_drawing(tab) == drawn[4]
+  expect saved(tab).text("drawing") == drawn[4]
   tab.reload()
   tab.click("Bring back drawing 4")
-  expect saved_drawing(tab) == drawn[0]
+  expect saved(tab).text("drawing") == drawn[0]
   tab.click("Bring back drawing 1")
-  expect saved_drawing(tab) == drawn[4]
+  expect saved(tab).text("drawing") == drawn[4]
 }
 
 test "a saved loop keeps every point, even one with an overrun that the pen would drop" {
@@ -138,7 +138,7 @@ test "a saved loop keeps every point, even one with an overrun that the pen woul
   // Another stroke makes the page save all that it opened.
   draw(tab, [(0, 0), (0, 200)])
   wait(1s)
-  saved_again = json.decode<Drawing>(tab.stored(:local, "drawing") else panic("nothing was saved"))
+  saved_again = saved(tab).sheet()
   expect saved_again.strokes.size == 2 and saved_again.strokes[0] == earlier.strokes[0]
 }
 
@@ -301,16 +301,12 @@ test "Undo goes back 100 strokes and no further, and Redo returns them all" {
     draw(tab, [(x, y), (x + 30, y)])
   }
 
-  drawn = saved_sheet(tab).strokes
+  drawn = saved(tab).sheet().strokes
   for _ in 0..110 { tab.press("ctrl+z") }
-  expect drawn.size == 110 and saved_sheet(tab).strokes == drawn[..10] and tab.is_disabled("Undo")
+  expect drawn.size == 110 and saved(tab).sheet().strokes == drawn[..10] and tab.is_disabled("Undo")
 
   // `tab.click` would refuse the button once it's disabled.
   tab.hover("Redo")
-  for _ in 0..110 {
-    tab.pointer_down()
-    tab.pointer_up()
-  }
-
-  expect saved_sheet(tab).strokes == drawn
+  for _ in 0..110 { click_here(tab) }
+  expect saved(tab).sheet().strokes == drawn
 }

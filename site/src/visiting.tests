@@ -4,10 +4,12 @@ import test_tabs { BrowserTab, TestColor, css, open_blank_tab, open_tab, wait }
 import ./drawer { Drawer }
 import ./drawing { Drawing }
 import ./hands {
-  census, color_of, draw, drawer_of, expect_order, hint, in_order, is_bead, is_inked, open_drawing,
-  open_mine, open_still, stage,
+  census, color_of, copied_egg_text, draw, expect_order, hint, is_bead, is_inked, open_drawing,
+  open_mine, open_still, stage, start_drawing,
 }
+import ./labels { in_order, leave, make_plate, note_field, send }
 import ./parcel { Note }
+import ./saves { drawer_of, saved }
 import ./seal { sealed }
 import ./sketches { at, comb, full_sheet, lollipop, lollipop_parcel, own, through, two_stroke_link }
 
@@ -17,15 +19,8 @@ const herbarium = TestColor { r: 246, g: 239, b: 221, a: 255 }
 const cyanotype = TestColor { r: 22, g: 62, b: 112, a: 255 }
 const foxfire = TestColor { r: 16, g: 19, b: 26, a: 255 }
 
-const leave = "Back to my drawing"
-const send = "Send this egg"
-const make_plate = "Make a botanical plate"
 const bad_file = "That file couldn't be opened. It's damaged, or it isn't an egg."
 const bad_link = "That link couldn't be opened. It's damaged, or it isn't an egg."
-
-fn all_saved(tab: BrowserTab) -> List<(Text, Text?)> {
-  tab.stored_keys(:local).sorted().map(key => (key, tab.stored(:local, key)))
-}
 
 fn link_to(parcel: Parcel) -> Text { "/#{parcel.text()}" }
 fn link() -> Text { link_to(lollipop_parcel()) }
@@ -115,10 +110,7 @@ test "once it has hatched, it's the visiting egg that's sent on, in the ink that
   tab.type("Unfolding", "100000")
   tab.click("Cyanotype")
   tab.click(send)
-  tab.click("Copy link")
-  wait(100ms)
-  (_, text) = (tab.copied() else "").cut('#')
-  expect text == Parcel { ..lollipop_parcel(), ink: :cyanotype, note: "" }.text()
+  expect copied_egg_text(tab) == Parcel { ..lollipop_parcel(), ink: :cyanotype, note: "" }.text()
 }
 
 fn plate_name(tab: BrowserTab) -> Text { tab.name_of(css("#plate")) }
@@ -154,7 +146,7 @@ test "a visit closes the dialog that was sending my own egg" {
 test "five visits and another ink leave my sheet, my last drawings and my ink as they were" {
   set_time_limit(120s)
   tab = open_mine()
-  before = all_saved(tab)
+  before = saved(tab)
   for address in [other_link("1"), other_link("2"), other_link("3"), other_link("4"), link()] {
     tab.visit(address)
     expect is_closed(tab)
@@ -166,7 +158,7 @@ test "five visits and another ink leave my sheet, my last drawings and my ink as
   expect paper(tab) == cyanotype
   tab.close()
   again = open_still()
-  expect shows_a(again) and all_saved(again) == before
+  expect shows_a(again) and saved(again) == before
 }
 
 test "in a visit the tools, Undo, Redo and their keys are off, and afterward they're as they were" {
@@ -175,13 +167,13 @@ test "in a visit the tools, Undo, Redo and their keys are off, and afterward the
   draw(tab, [(-400, 100), (-200, 100)])
   draw(tab, [(-400, 200), (-200, 200)])
   tab.click("Undo")
-  before = all_saved(tab)
+  before = saved(tab)
   tab.visit(link())
   expect ["Pen", "Egg", "Eraser", "Knife", "Undo", "Redo"].all(it => tab.is_disabled(it))
   for key in ["p", "e", "ctrl+z", "ctrl+shift+z", "k", "g", "escape"] {
     tab.press(key)
     draw(tab, [(-450, 150), (450, 150)])
-    expect is_closed(tab) and all_saved(tab) == before
+    expect is_closed(tab) and saved(tab) == before
   }
 
   tab.click(leave)
@@ -193,13 +185,13 @@ test "in a visit the tools, Undo, Redo and their keys are off, and afterward the
 
 test "a visit drops the stroke in hand, and shows no tool's hint" {
   tab = open_mine()
-  before = all_saved(tab)
+  before = saved(tab)
   tab.click("Eraser")
-  hands.start_drawing(tab, [(-450, 150), (450, 150)])
+  start_drawing(tab, [(-450, 150), (450, 150)])
   expect hint(tab) != ""
   tab.visit(link())
   tab.pointer_up()
-  expect is_closed(tab) and hint(tab) == "" and all_saved(tab) == before
+  expect is_closed(tab) and hint(tab) == "" and saved(tab) == before
 }
 
 test "Color by generation works in a visit, and doesn't save the visit's ink" {
@@ -289,7 +281,7 @@ test "a button that replaces the sheet acts on my drawing, and not on the visito
   (button, last) =
     each(("Draw your own", "ABCD"), ("Vine", "ABCD"), ("Bring back drawing 2", "ABDE"))
   tab.click(button)
-  expect tab.stored(:local, "drawer") == drawer_of(last) and not shows_a(tab)
+  expect saved(tab).text("drawer") == drawer_of(last) and not shows_a(tab)
   tab.click("Undo")
   expect shows_a(tab)
 }
@@ -300,15 +292,15 @@ test "Keep it puts the egg on my sheet, open and in my ink, as one step of Undo"
   tab.visit(link())
   tab.click("Keep it")
   expect stage(tab) == "As drawn" and paper(tab) == herbarium and is_bead(tab, (60, -60))
-  expect tab.stored(:local, "drawer") == drawer_of("ABCD")
+  expect saved(tab).text("drawer") == drawer_of("ABCD")
   tab.click("Undo")
   expect shows_a(tab) and tab.is_disabled("Undo")
   tab.click("Redo")
   expect is_bead(tab, (60, -60))
   tab.reload()
   expect not tab.is_visible(leave) and note(tab) == [] and is_bead(tab, (60, -60))
-  expect tab.stored(:local, "drawing") == json.encode(lollipop())
-  expect all_saved(tab).map(it => it.0) == ["drawer", "drawing"]
+  expect saved(tab).text("drawing") == json.encode(lollipop())
+  expect saved(tab).texts.keys().sorted() == ["drawer", "drawing"]
 }
 
 test "Keep it saves my sheet as it now stands, with another tab's stroke" {
@@ -325,15 +317,13 @@ test "a specimen that's sent and kept is the friend's own, and goes to their las
   set_time_limit(120s)
   tab = open_still()
   tab.click("Fern")
-  fern = json.decode<Drawing>(tab.stored(:local, "drawing") else panic("nothing was saved"))
+  fern = saved(tab).sheet()
   tab.click(send)
-  tab.click("Copy link")
-  wait(100ms)
-  friend = open_tab("/#{(tab.copied() else "").cut('#').1 else ""}", browser: "friend")
+  friend = open_tab("/#{copied_egg_text(tab)}", browser: "friend")
   friend.click("Keep it")
   friend.click("Vine")
   kept = Drawer { drawings: [Drawing { ..fern, is_specimen: false }] }
-  expect fern.is_specimen and friend.stored(:local, "drawer") == json.encode(kept)
+  expect fern.is_specimen and saved(friend).text("drawer") == json.encode(kept)
 }
 
 test "a full sheet's link opens with every point where it was" {
@@ -342,13 +332,13 @@ test "a full sheet's link opens with every point where it was" {
   tab = open_tab(link_to(Parcel { strokes, egg, ink: :herbarium }))
   expect is_closed(tab)
   tab.click("Keep it")
-  expect tab.stored(:local, "drawing") == json.encode(full_sheet())
+  expect saved(tab).text("drawing") == json.encode(full_sheet())
 }
 
 test "a damaged link is refused, and my own drawing stays, in this tab or a new one" {
   set_time_limit(120s)
   tab = open_mine()
-  before = all_saved(tab)
+  before = saved(tab)
   good = link()
   links = [
     good[..good.size - 1],
@@ -365,7 +355,7 @@ test "a damaged link is refused, and my own drawing stays, in this tab or a new 
     shown = if is_new_tab { open_blank_tab() } else { tab }
     shown.set_reduced_motion(true)
     shown.visit(damaged)
-    expect shown.is_visible(bad_link) and shows_a(shown) and all_saved(shown) == before
+    expect shown.is_visible(bad_link) and shows_a(shown) and saved(shown) == before
     if is_new_tab { shown.close() } else { shown.click("Dismiss") }
     wait(1s)
   }
@@ -392,7 +382,7 @@ test "a saved file opens as its link does, whether it's chosen or dropped anywhe
   sender = open_drawing(lollipop())
   sender.click("Foxfire")
   sender.click(send)
-  sender.paste("A note, if you like", lollipop_parcel().note)
+  sender.paste(note_field, lollipop_parcel().note)
   sender.click("Save as file")
   wait(100ms)
   file = sender.downloads()[0]
@@ -407,7 +397,7 @@ test "a saved file opens as its link does, whether it's chosen or dropped anywhe
     expect census(tab) == ["4 strokes in 2 generations, with 1 loop opened"]
   }
 
-  expect all_saved(tab) == []
+  expect saved(tab).texts.is_empty()
 }
 
 test "a file's visit ignores the pointer and the keys, and leaves Undo as it was" {
@@ -464,7 +454,7 @@ test "an empty file, a plate, too many strokes or a huge file is refused, and wh
   wait(1s)
   tab.click("Close")
   (plate, good) = (tab.downloads()[0].body, lollipop_parcel().text().into_bytes())
-  before = all_saved(tab)
+  before = saved(tab)
   is_visiting = each(false, true)
   if is_visiting {
     choose(tab, dots(500))
@@ -479,7 +469,7 @@ test "an empty file, a plate, too many strokes or a huge file is refused, and wh
     List.filled(3_000_000, u8('e')),
   ] {
     choose(tab, contents)
-    expect tab.is_visible(bad_file) and all_saved(tab) == before
+    expect tab.is_visible(bad_file) and saved(tab) == before
     expect if is_visiting { tab.value("Unfolding") == "250" } else { shows_a(tab) }
     tab.click("Dismiss")
     wait(1s)
@@ -513,16 +503,16 @@ fn open_comb_from_sender(is_file: Bool) -> BrowserTab {
   sender = open_drawing(comb())
   sender.click(in_order)
   sender.click(send)
-  sender.click(if is_file { "Save as file" } else { "Copy link" })
-  wait(100ms)
   friend = open_blank_tab(browser: "friend")
   friend.set_reduced_motion(true)
   friend.visit("/")
   friend.store(:local, "drawing", json.encode(own('A')))
   if is_file {
+    sender.click("Save as file")
+    wait(100ms)
     choose(friend, sender.downloads()[0].body)
   } else {
-    friend.visit("/#{(sender.copied() else "").cut('#').1 else ""}")
+    friend.visit("/#{copied_egg_text(sender)}")
   }
 
   friend
@@ -557,9 +547,7 @@ test "a visitor that's sent on has its sender's order, and not mine" {
   tab.visit(link_to(parcel))
   tab.type("Unfolding", "100000")
   tab.click(send)
-  tab.click("Copy link")
-  wait(100ms)
-  expect (tab.copied() else "").cut('#').1 == parcel.text()
+  expect copied_egg_text(tab) == parcel.text()
 }
 
 test "an egg from before the switch opens with it off, even if mine is on" {
