@@ -14,8 +14,8 @@ const marked_bend = 1.2
 // An arm that leaves its parent at less than this angle just carries on the parent's curl.
 const slight_angle = 0.35
 
-// A stalk of up to this many bones is only a slip of the hand.
-const short_stalk = 4
+// A thread of up to this many bones is only a slip of the hand.
+const short_thread = 4
 
 // For each joint: the length that hangs from it, the radius of its bone's circle, and how far the
 // bone is bent from where it was drawn, relative to the bone before it.
@@ -71,16 +71,16 @@ proof fn less_load_is_tighter(less: F64, more: F64, room: Room) {
 
 fn lay_limb(edit laid: List<Laid>, skeleton: Skeleton, limb: Limb, radii: [F64]) {
   base = laid[limb.attachment]
-  is_stalk_short = limb.first - limb.stalk < short_stalk
+  is_thread_short = limb.first - limb.thread < short_thread
   var hand = base.hand
-  for i in limb.stalk..limb.end() {
+  for i in limb.thread..limb.end() {
     parent = skeleton.joints[i].parent
     var near = laid[parent].turn
     if parent == limb.first {
       hand = hand_of(arm_from(limb, i), direction_at(skeleton, limb), base.hand)
 
-      // A short stalk may point anywhere. An arm that went by it could swing the long way round.
-      if is_stalk_short { near = base.turn }
+      // A short thread may point anywhere. An arm that went by it could swing the long way round.
+      if is_thread_short { near = base.turn }
     }
 
     laid.push(lay_bone(skeleton.bone(i), radii[i], hand, laid[parent], near))

@@ -53,7 +53,7 @@ fn carried_by(skeleton: Skeleton, number: Int, places: [Point]) -> List<Point> {
   var family = Set.of([number])
   for i, limb in skeleton.limbs {
     if limb.branch.parent is :branch(join) and family.has(join.branch) { family.add(i) }
-    if family.has(i) { carried.extend(places[limb.stalk..limb.end()]) }
+    if family.has(i) { carried.extend(places[limb.thread..limb.end()]) }
   }
 
   carried

@@ -62,8 +62,8 @@ test "the knife cuts the nearest loop where it's let go, and does nothing far fr
 
 // What the pen leaves on a sheet that has a stem from the egg up to the origin.
 fn on_stem(pen: Gesture) -> Drawing {
-  stalk = Drawing { strokes: [through([(0, 400), (0, 0)])], egg: at(0, 400) }
-  pen.applied_to(stalk) else panic("there was room")
+  stemmed = Drawing { strokes: [through([(0, 400), (0, 0)])], egg: at(0, 400) }
+  pen.applied_to(stemmed) else panic("there was room")
 }
 
 fn beads(drawing: Drawing) -> List<Point> {

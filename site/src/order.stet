@@ -53,7 +53,7 @@ pub spec fn is_older_line(limbs: [Limb], i: Size, stroke: Size) -> Bool {
 // All of a limb's joints, with its thread's, are held back alike.
 pub spec fn is_only_later(limb: Limb, usual: [Int], starts: [Int]) -> Bool {
   lag = starts[limb.first] - usual[limb.first]
-  lag >= 0 and every i in limb.stalk..limb.end() { starts[i] == usual[i] + lag }
+  lag >= 0 and every i in limb.thread..limb.end() { starts[i] == usual[i] + lag }
 }
 
 // Each limb begins at least `pause` after the one before it.
@@ -163,7 +163,7 @@ fn joint_lags(skeleton: Skeleton, limb_lags: [Int]) -> List<Int> {
 
   claim result.size == skeleton.joints.size and are_lags_carried(skeleton.joints, result)
   claim every i, limb in skeleton.limbs {
-    every joint in limb.stalk..limb.end() { result[joint] == limb_lags[i] }
+    every joint in limb.thread..limb.end() { result[joint] == limb_lags[i] }
   }
 
   var lags: List<Int> = [0]
@@ -171,18 +171,18 @@ fn joint_lags(skeleton: Skeleton, limb_lags: [Int]) -> List<Int> {
     invariant lags.size == if i == 0 { 1 } else { skeleton.limbs[i - 1].end() }
     invariant every n in 0..i {
       skeleton.limbs[n].end() <= lags.size
-        and every joint in skeleton.limbs[n].stalk..skeleton.limbs[n].end() {
+        and every joint in skeleton.limbs[n].thread..skeleton.limbs[n].end() {
           lags[joint] == limb_lags[n]
         }
     }
 
     // Each joint waits only for its own limb and for the attachment, which has the parent's lag.
     prove lags[limb.attachment] == parent_lag(limb, limb_lags)
-    prove every joint in limb.stalk..limb.end() { is_of_limb(limb, skeleton.joints, joint) } by {
+    prove every joint in limb.thread..limb.end() { is_of_limb(limb, skeleton.joints, joint) } by {
       hangs_within(limb, skeleton.joints, joint)
     }
 
-    lags.grow_by(limb.end() - limb.stalk, limb_lags[i])
+    lags.grow_by(limb.end() - limb.thread, limb_lags[i])
   }
 
   lags

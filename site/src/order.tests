@@ -43,7 +43,7 @@ test "while only two of the comb's strokes have begun, the other twigs keep all 
     List.filled_by(101, i => plant.frame(i * 1000)).filter(it => plant.stirring_count(it) == 2)
   expect not frames.is_empty()
   for limb in plant.skeleton.limbs.filter(it => it.branch.stroke >= 2) {
-    expect frames.all(frame => frame.curls[limb.stalk..limb.end()].all(curl => curl == 1.0))
+    expect frames.all(frame => frame.curls[limb.thread..limb.end()].all(curl => curl == 1.0))
   }
 }
 
@@ -58,7 +58,7 @@ fn count_before_thread(plant: Plant) -> Int {
   dash = plant.skeleton.limbs.first_where(it => it.branch.stroke == 5) else panic("no dash")
   for progress in 0..=grown by slider_step {
     frame = plant.frame(progress)
-    if frame.curls[dash.stalk] < 1.0 { return plant.stirring_count(frame) }
+    if frame.curls[dash.thread] < 1.0 { return plant.stirring_count(frame) }
   }
 
   panic("the thread never opened")

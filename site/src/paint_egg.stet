@@ -3,7 +3,7 @@ import browser
 import math { tau }
 import random
 import ./inks { Rgb, Palette }
-import ./paint_marks { paint_blades, paint_openings, paint_roots, paint_stalks }
+import ./paint_marks { paint_blades, paint_openings, paint_roots, paint_threads }
 import ./paint_plant { paint_halo, paint_line, paint_plant, trace_line }
 import ./plant { Frame, Plant, Progress }
 import ./point { Point }
@@ -29,7 +29,7 @@ pub fn paint_hatchling(
   paint_halo(pen, plant, frame, palette)
   paint_halves(pen, shell, progress, palette, 1.0)
   paint_blades(pen, plant, frame, palette)
-  paint_stalks(pen, plant, frame, palette)
+  paint_threads(pen, plant, frame, palette)
   paint_plant(pen, plant, frame, palette)
   if palette.shows_family { paint_roots(pen, plant, frame, palette) }
   pen.global_alpha = fallen(progress).powi(3)

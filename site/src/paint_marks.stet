@@ -20,7 +20,7 @@ pub fn paint_blades(pen: CanvasRenderingContext2D, plant: Plant, frame: Frame, p
 }
 
 // A stroke that doesn't touch its parent hangs from it by a dotted thread.
-pub fn paint_stalks(pen: CanvasRenderingContext2D, plant: Plant, frame: Frame, palette: Palette) {
+pub fn paint_threads(pen: CanvasRenderingContext2D, plant: Plant, frame: Frame, palette: Palette) {
   pen.fill_style = palette.ink.css(0.4)
   pen.begin_path()
   for i, joint in plant.skeleton.joints {

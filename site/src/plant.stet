@@ -220,8 +220,8 @@ spec fn is_unstretched(limb: Limb, places: [Point]) -> Bool {
 }
 
 spec fn is_hung(limb: Limb, joints: [Joint], places: [Point]) -> Bool {
-  every i in limb.stalk..=limb.first {
-    inner = if i == limb.stalk { limb.attachment } else { i - 1 }
+  every i in limb.thread..=limb.first {
+    inner = if i == limb.thread { limb.attachment } else { i - 1 }
     keeps_length(places[inner], places[i], joints[inner].drawn, joints[i].drawn)
   }
 }
@@ -236,7 +236,7 @@ spec fn is_held(limb: Limb, joints: [Joint], places: [Point]) -> Bool {
 }
 
 spec fn is_coiled(limb: Limb, curls: [F64]) -> Bool {
-  every i in limb.stalk..limb.end() { curls[i] == 1.0 }
+  every i in limb.thread..limb.end() { curls[i] == 1.0 }
 }
 
 // Whether a limb has no curl left at this point of its line, nor at those on either side.

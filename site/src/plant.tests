@@ -186,7 +186,7 @@ test "any drawing keeps its strokes' lengths, and ends as it was drawn" (
 
 // Where a limb's dotted thread lies, from its attachment to its root.
 fn thread(frame: Frame, limb: Limb) -> List<Point> {
-  [frame.places[limb.attachment]] + frame.places[limb.stalk..limb.first + 1]
+  [frame.places[limb.attachment]] + frame.places[limb.thread..limb.first + 1]
 }
 
 test "a thread runs from the parent's own point to the root, and is as long as the gap was drawn" (

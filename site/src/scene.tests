@@ -56,7 +56,7 @@ test "the sheet paints the frame's strokes, beads and thread where the frame has
 
   // Every other joint of a thread has a dot, which is darker than the paper and the halo.
   hung = plant.skeleton.limbs[3]
-  for joint in hung.stalk..hung.first - 1 by 6 {
+  for joint in hung.thread..hung.first - 1 by 6 {
     expect [joint, joint + 1].any(it => color_in_view(tab, camera, frame.places[it]).r < 232)
   }
 }

@@ -8,13 +8,14 @@ import ./stroke { SheetPoint, are_neighbors, evenly_spaced, step }
 pub const most_joints = 1_000_000
 
 // `drawn` is where the joint is in the drawing, and `attachment` is the joint that its whole branch
-// grows from. A bone that isn't ink is part of a stalk, which spans the gap between a stroke and
+// grows from. A bone that isn't ink is part of a thread, which spans the gap between a stroke and
 // its parent.
 pub data Joint { drawn: SheetPoint, parent: Size, attachment: Size, is_ink: Bool }
 
-// A branch's joints are together. Its stalk's run from `stalk` to `first`, which is the one at its
-// root. Then come those from there to the end of its line, and those from there back to the start.
-pub data Limb { branch: Branch, stalk: Size, first: Size, attachment: Size }
+// A branch's joints are together. Its thread's run from `thread` to `first`, which is the one at
+// its root. Then come those from there to the end of its line, and those from there back to the
+// start.
+pub data Limb { branch: Branch, thread: Size, first: Size, attachment: Size }
 
 // The joint that comes after the limb's last.
 pub fn Limb.end(self) -> Int { @first + @branch.line.size }
@@ -73,30 +74,30 @@ pub spec fn is_attached(limb: Limb, limbs: [Limb]) -> Bool {
     :egg => limb.attachment == 0
     :branch(at) => at.branch < limbs.size
       and at.point < limbs[at.branch].branch.line.size
-      and limbs[at.branch].end() <= limb.stalk
+      and limbs[at.branch].end() <= limb.thread
       and limb.attachment == limbs[at.branch].joint_at(at.point)
   }
 }
 
-// The limb's stalk is a chain from its attachment to its root. It's a single bone if they're no
+// The limb's thread is a chain from its attachment to its root. It's a single bone if they're no
 // more than a step apart.
 pub spec fn is_tethered(limb: Limb, joints: [Joint]) -> Bool {
-  limb.attachment < limb.stalk <= limb.first < joints.size
-    and (limb.stalk == limb.first
+  limb.attachment < limb.thread <= limb.first < joints.size
+    and (limb.thread == limb.first
       or not (joints[limb.attachment].drawn.distance_to(joints[limb.first].drawn) <= step))
-    and every i in limb.stalk..=limb.first {
+    and every i in limb.thread..=limb.first {
       not joints[i].is_ink
         and joints[i].attachment == limb.attachment
-        and joints[i].parent == if i == limb.stalk { limb.attachment } else { i - 1 }
+        and joints[i].parent == if i == limb.thread { limb.attachment } else { i - 1 }
     }
 }
 
 // Every joint but the egg belongs to one limb, so nothing is painted that isn't a stroke or a
-// stalk.
+// thread.
 pub spec fn are_end_to_end(limbs: [Limb], joint_count: Int) -> Bool {
   joint_count == (if limbs.is_empty() { 1 } else { limbs[limbs.size - 1].end() })
     and every i, limb in limbs {
-      limb.stalk == if i == 0 { 1 } else { limbs[i - 1].end() }
+      limb.thread == if i == 0 { 1 } else { limbs[i - 1].end() }
     }
 }
 
@@ -115,9 +116,9 @@ pub fn Skeleton.new(family: [Branch], egg: SheetPoint) -> Skeleton {
     invariant are_end_to_end(limbs, joints.size)
 
     attachment = if branch.parent is :branch(at) { limbs[at.branch].joint_at(at.point) } else { 0 }
-    stalk = joints.size
-    add_stalk(edit joints, attachment, branch.line[branch.root])
-    limb = Limb { branch, stalk, first: joints.size - 1, attachment }
+    thread = joints.size
+    add_thread(edit joints, attachment, branch.line[branch.root])
+    limb = Limb { branch, thread, first: joints.size - 1, attachment }
     add_arms(edit joints, limb)
     limbs.push(limb)
   }
@@ -126,7 +127,7 @@ pub fn Skeleton.new(family: [Branch], egg: SheetPoint) -> Skeleton {
 }
 
 // Adds joints from the attachment to the root of a stroke, which is the last of them.
-fn add_stalk(edit joints: List<Joint>, attachment: Size, root: SheetPoint) {
+fn add_thread(edit joints: List<Joint>, attachment: Size, root: SheetPoint) {
   claim joints.size > old joints.size and identical(joints[..old joints.size], old joints)
   claim identical(joints[joints.size - 1].drawn, root)
   claim every i in old joints.size..joints.size {
@@ -137,10 +138,10 @@ fn add_stalk(edit joints: List<Joint>, attachment: Size, root: SheetPoint) {
 
   claim if joints[attachment].drawn.distance_to(root) <= step { joints.size == old joints.size + 1 }
 
-  stalk = evenly_spaced([joints[attachment].drawn, root])
+  thread = evenly_spaced([joints[attachment].drawn, root])
   var parent = attachment
-  for i in 1..stalk.size - 1 {
-    joints.push(Joint { drawn: stalk[i], parent, attachment, is_ink: false })
+  for i in 1..thread.size - 1 {
+    joints.push(Joint { drawn: thread[i], parent, attachment, is_ink: false })
     parent = joints.size - 1
   }
 

@@ -4,7 +4,7 @@ test "an empty drawing is just the egg" {
   expect skeleton_of([], at(5, 6)).joints.map(joint => joint.drawn) == [at(5, 6)]
 }
 
-test "a stroke that's rooted in its middle has two arms, on a stalk that spans the gap" {
+test "a stroke that's rooted in its middle has two arms, on a thread that spans the gap" {
   skeleton = skeleton_of([stem(), through([(-40, -408), (40, -408)])])
   limb = skeleton.limbs[1]
   root = skeleton.joints[limb.first]

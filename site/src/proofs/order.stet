@@ -20,7 +20,7 @@ proof fn parents_come_first(skeleton: Skeleton) {
 proof fn limbs_ascend(skeleton: Skeleton, i: Size, later: Size) {
   require i <= later < skeleton.limbs.size
 
-  claim skeleton.limbs[i].stalk < skeleton.limbs[later].end()
+  claim skeleton.limbs[i].thread < skeleton.limbs[later].end()
 
   if i < later { limbs_ascend(skeleton, i, later - 1) }
 }
@@ -54,12 +54,12 @@ proof fn all_have_begun(limbs: [Limb], has_begun: [Bool], count: Size) {
 // Only a limb's first joint hangs from outside it, and that one isn't ink.
 spec fn is_of_limb(limb: Limb, joints: Joints, i: Int) -> Bool {
   joints[i].attachment == limb.attachment
-    and (joints[i].parent >= limb.stalk
+    and (joints[i].parent >= limb.thread
       or (joints[i].parent == limb.attachment and not joints[i].is_ink))
 }
 
 proof fn hangs_within(limb: Limb, joints: Joints, i: Size) {
-  require is_built(limb, joints), is_tethered(limb, joints), limb.stalk <= i < limb.end()
+  require is_built(limb, joints), is_tethered(limb, joints), limb.thread <= i < limb.end()
 
   claim is_of_limb(limb, joints, i)
 

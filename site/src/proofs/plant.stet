@@ -19,7 +19,7 @@ proof fn waits_for(
 ) {
   require schedule.suits(joints), curls.size == joints.size
   require is_built(limb, joints), is_tethered(limb, joints), is_built(parent, joints)
-  require point < parent.branch.line.size, parent.end() <= limb.stalk
+  require point < parent.branch.line.size, parent.end() <= limb.thread
   require limb.attachment == parent.joint_at(point)
   require every i, start in schedule.starts {
     (curls[i] == 1.0) == (time <= start) and (curls[i] <= 0.0) == (time >= start + opening_time)
@@ -28,13 +28,13 @@ proof fn waits_for(
   claim is_coiled(limb, curls) or curls[limb.attachment] <= 0.0
   claim is_coiled(limb, curls) or has_uncurled(parent, point, curls)
 
-  prove every i in limb.stalk..limb.end() { joints[i].attachment == limb.attachment } by {
+  prove every i in limb.thread..limb.end() { joints[i].attachment == limb.attachment } by {
     has_one_attachment(limb, joints, i)
   }
 }
 
 proof fn has_one_attachment(limb: Limb, joints: [Joint], i: Size) {
-  require is_built(limb, joints), is_tethered(limb, joints), limb.stalk <= i < limb.end()
+  require is_built(limb, joints), is_tethered(limb, joints), limb.thread <= i < limb.end()
 
   claim joints[i].attachment == limb.attachment
 
