@@ -6,7 +6,7 @@ pub data Census { strokes: Int, generations: Int, loops: Int }
 pub fn Census.of(plant: Plant) -> Census {
   limbs = plant.skeleton.limbs
   generations = limbs.map(limb => limb.branch.generation).max() else 0
-  Census { strokes: limbs.size, generations, loops: plant.openings.size }
+  Census { strokes: limbs.size, generations, loops: plant.beads.size }
 }
 
 pub fn Census.summary(self) -> Text {

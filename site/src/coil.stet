@@ -9,7 +9,7 @@ import ./skeleton { Joints, Limb, Skeleton }
 const tightest_radius = 3.0
 
 // An arm that bends by more than this, in radians, goes on curling the way that it bends.
-const marked_bend = 1.2
+const strong_bend = 1.2
 
 // An arm that leaves its parent at less than this angle just carries on the parent's curl.
 const slight_angle = 0.35
@@ -122,7 +122,7 @@ fn hand_of(arm: [Point], parent_direction: F64, parent_hand: Hand) -> Hand {
     bend += wrapped((arm[i] - arm[i - 1]).angle() - (arm[i - 1] - arm[i - 2]).angle())
   }
 
-  if bend.abs() > marked_bend { return bend.sign() }
+  if bend.abs() > strong_bend { return bend.sign() }
   angle = wrapped((arm[min(arm.size - 1, 6)] - arm[0]).angle() - parent_direction)
   if angle.abs() < slight_angle { parent_hand } else { -angle.sign() }
 }

@@ -68,7 +68,7 @@ fn on_stem(pen: Gesture) -> Drawing {
 
 fn beads(drawing: Drawing) -> List<Point> {
   plant = plant_of(drawing)
-  plant.openings.map(opening => plant.skeleton.joints[opening.joint].drawn)
+  plant.beads.map(bead => plant.skeleton.joints[bead.joint].drawn)
 }
 
 fn has_one_bead_at(drawing: Drawing, spot: Point) -> Bool {

@@ -30,7 +30,7 @@ pub data Palette {
   halo: Rgb,
   blade: Rgb,
   shell: Rgb,
-  mark: Rgb,
+  bead: Rgb,
   shows_family: Bool = false,
 }
 
@@ -64,7 +64,7 @@ pub fn Ink.palette(self) -> Palette {
       halo: rgb(0xb9cc70),
       blade: rgb(0x9fbf62),
       shell: rgb(0xb9d6cf),
-      mark: rgb(0xc2452d),
+      bead: rgb(0xc2452d),
     }
     :cyanotype => Palette {
       paper: rgb(0x163e70),
@@ -75,7 +75,7 @@ pub fn Ink.palette(self) -> Palette {
       halo: rgb(0x5f9fd6),
       blade: rgb(0x7fb2da),
       shell: rgb(0x5f94c6),
-      mark: rgb(0xffb454),
+      bead: rgb(0xffb454),
     }
     :foxfire => Palette {
       paper: rgb(0x10131a),
@@ -86,7 +86,7 @@ pub fn Ink.palette(self) -> Palette {
       halo: rgb(0x19d69a),
       blade: rgb(0x17806e),
       shell: rgb(0x574a7a),
-      mark: rgb(0xffd45e),
+      bead: rgb(0xffd45e),
     }
   }
 }

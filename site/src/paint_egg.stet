@@ -3,7 +3,7 @@ import browser
 import math { tau }
 import random
 import ./inks { Rgb, Palette }
-import ./paint_marks { paint_blades, paint_openings, paint_roots, paint_threads }
+import ./paint_details { paint_blades, paint_beads, paint_roots, paint_threads }
 import ./paint_plant { paint_halo, paint_line, paint_plant, trace_line }
 import ./plant { Frame, Plant, Progress }
 import ./point { Point }
@@ -35,7 +35,7 @@ pub fn paint_hatchling(
   pen.global_alpha = fallen(progress).powi(3)
   paint_small_egg(pen, plant.foot(), palette)
   pen.global_alpha = 1
-  paint_openings(pen, plant, frame, palette)
+  paint_beads(pen, plant, frame, palette)
   paint_halves(pen, shell, progress, palette, 0.25)
   if fallen(progress) == 0.0 { paint_crack(pen, shell, cracked(progress), palette) }
   pen.restore()

@@ -2,7 +2,7 @@
 // here, as claims about the frames that the page paints.
 import ./coil { Coil }
 import ./lineage { find_family, is_cut_as_asked }
-import ./openings { Opening, cut_of, find_openings, is_contact }
+import ./beads { Contact, cut_of, find_beads, is_contact }
 import ./order { are_in_turn, in_turns, is_only_later, is_older_line }
 import ./point { Point }
 import ./pose { is_bone_kept, is_bone_turned, keeps_length, pose }
@@ -21,7 +21,7 @@ pub type Plant {
   pub readonly skeleton: Skeleton,
   pub readonly coil: Coil,
   pub readonly schedule: Schedule,
-  pub readonly openings: List<Opening>,
+  pub readonly beads: List<Contact>,
 }
   claim @schedule.suits(@skeleton.joints)
   claim @coil.bends.size == @skeleton.joints.size
@@ -45,16 +45,16 @@ pub fn Plant.new(strokes: [Stroke], egg: SheetPoint) -> Plant {
 
   claim result.foot() == egg
 
-  // Every stroke that's a loop has a mark on its two ends, and every mark is where lines touch.
+  // Every stroke that's a loop has a bead on its two ends, and every bead is where lines touch.
   claim every limb in limbs {
-    not strokes[limb.branch.stroke].is_loop() or result.openings.has(cut_of(limb))
+    not strokes[limb.branch.stroke].is_loop() or result.beads.has(cut_of(limb))
   }
 
   claim every limb in limbs {
     (points, line) = (strokes[limb.branch.stroke].points, limb.branch.line)
     if points.size > 3 and points[0] == points[points.size - 1] {
-      line[0] == line[line.size - 1] and any opening in result.openings {
-        opening.joint == limb.joint_at(0) and opening.other == limb.joint_at(line.size - 1)
+      line[0] == line[line.size - 1] and any bead in result.beads {
+        bead.joint == limb.joint_at(0) and bead.other == limb.joint_at(line.size - 1)
       }
     }
   }
@@ -63,15 +63,15 @@ pub fn Plant.new(strokes: [Stroke], egg: SheetPoint) -> Plant {
     is_cut_as_asked(strokes[limb.branch.stroke], limb.branch.line)
   }
 
-  claim every opening in result.openings { is_contact(opening, result.skeleton.joints) }
+  claim every bead in result.beads { is_contact(bead, result.skeleton.joints) }
 
   skeleton = Skeleton(find_family(strokes, egg), egg)
   coil = Coil(skeleton)
   delays =
     List.filled_by(skeleton.joints.size, i => delay(skeleton.bone(i).length(), coil.radii[i]))
   schedule = Schedule(skeleton.joints, delays)
-  openings = find_openings(skeleton)
-  Plant { skeleton, coil, schedule, openings }
+  beads = find_beads(skeleton)
+  Plant { skeleton, coil, schedule, beads }
 }
 
 // The same plant, with its strokes taking turns to begin.

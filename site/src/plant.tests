@@ -225,12 +225,12 @@ test "a root that just misses its stem keeps its distance, and a long thread coi
   expect span(thread(plant.frame(grown), hung)) == 200.0
 }
 
-test "a loop's two ends are far apart as it opens, and meet again at its mark" {
+test "a loop's two ends are far apart as it opens, and meet again at its bead" {
   plant = sapling()
-  [opening] = plant.openings else panic("the sapling has one loop")
+  [bead] = plant.beads else panic("the sapling has one loop")
   gaps = List.filled_by(21, i => {
     places = plant.frame(i * grown / 20).places
-    places[opening.joint].distance_to(places[opening.other])
+    places[bead.joint].distance_to(places[bead.other])
   })
 
   expect gaps.any(gap => gap > 60.0) and gaps.last() == 0.0

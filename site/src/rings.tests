@@ -1,6 +1,6 @@
-// A slow model of which rings a drawing has, for the tests of their marks. It knows nothing of how
-// openings.stet finds them. It tries every two points, and tells rings apart by what they go round.
-import ./openings { Opening }
+// A slow model of which rings a drawing has, for the tests of their beads. It knows nothing of how
+// beads.stet finds them. It tries every two points, and tells rings apart by what they go round.
+import ./beads { Contact }
 import ./point { Point }
 import ./sketches { at }
 import ./skeleton { Skeleton }
@@ -59,17 +59,17 @@ fn remainder(ring: Pins, known: [Pins]) -> Pins {
   left
 }
 
-// Where lines plainly overlap and close a ring that no mark accounts for. A mark accounts for all
+// Where lines plainly overlap and close a ring that no bead accounts for. A bead accounts for all
 // the rings that close within 14 of it.
-pub fn unmarked_rings(skeleton: Skeleton, openings: [Opening]) -> List<Point> {
-  marks = openings.map(opening => skeleton.joints[opening.joint].drawn)
-  var marked = List<Pins>()
+pub fn rings_without_beads(skeleton: Skeleton, beads: [Contact]) -> List<Point> {
+  spots = beads.map(bead => skeleton.joints[bead.joint].drawn)
+  var beaded = List<Pins>()
   for ring in rings_in(skeleton, 5.5) {
-    left = remainder(ring.pins, marked)
-    if left != 0 and marks.any(mark => ring.ends.any(end => end.distance_to(mark) < 14.0)) {
-      marked.push(left)
+    left = remainder(ring.pins, beaded)
+    if left != 0 and spots.any(spot => ring.ends.any(end => end.distance_to(spot) < 14.0)) {
+      beaded.push(left)
     }
   }
 
-  rings_in(skeleton, 4.0).filter(it => remainder(it.pins, marked) != 0).map(it => it.ends[0])
+  rings_in(skeleton, 4.0).filter(it => remainder(it.pins, beaded) != 0).map(it => it.ends[0])
 }

@@ -3,7 +3,7 @@ import browser
 import ./gesture { Gesture }
 import ./inks { Palette }
 import ./paint_egg { paint_hatchling, paint_small_egg }
-import ./paint_marks { paint_beads }
+import ./paint_details { paint_beads_at }
 import ./paint_plant { paint_line }
 import ./studio
 
@@ -33,13 +33,13 @@ fn paint_gesture(pen: CanvasRenderingContext2D, gesture: Gesture, palette: Palet
     }
     :egg => paint_small_egg(pen, gesture.end(), palette)
     :eraser => {
-      pen.stroke_style = palette.mark.css(0.6)
+      pen.stroke_style = palette.bead.css(0.6)
       for i, is_touched in gesture.touched(studio.drawing.strokes) {
         if is_touched { paint_line(pen, studio.drawing.strokes[i].points, 12.0) }
       }
     }
     :knife => if gesture.cut_in(studio.drawing.strokes) is some((stroke, point)) {
-      paint_beads(pen, [studio.drawing.strokes[stroke].points[point]], 9.0, palette)
+      paint_beads_at(pen, [studio.drawing.strokes[stroke].points[point]], 9.0, palette)
     }
   }
 }

@@ -48,10 +48,10 @@ test "the sheet paints the frame's strokes, beads and thread where the frame has
   camera = scrub(tab, plant, progress)
   expect_painted(plant, frame, spot => color_in_view(tab, camera, spot))
 
-  [opening] = plant.openings else panic("the sample has one loop")
-  for joint in [opening.joint, opening.other] {
-    bead = color_in_view(tab, camera, frame.places[joint])
-    expect bead.r > 150 and bead.g < 100
+  [bead] = plant.beads else panic("the sample has one loop")
+  for joint in [bead.joint, bead.other] {
+    color = color_in_view(tab, camera, frame.places[joint])
+    expect color.r > 150 and color.g < 100
   }
 
   // Every other joint of a thread has a dot, which is darker than the paper and the halo.
@@ -108,16 +108,16 @@ fn crowded() -> Drawing {
   Drawing { strokes, egg: at(0, 400) }
 }
 
-test "nothing hides either side of any opening, once the shell has gone" {
+test "nothing hides either side of any bead, once the shell has gone" {
   set_time_limit(120s)
   (tab, plant) = (open_drawing(crowded()), plant_of(crowded()))
   tab.click("Color by generation")
-  expect plant.openings.size == 4
+  expect plant.beads.size == 4
   for progress in [30_000, 50_000, 75_000, grown] {
     (camera, frame) = (scrub(tab, plant, progress), plant.frame(progress))
-    for joint in plant.openings.flat_map(opening => [opening.joint, opening.other]) {
-      bead = color_in_view(tab, camera, frame.places[joint])
-      expect bead.r > 150 and bead.g < 100
+    for joint in plant.beads.flat_map(bead => [bead.joint, bead.other]) {
+      color = color_in_view(tab, camera, frame.places[joint])
+      expect color.r > 150 and color.g < 100
     }
   }
 }

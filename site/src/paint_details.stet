@@ -41,14 +41,14 @@ pub fn paint_roots(pen: CanvasRenderingContext2D, plant: Plant, frame: Frame, pa
   pen.stroke()
 }
 
-// Each side of an opening has a bead, and the two become one as the loop closes.
-pub fn paint_openings(pen: CanvasRenderingContext2D, plant: Plant, frame: Frame, palette: Palette) {
-  joints = plant.openings.flat_map(opening => [opening.joint, opening.other])
-  paint_beads(pen, joints.map(joint => frame.places[joint]), 4.5, palette)
+// A bead is painted on both of its joints, and the two become one as the loop closes.
+pub fn paint_beads(pen: CanvasRenderingContext2D, plant: Plant, frame: Frame, palette: Palette) {
+  joints = plant.beads.flat_map(bead => [bead.joint, bead.other])
+  paint_beads_at(pen, joints.map(joint => frame.places[joint]), 4.5, palette)
 }
 
-pub fn paint_beads(pen: CanvasRenderingContext2D, middles: [Point], radius: F64, palette: Palette) {
-  for (color, size) in [(palette.outline, radius + 0.6), (palette.mark, radius - 0.5)] {
+pub fn paint_beads_at(pen: CanvasRenderingContext2D, middles: [Point], radius: F64, palette: Palette) {
+  for (color, size) in [(palette.outline, radius + 0.6), (palette.bead, radius - 0.5)] {
     pen.fill_style = color.css()
     for middle in middles {
       pen.begin_path()

@@ -1,4 +1,4 @@
-// Finds the places where a closed loop comes apart for coiling, so that they can be marked. A
+// Finds the places where a closed loop comes apart for coiling, each of which gets a bead. A
 // stroke that's a loop opens at its cut. A ring of several strokes, or a stroke that crosses
 // itself, opens wherever two lines touch without being joined.
 import ./point { Point }
@@ -18,8 +18,8 @@ const smallest_ring = 12
 // Two lines that are never further apart than this make a seam, and not a ring.
 const widest_seam = 10.0
 
-// One mark serves for all the openings that are this close to it.
-const mark_spacing = 14.0
+// One bead serves for all the rings that close this close to it.
+const bead_spacing = 14.0
 
 // Ink can be piled so that finding its contacts, or its seams, would take minutes. So each search
 // has this many steps, which take about a second, and then goes on by a simpler rule. A step is
@@ -38,13 +38,13 @@ fn Allowance.spend(edit self, steps: Int) { @steps -= steps }
 fn Allowance.is_spent(self) -> Bool { @steps <= 0 }
 
 // Two joints that lie together in the drawing, and apart in the egg.
-pub data Opening { joint: Int, other: Int }
+pub data Contact { joint: Int, other: Int }
 
-pub fn find_openings(skeleton: Skeleton, steps: Int = most_steps) -> List<Opening> {
+pub fn find_beads(skeleton: Skeleton, steps: Int = most_steps) -> List<Contact> {
   claim every limb in skeleton.limbs { not is_closed(limb.branch.line) or result.has(cut_of(limb)) }
-  claim every opening in result { is_contact(opening, skeleton.joints) }
+  claim every bead in result { is_contact(bead, skeleton.joints) }
 
-  var openings = skeleton.limbs.filter(limb => is_closed(limb.branch.line)).map(cut_of)
+  var beads = skeleton.limbs.filter(limb => is_closed(limb.branch.line)).map(cut_of)
   prove every limb in skeleton.limbs {
     if is_closed(limb.branch.line) { is_contact(cut_of(limb), skeleton.joints) }
   } by {
@@ -55,18 +55,16 @@ pub fn find_openings(skeleton: Skeleton, steps: Int = most_steps) -> List<Openin
   var allowance = Allowance { steps }
   for contact in find_contacts(skeleton, steps) {
     spot = skeleton.joints[contact.joint].drawn
-    is_marked = openings.any(it => skeleton.joints[it.joint].drawn.distance_to(spot) < mark_spacing)
-    if not is_marked and not is_known_seam(skeleton, contact, edit allowance) {
-      openings.push(contact)
-    }
+    has_bead = beads.any(it => skeleton.joints[it.joint].drawn.distance_to(spot) < bead_spacing)
+    if not has_bead and not is_known_seam(skeleton, contact, edit allowance) { beads.push(contact) }
   }
 
-  openings
+  beads
 }
 
-// Whether the opening is between two different joints that overlap in the drawing.
-pub spec fn is_contact(opening: Opening, joints: [Joint]) -> Bool {
-  opening.joint != opening.other and do_touch(joints, opening.joint, opening.other)
+// Whether the contact is between two different joints that overlap in the drawing.
+pub spec fn is_contact(contact: Contact, joints: [Joint]) -> Bool {
+  contact.joint != contact.other and do_touch(joints, contact.joint, contact.other)
 }
 
 spec fn do_touch(joints: [Joint], joint: Int, other: Int) -> Bool {
@@ -81,12 +79,12 @@ proof fn ends_touch(first: SheetPoint, last: SheetPoint) {
   claim first.distance_to(last) <= contact_gap
 }
 
-pub fn cut_of(limb: Limb) -> Opening {
-  Opening { joint: limb.joint_at(0), other: limb.joint_at(limb.branch.line.size - 1) }
+pub fn cut_of(limb: Limb) -> Contact {
+  Contact { joint: limb.joint_at(0), other: limb.joint_at(limb.branch.line.size - 1) }
 }
 
-// Once the allowance is spent nothing counts as a seam, since a ring must not go without its mark.
-fn is_known_seam(skeleton: Skeleton, contact: Opening, edit allowance: Allowance) -> Bool {
+// Once the allowance is spent nothing counts as a seam, since a ring must not go without its bead.
+fn is_known_seam(skeleton: Skeleton, contact: Contact, edit allowance: Allowance) -> Bool {
   if allowance.is_spent() { return false }
   ring = ring_closed_by(skeleton, contact, edit allowance)
   if is_seam(ring, edit allowance) { return true }
@@ -99,7 +97,7 @@ fn is_known_seam(skeleton: Skeleton, contact: Opening, edit allowance: Allowance
 
 // The way round from one side of a contact to the other, along the bones. It goes straight across
 // from one stem's root to another's, since their threads to the egg enclose nothing that was drawn.
-fn ring_closed_by(skeleton: Skeleton, contact: Opening, edit allowance: Allowance) -> List<Point> {
+fn ring_closed_by(skeleton: Skeleton, contact: Contact, edit allowance: Allowance) -> List<Point> {
   var out: List<Int> = [contact.joint], back: List<Int> = [contact.other]
   while out.last() != back.last() {
     edit later = if out[out.size - 1] > back[back.size - 1] { out } else { back }
@@ -117,8 +115,8 @@ fn is_egg_or_its_thread(skeleton: Skeleton, joint: Int) -> Bool {
 }
 
 // Whether the limb is a loop whose two sides lie together all the way from the contact to its cut,
-// as they do along a tail. Then they're one opening. A contact's `other` is its earlier joint.
-fn is_seam_to_cut(limb: Limb, contact: Opening, edit allowance: Allowance) -> Bool {
+// as they do along a tail. Then they share a bead. A contact's `other` is its earlier joint.
+fn is_seam_to_cut(limb: Limb, contact: Contact, edit allowance: Allowance) -> Bool {
   line = limb.branch.line
   if not is_closed(line) or contact.other < limb.first or contact.joint >= limb.end() {
     return false
@@ -172,12 +170,12 @@ fn cell_of(spot: Point) -> (Int, Int) {
 // A ring closes wherever a stroke meets a line that's apart from all that it was touching already.
 // So a branch closes none by lying along its parent, and nor does a sharp corner. But a patch does,
 // even if it's so short that it's still touching one side of a gap when it reaches the other.
-fn find_contacts(skeleton: Skeleton, steps: Int) -> List<Opening> {
+fn find_contacts(skeleton: Skeleton, steps: Int) -> List<Contact> {
   claim every contact in result { is_contact(contact, skeleton.joints) }
 
   var grid: Grid = Map()
   var allowance = Allowance { steps }
-  var contacts = List<Opening>()
+  var contacts = List<Contact>()
   for limb in skeleton.limbs {
     var touched = List<Int>()
 
@@ -202,7 +200,7 @@ fn find_contacts(skeleton: Skeleton, steps: Int) -> List<Opening> {
       while nearest_touching(skeleton, joint, strangers) is some(other) {
         strangers = apart_from(skeleton, [other], strangers, edit allowance)
         if is_blot(skeleton, joint, other) { continue }
-        contacts.push(Opening { joint, other })
+        contacts.push(Contact { joint, other })
         beside = other
       }
 
@@ -268,7 +266,7 @@ fn apart_from(
 // Two lines that touch for a stretch make one contact, which is where they come closest. This moves
 // the last contact on if need be, and returns the joint that the stroke has now come beside.
 fn follow(
-  edit contacts: List<Opening>,
+  edit contacts: List<Contact>,
   skeleton: Skeleton,
   joint: Int,
   neighbors: [Int],
@@ -283,7 +281,7 @@ fn follow(
   other = try line.min_by(it => gap(skeleton, joint, it))
   edit last = contacts[contacts.size - 1]
   if gap(skeleton, joint, other) < gap(skeleton, last.joint, last.other) {
-    last = Opening { joint, other }
+    last = Contact { joint, other }
   }
 
   other

@@ -1,15 +1,15 @@
 import math { pi }
 import random
-import ./rings { unmarked_rings }
+import ./rings { rings_without_beads }
 import ./sketches { Cell, Scribble, on_grid, at, skeleton_of, square, stem, through }
 import ./specimens { Specimen }
 import ./stroke { Stroke }
 
-// Where the marks are, to the nearest ten.
-fn marks(strokes: [Stroke]) -> List<Point> {
+// Where the beads are, to the nearest ten.
+fn bead_spots(strokes: [Stroke]) -> List<Point> {
   skeleton = skeleton_of(strokes)
-  find_openings(skeleton).map(opening => {
-    spot = skeleton.joints[opening.joint].drawn
+  find_beads(skeleton).map(bead => {
+    spot = skeleton.joints[bead.joint].drawn
     Point { x: (spot.x / 10.0).round() * 10.0, y: (spot.y / 10.0).round() * 10.0 }
   })
 }
@@ -17,82 +17,82 @@ fn marks(strokes: [Stroke]) -> List<Point> {
 test "forks, corners and crossed twigs close no loop" {
   narrow_fork = through([(0, -100), (20, -300)])
   zigzag = through([(0, -50), (-100, -80), (-40, -120)])
-  expect marks([stem(), narrow_fork, zigzag, through([(-50, -350), (50, -350)])]) == []
+  expect bead_spots([stem(), narrow_fork, zigzag, through([(-50, -350), (50, -350)])]) == []
 }
 
-test "a loop has one mark, at its cut" {
-  expect marks([stem(), square()]) == [at(0, -480)]
-  expect marks([stem(), Stroke { ..square(), cut: 20 }]) == [at(40, -480)]
+test "a loop has one bead, at its cut" {
+  expect bead_spots([stem(), square()]) == [at(0, -480)]
+  expect bead_spots([stem(), Stroke { ..square(), cut: 20 }]) == [at(40, -480)]
 }
 
 test "a leaf that's drawn in two halves is opened where their tips meet" {
   left = through([(0, -400), (-50, -450), (0, -500)])
   right = through([(0, -400), (50, -450), (2, -500)])
-  expect marks([stem(), left, right]) == [at(0, -500)]
+  expect bead_spots([stem(), left, right]) == [at(0, -500)]
 }
 
 test "a stroke that crosses itself is opened at the crossing" {
-  expect marks([through([(0, 0), (0, -200), (100, -200), (100, -100), (-100, -100)])])
+  expect bead_spots([through([(0, 0), (0, -200), (100, -200), (100, -100), (-100, -100)])])
     == [at(0, -100)]
 }
 
-test "a ladder has one opening for each rung after the first" {
+test "a ladder has one bead for each rung after the first" {
   rungs = [-100, -200, -300].map(y => through([(0, y), (100, y)]))
-  expect marks([stem(), through([(100, -100), (100, -400)])] + rungs)
+  expect bead_spots([stem(), through([(100, -100), (100, -400)])] + rungs)
     == [at(100, -200), at(100, -300)]
 }
 
-test "a twig that comes back to run beside its stem has one mark" {
-  expect marks([stem(), through([(0, -100), (60, -150), (3, -200), (3, -380)])]).size == 1
+test "a twig that comes back to run beside its stem has one bead" {
+  expect bead_spots([stem(), through([(0, -100), (60, -150), (3, -200), (3, -380)])]).size == 1
 }
 
 test "a leaf whose tips just miss is closed by a patch, however short" {
   miss = each(4, 5, 8, 20)
   left = through([(0, -400), (-50, -450), (-miss, -500)])
   right = through([(0, -400), (50, -450), (miss, -500)])
-  expect marks([stem(), left, right]) == []
-  expect marks([stem(), left, right, through([(-miss, -500), (miss, -500)])]).size == 1
+  expect bead_spots([stem(), left, right]) == []
+  expect bead_spots([stem(), left, right, through([(-miss, -500), (miss, -500)])]).size == 1
 }
 
 test "tips that are 5 apart close a ring, and those that are 6 apart need a dot between them" {
   left = through([(0, -400), (-50, -450), (0, -500)])
-  expect marks([stem(), left, through([(0, -400), (50, -450), (5, -500)])]).size == 1
+  expect bead_spots([stem(), left, through([(0, -400), (50, -450), (5, -500)])]).size == 1
   wider = [stem(), left, through([(0, -400), (50, -450), (6, -500)])]
-  expect marks(wider) == [] and marks(wider + [through([(3, -500)])]) == [at(0, -500)]
+  expect bead_spots(wider) == [] and bead_spots(wider + [through([(3, -500)])]) == [at(0, -500)]
 }
 
 test "a bar across two lines that lie together closes no ring, on either of its arms" {
   twig = through([(0, -100), (60, -150), (3, -200), (3, -380)])
   side = each(-80, 80)
   bar = through([(side, -330), (-side, -330)])
-  expect marks([stem(), twig, bar]) == marks([stem(), twig])
+  expect bead_spots([stem(), twig, bar]) == bead_spots([stem(), twig])
 }
 
 test "a stroke that crosses itself just beyond the line that it grows from is opened there" {
   loop_and_tail = through([(53, 1), (62, 61), (-49, -19), (71, -8)])
   skeleton = skeleton_of([through([(52, 9), (68, -32)]), loop_and_tail])
-  expect unmarked_rings(skeleton, find_openings(skeleton)) == []
+  expect rings_without_beads(skeleton, find_beads(skeleton)) == []
 }
 
-test "a ring is marked though one side only just misses the root that the other grows from" {
+test "a ring has a bead though one side only just misses the root that the other grows from" {
   zigzag = through([(20, 0), (40, 120), (-20, -120), (0, 100), (80, -80)])
-  expect find_openings(skeleton_of([zigzag], at(20, 40))).size == 1
+  expect find_beads(skeleton_of([zigzag], at(20, 40))).size == 1
 }
 
 test "a line that turns sharply, or goes back over itself, closes no ring" {
-  expect marks([through([(0, 0), (0, -300), (30, -100)])]) == []
-  expect marks([through([(0, 0), (0, -300), (0, -200), (100, -100)])]) == []
+  expect bead_spots([through([(0, 0), (0, -300), (30, -100)])]) == []
+  expect bead_spots([through([(0, 0), (0, -300), (0, -200), (100, -100)])]) == []
 }
 
-test "every ring in any drawing has a mark" (scribbles: List<Scribble>, egg: (Cell, Cell)) {
+test "every ring in any drawing has a bead" (scribbles: List<Scribble>, egg: (Cell, Cell)) {
   strokes = scribbles[..min(scribbles.size, 6)].map(scribble => scribble.stroke())
   skeleton = skeleton_of(strokes, on_grid(egg))
-  expect unmarked_rings(skeleton, find_openings(skeleton)) == []
+  expect rings_without_beads(skeleton, find_beads(skeleton)) == []
 }
 
 // Off the grid, lines cross at any angle and often just miss. Some of the strokes are short patches
 // from the end of another.
-test "every ring in a freehand drawing has a mark" (seed: u32) {
+test "every ring in a freehand drawing has a bead" (seed: u32) {
   var rng = random.new(seed)
   var trails = List<List<(Int, Int)>>()
   for _ in 0..4 {
@@ -102,7 +102,7 @@ test "every ring in a freehand drawing has a mark" (seed: u32) {
   }
 
   skeleton = skeleton_of(trails.map(trail => through(trail)))
-  expect unmarked_rings(skeleton, find_openings(skeleton)) == []
+  expect rings_without_beads(skeleton, find_beads(skeleton)) == []
 }
 
 type Degrees = Int where 0 <= it < 360
@@ -115,24 +115,24 @@ fn toward(degrees: Int, length: Int) -> Point {
 // The stroke goes out through the origin, round a ring, and back through the origin at an angle.
 // It's rooted at each point near there in turn, so that its other line passes the root at every
 // distance.
-test "a crossing is marked wherever its stroke is rooted" (heading: Degrees, angle: Degrees) {
+test "a crossing has a bead wherever its stroke is rooted" (heading: Degrees, angle: Degrees) {
   other_heading = heading + 25 + angle % 100
   ends = [toward(heading, 120), toward(other_heading, 120)]
   crossed = Stroke.along([ends[0] * -0.5, ends[0], ends[1], ends[1] * -0.5])
   for root in crossed.points.filter(point => point.length() < 20.0) {
-    expect find_openings(skeleton_of([crossed], root)).size == 1
+    expect find_beads(skeleton_of([crossed], root)).size == 1
   }
 }
 
-test "no fork or corner has a mark, whatever its angle" (
+test "no fork or corner has a bead, whatever its angle" (
   heading: Degrees,
   angle: Degrees,
   length: Length,
 ) {
   corner = toward(heading, 400)
   tip = corner + toward(heading + 180 + angle, length)
-  expect marks([Stroke.along([Point {}, corner, tip])]) == []
-  expect marks([Stroke.along([Point {}, corner * 1.5]), Stroke.along([corner, tip])]) == []
+  expect bead_spots([Stroke.along([Point {}, corner, tip])]) == []
+  expect bead_spots([Stroke.along([Point {}, corner * 1.5]), Stroke.along([corner, tip])]) == []
 }
 
 // Each stroke starts somewhere on the one before, and leans further to the same side, so no two can
@@ -151,46 +151,46 @@ fn leaning_tree(seed: Int) -> List<Stroke> {
 }
 
 // The egg is on the stem or just below it, since in a fork it can close a ring of its own.
-test "no tree has a mark, wherever the egg is near its base" (seed: u32) {
+test "no tree has a bead, wherever the egg is near its base" (seed: u32) {
   strokes = leaning_tree(seed)
   stem_line = strokes[0].points
   for height in -20..=20 by 5 {
     egg = stem_line[0].blend(stem_line[stem_line.size - 1], F64(height) / 150.0)
-    expect find_openings(skeleton_of(strokes, egg)) == []
+    expect find_beads(skeleton_of(strokes, egg)) == []
   }
 }
 
-test "a narrow fork has no mark where its lines slowly part" {
+test "a narrow fork has no bead where its lines slowly part" {
   corner = toward(2, 400)
   back = Stroke.along([corner, corner + toward(184, 272)])
-  expect marks([Stroke.along([Point {}, corner * 1.5]), back]) == []
+  expect bead_spots([Stroke.along([Point {}, corner * 1.5]), back]) == []
 }
 
 test "a twig that starts just above the egg closes no ring" {
   skeleton = skeleton_of([stem(), through([(0, -28), (150, -150)])], at(0, -10))
-  expect find_openings(skeleton) == []
+  expect find_beads(skeleton) == []
 }
 
 test "a twig on a bough that's still close to the stem closes no ring" {
   bough = through([(0, -100), (60, -400)])
-  expect marks([stem(), bough, through([(7, -135), (200, -150)])]) == []
+  expect bead_spots([stem(), bough, through([(7, -135), (200, -150)])]) == []
 }
 
 test "stems that start together at the edge of the egg close no ring" {
   start = (0, -each(0..=24))
-  expect marks([through([start, (-100, -200)]), through([start, (100, -200)])]) == []
+  expect bead_spots([through([start, (-100, -200)]), through([start, (100, -200)])]) == []
 }
 
-test "a ring of 12 bones has a mark, and a smaller one is only a blot" {
-  expect marks([through([(0, 0), (0, -200), (12, -200), (12, -188), (-99, -188)])]).size == 1
-  expect marks([through([(0, 0), (0, -200), (10, -200), (10, -190), (-99, -190)])]) == []
+test "a ring of 12 bones has a bead, and a smaller one is only a blot" {
+  expect bead_spots([through([(0, 0), (0, -200), (12, -200), (12, -188), (-99, -188)])]).size == 1
+  expect bead_spots([through([(0, 0), (0, -200), (10, -200), (10, -190), (-99, -190)])]) == []
 }
 
-test "rings that close within 14 of each other share a mark" {
+test "rings that close within 14 of each other share a bead" {
   for (apart, count) in [(12, 1), (16, 2)] {
     first = through([(0, -100), (-100, -100), (-100, -200), (0, -200)])
     second = through([(0, -320), (100, -320), (100, -200 - apart), (0, -200 - apart)])
-    expect marks([stem(), first, second]).size == count
+    expect bead_spots([stem(), first, second]).size == count
   }
 }
 
@@ -243,7 +243,7 @@ fn ring_count(walks: [List<Int>]) -> Int {
 }
 
 // The egg is on a node or in the middle of a cell, since elsewhere it can close a ring of its own.
-test "a net has exactly one mark for each of its rings, however it's turned" (
+test "a net has exactly one bead for each of its rings, however it's turned" (
   seed: u32,
   tilt: Degrees,
   egg: Node,
@@ -251,23 +251,23 @@ test "a net has exactly one mark for each of its rings, however it's turned" (
 ) {
   walks = lattice_walks(seed)
   strokes = walks.map(walk => {
-    // A loop is cut between two nodes, so that its mark isn't shared.
+    // A loop is cut between two nodes, so that its bead isn't shared.
     Stroke { ..Stroke.along(walk.map(node => place_of(node, tilt))), cut: 7 }
   })
 
   foot = place_of(egg, tilt) + if is_egg_apart { toward(tilt + 45, 42) } else { Point {} }
-  expect find_openings(skeleton_of(strokes, foot)).size == ring_count(walks)
+  expect find_beads(skeleton_of(strokes, foot)).size == ring_count(walks)
 }
 
-test "two strokes that both grow from the egg are marked where they touch, since they part there" {
-  expect marks([through([(0, -20), (0, -200)]), through([(20, 0), (60, -100), (0, -100)])])
+test "two strokes that both grow from the egg have a bead where they touch, since they part there" {
+  expect bead_spots([through([(0, -20), (0, -200)]), through([(20, 0), (60, -100), (0, -100)])])
     == [at(0, -100)]
 }
 
-test "a specimen's marks are on its caps and its leaves" {
+test "a specimen's beads are on its caps and its leaves" {
   counts = Specimen.all.map(specimen => {
     drawing = specimen.drawing(1)
-    find_openings(skeleton_of(drawing.strokes, drawing.egg else panic("it has an egg"))).size
+    find_beads(skeleton_of(drawing.strokes, drawing.egg else panic("it has an egg"))).size
   })
 
   expect counts == [0, 5, 7, 0]
@@ -278,33 +278,33 @@ fn colored_in(radius: Int, darts: Int, edit rng: random.Rng) -> Stroke {
   Stroke.along(List.filled_by(darts, _ => toward(rng.below(360), rng.below(radius + 1))))
 }
 
-// Each pair is the number of marks, and the sum of their joints' numbers.
-test "thick scribbles keep the marks that they had before the search had any limit" {
+// Each pair is the number of beads, and the sum of their joints' numbers.
+test "thick scribbles keep the beads that they had before the search had any limit" {
   set_time_limit(120s)
   var rng = random.new(1)
   found = [(14, 1), (25, 1), (25, 12), (60, 1), (60, 40), (200, 1)].map(((radius, count)) => {
     strokes = List.filled_by(count, _ => colored_in(radius, 15_000 / radius / count, edit rng))
-    openings = find_openings(skeleton_of(strokes))
-    (Int(openings.size), openings.sum(it => it.joint + it.other))
+    beads = find_beads(skeleton_of(strokes))
+    (Int(beads.size), beads.sum(it => it.joint + it.other))
   })
 
   expect found == [(1, 4277), (4, 5200), (12, 34_337), (19, 25_577), (22, 21_753), (80, 179_406)]
 }
 
-test "with no steps to spare, every ring still has a mark, even beside a pile" (seed: u32) {
+test "with no steps to spare, every ring still has a bead, even beside a pile" (seed: u32) {
   var rng = random.new(seed)
   trails =
     List.filled_by(3, _ => List.filled_by(3, _ => (rng.below(181) - 90, rng.below(181) - 90)))
   pile = Stroke { points: List.filled_by(100, i => at(200, 4 * (i % 2))) }
   skeleton = skeleton_of([pile] + trails.map(trail => through(trail)))
-  expect unmarked_rings(skeleton, find_openings(skeleton, steps: 0)) == []
+  expect rings_without_beads(skeleton, find_beads(skeleton, steps: 0)) == []
 }
 
-test "with no steps to spare, a loop opens at its cut, and a seam is marked as a ring is" {
+test "with no steps to spare, a loop opens at its cut, and a seam gets a bead as a ring does" {
   looped = skeleton_of([stem(), square()])
-  expect find_openings(looped, steps: 0) == [cut_of(looped.limbs[1])]
+  expect find_beads(looped, steps: 0) == [cut_of(looped.limbs[1])]
   seamed = skeleton_of([through([(0, 0), (0, -300), (8, -280), (8, -200), (-50, -190)])])
-  expect find_openings(seamed) == [] and find_openings(seamed, steps: 0).size == 1
+  expect find_beads(seamed) == [] and find_beads(seamed, steps: 0).size == 1
 }
 
 // It tries every pair of places that the two ends could get to.
