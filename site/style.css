@@ -371,7 +371,7 @@ main > header p {
   font-weight: 500;
 }
 
-dialog.press {
+dialog.plate-dialog {
   width: min(72rem, 100vw - 2rem);
   max-width: none;
   background: var(--backdrop);
@@ -391,7 +391,7 @@ dialog.press {
   box-shadow: 0 3px 14px rgb(0 0 0 / 0.25);
 }
 
-.press form {
+.plate-dialog form {
   display: flex;
   flex-flow: row wrap;
   align-items: end;
@@ -400,15 +400,15 @@ dialog.press {
   margin-top: 1rem;
 }
 
-.press form > * {
+.plate-dialog form > * {
   align-self: end;
 }
 
-.press .title {
+.plate-dialog .title {
   flex: 1 1 14rem;
 }
 
-.press .segmented span {
+.plate-dialog .segmented span {
   align-self: center;
   padding: 0 0.5rem;
   font-size: 0.85rem;
@@ -480,7 +480,7 @@ dialog.send {
       gap: 0.85rem;
     }
 
-    .shelf:has(#earlier) .plate-button canvas {
+    .shelf:has(#drawer) .plate-button canvas {
       display: none;
     }
   }
@@ -574,11 +574,11 @@ dialog.send {
     font-size: 0.9rem;
   }
 
-  .press .segmented {
+  .plate-dialog .segmented {
     flex-basis: 100%;
   }
 
-  .press form > button,
+  .plate-dialog form > button,
   .send footer > button {
     flex: 1;
   }

@@ -4,7 +4,7 @@ import widgets/toasts
 import widgets/tooltips
 import ./commands { commands, run }
 import ./doubles
-import ./press { PlateDialog }
+import ./plate_dialog { PlateDialog }
 import ./sending { BrowserCopier, Copier, SendDialog }
 import ./sheet { Sheet }
 import ./shelf { Shelf }
@@ -50,7 +50,7 @@ view Layout() {
       </section>
     </div>
     <Timeline/>
-    if press.is_open { <PlateDialog/> }
+    if plate_dialog.is_open { <PlateDialog/> }
     if sending.is_open { <SendDialog/> }
     <toasts.ToastList/>
     <tooltips.Tooltips/>

@@ -1,5 +1,6 @@
-// Where someone's drawings go when another takes their place on the sheet. Undo isn't enough, since
-// it forgets everything when the page is closed.
+// The drawer, which the page shows as Your last drawings. Someone's drawing goes there when another
+// takes its place on the sheet. Undo isn't enough, since it forgets everything when the page is
+// closed.
 import json { Json }
 import ./drawing { Drawing }
 

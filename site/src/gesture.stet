@@ -1,7 +1,7 @@
 // One press of the pointer, from when it goes down, and what that does to the drawing.
 import ./drawing { Drawing }
 import ./point { Bounds, Point }
-import ./stroke { Stroke, evenly_spaced, on_sheet }
+import ./stroke { Stroke, evenly_spaced, snapped }
 
 // A move of less than this is a tremor, or a mouse's whole pixels.
 const least_move = 3.0
@@ -76,7 +76,7 @@ pub fn Gesture.cut_in(self, strokes: [Stroke]) -> (Size, Size)? {
 pub fn Gesture.applied_to(self, drawing: Drawing) -> Drawing? {
   changed = match @tool {
     :pen => try drawing.with_stroke(@stroke())
-    :egg => Drawing { ..drawing, egg: on_sheet(@end()) }
+    :egg => Drawing { ..drawing, egg: snapped(@end()) }
     :eraser => drawing.without(@touched(drawing.strokes))
     :knife => {
       (number, point) = @cut_in(drawing.strokes) else return drawing

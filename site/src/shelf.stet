@@ -5,7 +5,7 @@ import ./census { Census }
 import ./drawing { Drawing }
 import ./inks { Ink, generation_colors }
 import ./looks
-import ./press { PlateButton }
+import ./plate_dialog { PlateButton }
 import ./sending { SendButton }
 import ./specimens { Specimen }
 import ./studio
@@ -27,7 +27,7 @@ pub view Shelf() {
         }
       </div>
     </section>
-    if not studio.earlier_drawings.is_empty() { <EarlierDrawings/> }
+    if not studio.drawer.drawings.is_empty() { <DrawerContents/> }
     <Inks/>
     <Family/>
     <div class="post">
@@ -38,11 +38,11 @@ pub view Shelf() {
   </aside>
 }
 
-view EarlierDrawings() {
-  <section aria-labelledby="earlier">
-    <h2 id="earlier">"Your last drawings"</h2>
+view DrawerContents() {
+  <section aria-labelledby="drawer">
+    <h2 id="drawer">"Your last drawings"</h2>
     <div class="specimens">
-      for i, drawing in studio.earlier_drawings key i {
+      for i, drawing in studio.drawer.drawings key i {
         <button
           class="plain"
           aria-label="Bring back drawing {i + 1}"

@@ -5,7 +5,7 @@ import random { Rng }
 import ./drawing { Drawing }
 import ./point { Point }
 import ./shoot { Shoot, Trail }
-import ./stroke { Stroke, on_sheet }
+import ./stroke { Stroke, snapped }
 
 const up = -pi / 2.0
 const ground = Point { y: 430.0 }
@@ -27,7 +27,7 @@ pub fn Specimen.drawing(self, seed: Int) -> Drawing {
   }
 
   strokes = trails.map(trail => Stroke.along(trail))
-  Drawing { strokes, egg: on_sheet(ground), is_specimen: true }
+  Drawing { strokes, egg: snapped(ground), is_specimen: true }
 }
 
 fn between(edit rng: Rng, low: F64, high: F64) -> F64 { low + (high - low) * rng.float() }

@@ -32,12 +32,12 @@ pub Stroke is Json
 pub fn Stroke.along(trail: [Point]) -> Stroke {
   require trail.size >= 1
 
-  var line: List<Point> = trail.map(on_sheet)
+  var line: List<Point> = trail.map(snapped)
   length = length_of(line)
   gap = closing_gap(length)
   is_nearly_closed = line[0].distance_to(line[line.size - 1]) <= gap
   if is_nearly_closed and length >= shortest_loop { line = closed_up(line, gap) }
-  Stroke { points: evenly_spaced(line).map(on_sheet) }
+  Stroke { points: evenly_spaced(line).map(snapped) }
 }
 
 // The loop for a line that ends within `gap` of its start. Its last approach is all that was drawn
@@ -69,8 +69,9 @@ fn closed_up(line: [Point], gap: F64) -> List<Point> {
   line[..kept] + [nearest, start]
 }
 
-// Tenths are finer than anyone can see, and keep a saved drawing small.
-pub fn on_sheet(point: Point) -> SheetPoint {
+// The nearest point that's on the sheet and in whole tenths. Tenths are finer than anyone can see,
+// and keep a saved drawing small.
+pub fn snapped(point: Point) -> SheetPoint {
   Point {
     x: point.x.round_to(1).clamp(-sheet_reach, sheet_reach),
     y: point.y.round_to(1).clamp(-sheet_reach, sheet_reach),

@@ -37,13 +37,13 @@ test "an overrun is dropped even if it turns toward the start again" {
 test "a figure of eight keeps both lobes, though it passed nearer to its start halfway" {
   eight = [(0, 0), (80, 60), (80, -60), (-80, 60), (-80, -10)]
   stroke = Stroke.along(trail(eight + [(15, -10)]))
-  expect stroke.points == evenly_spaced(trail(eight + [(0, -10), (0, 0)])).map(on_sheet)
+  expect stroke.points == evenly_spaced(trail(eight + [(0, -10), (0, 0)])).map(snapped)
 }
 
 test "a scribble that never gets further from its start than the closing distance keeps its ink" {
   scribble = [(0, 0), (14, 0), (-10, 0), (0, 10), (0, -10)]
   expect Stroke.along(trail(scribble)).points
-    == evenly_spaced(trail(scribble + [(0, 0)])).map(on_sheet)
+    == evenly_spaced(trail(scribble + [(0, 0)])).map(snapped)
 }
 
 test "the closing distance goes by all that was drawn, with the overrun" {

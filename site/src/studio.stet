@@ -26,13 +26,13 @@ pub live is_visiting = @visit is not none
 // The drawing that's showing.
 pub live drawing = @visit?.drawing else @saved.value
 
-live drawer = storage.slot("drawer", Drawer {}, on.outside_change: @history.clear())
-pub live earlier_drawings = @drawer.value.drawings
+live saved_drawer = storage.slot("drawer", Drawer {}, on.outside_change: @history.clear())
+pub live drawer = @saved_drawer.value
 
 // All that Undo puts back. Most steps leave the drawer alone, and so can share one copy of it.
 data Work { drawing: Drawing, drawer: Frozen<Drawer> }
 
-live shared_drawer = Frozen.of(@drawer.value)
+live shared_drawer = Frozen.of(@drawer)
 live work = Work { drawing: @saved.value, drawer: @shared_drawer }
 
 var history = History<Work>.new(max_steps: 100)
@@ -147,8 +147,8 @@ pub fn hatch_specimen(specimen: Specimen) {
   @playback = opening_playback()
 }
 
-pub fn bring_back(earlier: Drawing) {
-  replace_drawing(earlier)
+pub fn bring_back(kept: Drawing) {
+  replace_drawing(kept)
   doubles.ignore_second()
 }
 
@@ -209,7 +209,7 @@ fn replace_drawing(other: Drawing) {
   leaving = copy @drawing
 
   // The drawer that's saved may be newer than the one that this tab has heard of.
-  before = @drawer.change(it => {
+  before = @saved_drawer.change(it => {
     found = Work { drawing: leaving, drawer: Frozen.of(it) }
     it.swap(leaving, other)
     found
@@ -243,7 +243,7 @@ pub fn redo() {
 }
 
 fn restore(work: Work) {
-  if work.drawer.value != @drawer.value { @drawer.set(work.drawer.value) }
+  if work.drawer.value != @drawer { @saved_drawer.set(work.drawer.value) }
   @saved.set(work.drawing)
 }
 

@@ -7,7 +7,7 @@ import ./hands {
 import ./labels { in_order }
 import ./saves { saved }
 import ./sketches { at, bristly_stem, circling, comb, trimmed_comb }
-import ./stroke { Stroke, evenly_spaced, on_sheet }
+import ./stroke { Stroke, evenly_spaced, snapped }
 
 with test_tabs
 
@@ -128,7 +128,7 @@ test "bringing a drawing back keeps the one on the sheet, and Undo returns it to
 }
 
 test "a saved loop keeps every point, even one with an overrun that the pen would drop" {
-  hooked = evenly_spaced(circling(370, last_radius: 140.0) + [at(120, -120)]).map(on_sheet)
+  hooked = evenly_spaced(circling(370, last_radius: 140.0) + [at(120, -120)]).map(snapped)
   earlier = Drawing { strokes: [Stroke { points: hooked }], egg: at(0, 0) }
   tab = open_new_sheet()
   tab.store(:local, "drawing", json.encode(earlier))

@@ -81,7 +81,7 @@ pub view PlateDialog() {
   }
 
   <dialog.Dialog
-    class="press"
+    class="plate-dialog"
     aria-label="Botanical plate"
     on.close={@is_open = false}
     on.pointerdown={doubles.note_press(event)}
