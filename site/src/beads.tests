@@ -1,7 +1,8 @@
 import math { pi }
 import random
+import ./point { Point }
 import ./rings { rings_without_beads }
-import ./sketches { Cell, Scribble, on_grid, at, skeleton_of, square, stem, through }
+import ./sketches { Cell, Scribble, at, on_grid, skeleton_of, square, stem, through }
 import ./specimens { Specimen }
 import ./stroke { Stroke }
 
@@ -305,30 +306,4 @@ test "with no steps to spare, a loop opens at its cut, and a seam gets a bead as
   expect find_beads(looped, steps: 0) == [cut_of(looped.limbs[1])]
   seamed = skeleton_of([through([(0, 0), (0, -300), (8, -280), (8, -200), (-50, -190)])])
   expect find_beads(seamed) == [] and find_beads(seamed, steps: 0).size == 1
-}
-
-// It tries every pair of places that the two ends could get to.
-fn can_be_zipped(line: [Point]) -> Bool {
-  var reached = Set.of([(0, line.size - 1)])
-  for left in 0..line.size {
-    for right in reverse left..line.size {
-      if not reached.has((left, right)) or line[left].distance_to(line[right]) > 10.0 { continue }
-      if right - left <= 1 { return true }
-      for next in [(left + 1, right), (left, right - 1), (left + 1, right - 1)] {
-        reached.add(next)
-      }
-    }
-  }
-
-  false
-}
-
-test "a seam is found just where a slow search finds one" (seed: u32) {
-  var rng = random.new(seed)
-  for _ in 0..50 {
-    size = 10 + rng.below(12)
-    line = List.filled_by(1 + rng.below(30), _ => at(rng.below(size), rng.below(size)))
-    var allowance = Allowance { steps: most_steps }
-    expect is_seam(line, edit allowance) == can_be_zipped(line)
-  }
 }

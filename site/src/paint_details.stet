@@ -47,7 +47,12 @@ pub fn paint_beads(pen: CanvasRenderingContext2D, plant: Plant, frame: Frame, pa
   paint_beads_at(pen, joints.map(joint => frame.places[joint]), 4.5, palette)
 }
 
-pub fn paint_beads_at(pen: CanvasRenderingContext2D, middles: [Point], radius: F64, palette: Palette) {
+pub fn paint_beads_at(
+  pen: CanvasRenderingContext2D,
+  middles: [Point],
+  radius: F64,
+  palette: Palette,
+) {
   for (color, size) in [(palette.outline, radius + 0.6), (palette.bead, radius - 0.5)] {
     pen.fill_style = color.css()
     for middle in middles {

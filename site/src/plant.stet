@@ -1,8 +1,9 @@
 // A drawing that's ready to hatch, and each frame of its unfolding. The brief's rules come together
 // here, as claims about the frames that the page paints.
+import ./beads { cut_of, find_beads }
 import ./coil { Coil }
+import ./contacts { Contact, is_contact }
 import ./lineage { find_family, is_cut_as_asked }
-import ./beads { Contact, cut_of, find_beads, is_contact }
 import ./order { are_in_turn, in_turns, is_only_later, is_older_line }
 import ./point { Point }
 import ./pose { is_bone_kept, is_bone_turned, keeps_length, pose }

@@ -1,6 +1,6 @@
 // A slow model of which rings a drawing has, for the tests of their beads. It knows nothing of how
 // beads.stet finds them. It tries every two points, and tells rings apart by what they go round.
-import ./beads { Contact }
+import ./contacts { Contact }
 import ./point { Point }
 import ./sketches { at }
 import ./skeleton { Skeleton }
