@@ -15,9 +15,7 @@ pub Drawer is Json
 pub fn Drawer.swap(edit self, leaving: Drawing, arriving: Drawing) {
   // Bringing a drawing back loses no other.
   claim if old @drawings.has(arriving) and old @drawings.size <= most_kept {
-    every kept in old @drawings {
-      kept == arriving or any it in @drawings { identical(it, kept) or it == kept }
-    }
+    every kept in old @drawings { kept == arriving or @drawings.has(kept) }
   }
 
   claim not @drawings.has(arriving)
@@ -25,12 +23,16 @@ pub fn Drawer.swap(edit self, leaving: Drawing, arriving: Drawing) {
     @drawings.first() == leaving
   }
 
+  // `has` goes by `==`, which a NaN would fail, but no drawing holds one.
+  prove every kept in @drawings { kept == kept }
   @drawings.retain(kept => kept != arriving)
   prove if old @drawings.has(arriving) { @drawings.size < old @drawings.size }
+  prove every kept in old @drawings { kept == arriving or @drawings.has(kept) }
 
   // A blank sheet or a specimen isn't kept, or a few presses would push out what someone has made.
   if leaving == arriving or leaving.is_specimen or leaving.strokes.is_empty() { return }
   @drawings.retain(kept => kept != leaving)
   @drawings.insert(0, leaving)
+  prove every kept in old @drawings { kept == arriving or @drawings.has(kept) }
   @drawings.truncate(most_kept)
 }

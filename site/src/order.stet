@@ -1,7 +1,7 @@
 // Has the strokes take turns to begin opening, oldest first. Each opens just as it would have, with
 // its thread, but later by a lag of its own. A stroke can't begin before its attachment has
 // uncurled, so one that's older than its parent gets no turn until the parent has had one.
-import ./skeleton { Joints, Limb, Skeleton, is_attached, is_built, is_tethered }
+import ./skeleton { Joints, Limb, Skeleton, hangs_within, is_attached, is_of_limb }
 import ./timing { Schedule, are_lags_carried, opening_time }
 
 part proofs/order

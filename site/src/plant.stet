@@ -1,13 +1,13 @@
 // A drawing that's ready to hatch, and each frame of its unfolding. The brief's rules come together
 // here, as claims about the frames that the page paints.
-import ./beads { cut_of, find_beads }
+import ./beads { find_beads }
 import ./coil { Coil }
 import ./contacts { Contact, is_contact }
 import ./lineage { find_family, is_cut_as_asked }
 import ./order { are_in_turn, in_turns, is_only_later, is_older_line }
 import ./point { Point }
 import ./pose { is_bone_kept, is_bone_turned, keeps_length, pose }
-import ./skeleton { Joint, Joints, Limb, Skeleton, is_built, is_tethered }
+import ./skeleton { Joint, Joints, Limb, Skeleton, hangs_within, is_built, is_tethered }
 import ./stroke { SheetPoint, Stroke, step }
 import ./timing { Delay, Schedule, curl_at, opening_time }
 
@@ -47,10 +47,7 @@ pub fn Plant.new(strokes: [Stroke], egg: SheetPoint) -> Plant {
   claim result.foot() == egg
 
   // Every stroke that's a loop has a bead on its two ends, and every bead is where lines touch.
-  claim every limb in limbs {
-    not strokes[limb.branch.stroke].is_loop() or result.beads.has(cut_of(limb))
-  }
-
+  // This spells out what a loop and its ends are, so that it shares no helper with the code.
   claim every limb in limbs {
     (points, line) = (strokes[limb.branch.stroke].points, limb.branch.line)
     if points.size > 3 and points[0] == points[points.size - 1] {
@@ -119,10 +116,6 @@ pub fn Plant.frame(self, progress: Progress) -> Frame {
 
   // A branch begins opening only after its attachment has uncurled.
   claim every limb in limbs {
-    limb.attachment == 0 or result.curls[limb.attachment] <= 0.0 or is_coiled(limb, result.curls)
-  }
-
-  claim every limb in limbs {
     if limb.branch.parent is :branch(at) {
       is_coiled(limb, result.curls) or has_uncurled(limbs[at.branch], at.point, result.curls)
     }
@@ -145,17 +138,14 @@ pub fn Plant.frame(self, progress: Progress) -> Frame {
   // A joint overshoots by at most a fifth of its curl.
   claim every curl in result.curls { -0.2 <= curl <= 1.0 }
 
-  // Nothing opens inside the egg, and the last frame is the original drawing.
+  // Nothing opens inside the egg.
   claim if progress <= hatched {
     every curl in result.curls { curl == 1.0 }
   }
 
   claim if progress <= hatched { identical(result.places, @places_in_egg()) }
 
-  claim if progress == grown {
-    every limb in limbs { is_as_drawn(limb, result.places) }
-  }
-
+  // The last frame is the original drawing, since a Skeleton has a joint on each of its points.
   claim if progress == grown {
     every i, joint in @skeleton.joints { result.places[i] == joint.drawn }
   }
@@ -169,8 +159,7 @@ pub fn Plant.frame(self, progress: Progress) -> Frame {
 
   prove every limb in limbs {
     if limb.branch.parent is :branch(at) {
-      is_coiled(limb, curls)
-        or (curls[limb.attachment] <= 0.0 and has_uncurled(limbs[at.branch], at.point, curls))
+      is_coiled(limb, curls) or has_uncurled(limbs[at.branch], at.point, curls)
     }
   } by {
     if limb.branch.parent is :branch(at) {
@@ -251,10 +240,6 @@ spec fn is_not_overtaken(limbs: [Limb], older: Size, younger: Size, curls: [F64]
   curls[limbs[younger].first] == 1.0
     or curls[limbs[older].first] < 1.0
     or not is_older_line(limbs, older, limbs[younger].branch.stroke)
-}
-
-spec fn is_as_drawn(limb: Limb, places: [Point]) -> Bool {
-  every i in 0..limb.branch.line.size { places[limb.joint_at(i)] == limb.branch.line[i] }
 }
 
 // A limb's stroke, as it lies in this frame.

@@ -4,6 +4,8 @@ import ./lineage { Branch, is_in_growing_order }
 import ./point { Point }
 import ./stroke { SheetPoint, are_neighbors, evenly_spaced, step }
 
+part proofs/skeleton
+
 // A full sheet has far fewer. The limit is what bounds the rounding in a pose.
 pub const most_joints = 1_000_000
 

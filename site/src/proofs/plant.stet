@@ -25,21 +25,9 @@ proof fn waits_for(
     (curls[i] == 1.0) == (time <= start) and (curls[i] <= 0.0) == (time >= start + opening_time)
   }
 
-  claim is_coiled(limb, curls) or curls[limb.attachment] <= 0.0
   claim is_coiled(limb, curls) or has_uncurled(parent, point, curls)
 
   prove every i in limb.thread..limb.end() { joints[i].attachment == limb.attachment } by {
-    has_one_attachment(limb, joints, i)
-  }
-}
-
-proof fn has_one_attachment(limb: Limb, joints: [Joint], i: Size) {
-  require is_built(limb, joints), is_tethered(limb, joints), limb.thread <= i < limb.end()
-
-  claim joints[i].attachment == limb.attachment
-
-  if i > limb.first {
-    point = limb.point_at(i)
-    prove identical(joints[limb.joint_at(point)].drawn, limb.branch.line[point])
+    hangs_within(limb, joints, i)
   }
 }
