@@ -3,6 +3,7 @@ import widgets/shortcuts
 import widgets/toasts
 import widgets/tooltips
 import ./commands { commands, run }
+import ./dialogs
 import ./doubles
 import ./plate_dialog { PlateDialog }
 import ./sending { BrowserCopier, Copier, SendDialog }
@@ -50,8 +51,8 @@ view Layout() {
       </section>
     </div>
     <Timeline/>
-    if plate_dialog.is_open { <PlateDialog/> }
-    if sending.is_open { <SendDialog/> }
+    if dialogs.shown is some(:plate) { <PlateDialog/> }
+    if dialogs.shown is some(:send) { <SendDialog/> }
     <toasts.ToastList/>
     <tooltips.Tooltips/>
   </main>

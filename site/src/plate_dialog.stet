@@ -4,6 +4,7 @@ import icons { Icon }
 import widgets/dialog
 import widgets/toasts
 import ./census { Census }
+import ./dialogs
 import ./doubles
 import ./looks
 import ./paint_plate { paint_plate }
@@ -12,7 +13,6 @@ import ./studio
 
 const preview_width = 600.0
 
-pub var is_open = false
 var count: StageCount = 6
 var own_title = ""
 var visit_title = ""
@@ -40,7 +40,7 @@ fn paint(canvas: HTMLCanvasElement, width: F64) {
 
 pub view PlateButton() {
   if studio.plant is not none {
-    <button class="plain plate-button" on.click={@is_open = true}>
+    <button class="plain plate-button" on.click={dialogs.open(:plate)}>
       <Preview/>
       <span><Icon name={icons.image_down}/>"Make a botanical plate"</span>
     </button>
@@ -65,13 +65,6 @@ view Preview() {
 }
 
 pub view PlateDialog() {
-  // Another tab can take the plant away while this is open, and so can a visit.
-  task close_if_empty {
-    run while studio.known_plant is none
-
-    @is_open = false
-  }
-
   task repaint {
     restart on studio.drawing, @count, @title, looks.palette
 
@@ -83,7 +76,7 @@ pub view PlateDialog() {
   <dialog.Dialog
     class="plate-dialog"
     aria-label="Botanical plate"
-    on.close={@is_open = false}
+    on.close={dialogs.close()}
     on.pointerdown={doubles.note_press(event)}
     on.pointerup={doubles.note_lift(event)}
   >
@@ -113,7 +106,7 @@ pub view PlateDialog() {
           </button>
         }
       </div>
-      <button type="button" on.click={@is_open = false}>"Close"</button>
+      <button type="button" on.click={dialogs.close()}>"Close"</button>
       <button class="primary" autofocus disabled={save.running}>
         <Icon name={icons.download}/>"Save as PNG"
       </button>

@@ -5,6 +5,7 @@ import unicode
 import widgets/dialog
 import widgets/toasts
 import ./address
+import ./dialogs
 import ./doubles
 import ./drawing { Drawing }
 import ./inks { Ink }
@@ -25,10 +26,8 @@ pub BrowserCopier is Copier {
   }
 }
 
-pub var is_open = false
-
 pub view SendButton() {
-  <button disabled={studio.plant is none} on.click={@is_open = true}>
+  <button disabled={studio.plant is none} on.click={dialogs.open(:send)}>
     <Icon name={icons.send}/>"Send this egg"
   </button>
 }
@@ -39,13 +38,6 @@ pub view SendDialog() {
   var link_start = address.link_start()
 
   live text = parcel_of(studio.drawing, looks.ink, @note)?.text()
-
-  // Another tab can take the plant away while this is open, and so can a visit.
-  task close_if_empty {
-    run while studio.known_plant is none
-
-    @is_open = false
-  }
 
   action copy_link() {
     skip if running
@@ -65,7 +57,7 @@ pub view SendDialog() {
   <dialog.Dialog
     class="send"
     aria-labelledby="send"
-    on.close={@is_open = false}
+    on.close={dialogs.close()}
     on.pointerdown={doubles.note_press(event)}
     on.pointerup={doubles.note_lift(event)}
   >
@@ -84,7 +76,7 @@ pub view SendDialog() {
     <p id="note-room" class.danger={Note.of(@note) is none}>{room_left(@note)}</p>
     if @shows_link and @text is some(text) { <LinkField link={@link_start + text}/> }
     <footer>
-      <button on.click={@is_open = false}>"Close"</button>
+      <button on.click={dialogs.close()}>"Close"</button>
       <button disabled={@text is none} on.click={save()}>
         <Icon name={icons.download}/>"Save as file"
       </button>
