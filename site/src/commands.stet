@@ -22,6 +22,6 @@ pub fn run(order: Order) {
     :pick(tool) => studio.pick_tool(tool)
     :undo => studio.undo()
     :redo => studio.redo()
-    :cancel => studio.cancel_gesture()
+    :cancel => studio.drop_press()
   }
 }

@@ -1,4 +1,4 @@
-// One press of the pointer, from when it goes down, and what that does to the drawing.
+// A tool's trail across the sheet, and what that does to the drawing.
 import ./drawing { Drawing }
 import ./point { Bounds, Point }
 import ./stroke { Stroke, evenly_spaced, snapped }
@@ -10,10 +10,6 @@ const knife_reach = 60.0
 
 // A quick hand leaves corners between the pointer's reports. At most this much is cut off each.
 const most_rounding = 8.0
-
-// Whether a press that has got from one of the screen's pixels to the other may still be a tap. A
-// touch screen reports fractions that aren't quite exact.
-pub fn is_slip(start: Point, pixel: Point) -> Bool { start.distance_to(pixel).round_to(2) <= 10.0 }
 
 pub type Tool = pen | egg | eraser | knife
 

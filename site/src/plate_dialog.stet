@@ -54,7 +54,7 @@ pub view PlateButton() {
 view Preview() {
   task repaint {
     // A row of stages takes a while to paint, so this waits for a lull in the drawing.
-    run while studio.gesture is none
+    run while not studio.is_down
     restart on studio.drawing, @count, @title, looks.palette
 
     await sleep(200ms)

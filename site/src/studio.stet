@@ -7,12 +7,13 @@ import ./address
 import ./doubles
 import ./drawer { Drawer }
 import ./drawing { Drawing }
-import ./gesture { Gesture, Tool, is_slip }
+import ./gesture { Gesture, Tool }
 import ./inks { Ink }
 import ./parcel { Parcel }
 import ./plant { Plant, Progress, grown }
 import ./playback { Playback }
 import ./point { Point }
+import ./press { Press }
 import ./specimens { Specimen }
 
 live saved = storage.slot("drawing", Specimen.fern.drawing(1), on.outside_change: forget_history())
@@ -55,20 +56,15 @@ pub var playback = opening_playback()
 pub live frame = @plant.map(plant => plant.frame(@playback.progress))
 
 pub var tool = Tool.pen
-pub var gesture: Gesture? = none
-
-// Which pointer is making the gesture. Its tap is ignored if they couldn't see what they were
-// tapping on, because the plant wasn't open or this is the second click of a double.
-var pointer = 0
-var ignores_tap = false
-
-// Where it went down, in the screen's pixels, for as long as it may still be a tap.
-var tap_start: Point? = none
-
-live is_idle_tap = @tap_start is not none and @ignores_tap
+var held: Press? = none
+pub live is_down = @held is not none
 
 // What lifting the pointer would do.
-pub live acting_gesture = if @is_idle_tap { none } else { @gesture }
+pub live acting_gesture = if @held is some(press) and not press.is_idle() {
+  some(press.gesture)
+} else {
+  none
+}
 
 pub live is_blank = @drawing == Drawing {}
 
@@ -83,14 +79,14 @@ fn opening_playback() -> Playback {
 
 pub fn play_or_pause() {
   if @plant is none { return }
-  cancel_gesture()
+  drop_press()
   @playback.toggle()
   doubles.ignore_second()
 }
 
 pub fn scrub_to(progress: Int) {
   if @plant is none { return }
-  cancel_gesture()
+  drop_press()
   @playback = Playback { progress: progress.clamp(0, grown) }
   reveal_if_grown()
 }
@@ -100,7 +96,7 @@ fn reveal_if_grown() {
 }
 
 pub fn start_visit(parcel: Parcel, link_text: Str) {
-  cancel_gesture()
+  drop_press()
   @visit = Visit { drawing: parcel.drawing(), ink: parcel.ink, note: parcel.note, link_text }
   @playback = Playback { progress: 0 }
   address.set_egg_text(link_text)
@@ -152,54 +148,52 @@ pub fn bring_back(kept: Drawing) {
   doubles.ignore_second()
 }
 
-pub fn press(pointer: Int, point: Point, pixel: Point, is_second: Bool) {
-  if @is_visiting { return }
-  if @gesture is not none and pointer != @pointer { return }
-  @ignores_tap = is_second or @playback != Playback {}
+pub fn press(id: Int, point: Point, pixel: Point, is_second: Bool) {
+  if @is_visiting or (@is_down and not is_held_by(id)) { return }
+  is_blind = is_second or @playback != Playback {}
+  @held = Press(id, Gesture(@tool, point), pixel, is_blind)
 
-  // The second click of a double doesn't even stop the hatching.
-  if not is_second { show_drawing() }
-  @pointer = pointer
-  @tap_start = pixel
-  @gesture = Gesture(@tool, point)
+  // The second press of a double doesn't even stop the hatching, while it's only a tap.
+  if not is_second { @playback = Playback {} }
 }
 
-pub fn move(pointer: Int, point: Point, pixel: Point) {
-  if pointer != @pointer or @gesture is none { return }
-  if edit @gesture is some(gesture) { gesture.move_to(point) }
-  if @tap_start is some(start) and not is_slip(start, pixel) {
-    @tap_start = none
-    @playback = Playback {}
+pub fn move(id: Int, point: Point, pixel: Point) {
+  if is_held_by(id) and edit @held is some(held) {
+    was_tap = held.is_tap
+    held.move_to(point, pixel)
+    if was_tap and not held.is_tap { @playback = Playback {} }
   }
 }
 
-pub fn lift(pointer: Int) {
-  if pointer != @pointer { return }
-  ended = @gesture.take() else return
-  if @is_idle_tap { return doubles.ignore_second() }
-  changed = ended.applied_to(@drawing) else {
+pub fn lift(id: Int) {
+  if not is_held_by(id) { return }
+  ended = @held.take() else return
+  if ended.is_idle() { return doubles.ignore_second() }
+  changed = ended.gesture.applied_to(@drawing) else {
     toasts.show("The egg can't hold that stroke. Erase something to make room.", kind: :warning)
     return
   }
 
   // Quick dots all count, but any other tap that acts has changed what's there, or the tool.
-  if @tap_start is not none
-      and (ended.tool == :egg or (ended.tool != :pen and changed != @drawing)) {
+  used = ended.gesture.tool
+  if ended.is_tap and (used == :egg or (used != :pen and changed != @drawing)) {
     doubles.ignore_second()
   }
 
   change_drawing(changed)
-  if ended.tool == :egg { @tool = :pen }
+  if used == :egg { @tool = :pen }
 }
 
-pub fn lose(pointer: Int) {
-  if pointer == @pointer { cancel_gesture() }
+pub fn lose(id: Int) {
+  if is_held_by(id) { drop_press() }
 }
 
-pub fn cancel_gesture() { @gesture = none }
+pub fn drop_press() { @held = none }
+
+fn is_held_by(id: Int) -> Bool { @held?.pointer_id == id }
 
 fn show_drawing() {
-  cancel_gesture()
+  drop_press()
   @playback = Playback {}
 }
 
@@ -226,10 +220,10 @@ fn change_drawing(changed: Drawing) {
   @saved.set(changed)
 }
 
-// In the middle of a gesture, it's the gesture that's undone.
+// In the middle of a press, it's the press that's undone.
 pub fn undo() {
   if @is_visiting { return }
-  if @gesture is not none { return cancel_gesture() }
+  if @is_down { return drop_press() }
   show_drawing()
   var earlier = copy @work
   if @history.undo(edit earlier) { restore(earlier) }

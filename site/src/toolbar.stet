@@ -67,7 +67,7 @@ pub view Hint() {
   <p
     class="hint"
     style.color={looks.palette.ink.for_style()}
-    class.alone={studio.is_blank and studio.gesture is none}
+    class.alone={studio.is_blank and not studio.is_down}
     role="status"
   >
     {@hint}
