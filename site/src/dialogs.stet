@@ -1,4 +1,6 @@
-// Which of the dialogs about the plant is open.
+// Which dialog is open, and the frame that each is drawn in.
+import widgets/dialog
+import ./doubles
 import ./studio
 
 pub type Topic = plate | send
@@ -13,4 +15,16 @@ task close_if_empty {
   run while @shown is not none and studio.known_plant is none
 
   close()
+}
+
+// A dialog keeps its presses from the page, so its frame has to tell doubles.stet of them.
+pub view DialogFrame(children: view(), ...dialog) {
+  <dialog.Dialog
+    ...
+    on.close={close()}
+    on.pointerdown={doubles.note_press(event)}
+    on.pointerup={doubles.note_lift(event)}
+  >
+    children()
+  </dialog.Dialog>
 }

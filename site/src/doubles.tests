@@ -6,7 +6,7 @@ import ./hands {
 }
 import ./labels { leave, make_plate, send, sheet }
 import ./saves { drawer_of, saved }
-import ./sketches { at, comb, own, two_stroke_link }
+import ./sketches { at, comb, own, through, two_stroke_link }
 
 with test_tabs
 
@@ -200,5 +200,19 @@ test "a double click that closes a dialog doesn't move the slider or stop the ha
 
     wait(1s)
     expect not tab.is_visible("Close") and tab.value("Unfolding") == "50000"
+  }
+}
+
+test "a quick second tap of the eraser is ignored after a hit, but counts after a miss" {
+  stem = comb().strokes[0]
+  tab = open_drawing(Drawing { ..comb(), strokes: [stem, through([(20, 100), (20, 200)])] })
+  tab.press("e")
+
+  // Each second tap is on the stem. One first tap misses, and the other is on the line beside it.
+  for (first, second) in [((-20, 0), (-10, 0)), ((15, 150), (5, 150))] {
+    draw(tab, [first])
+    draw(tab, [second])
+    expect saved(tab).sheet().strokes.size == 1
+    tab.press("ctrl+z")
   }
 }

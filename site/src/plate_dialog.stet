@@ -1,11 +1,9 @@
 // The plate's preview in the side column, and the dialog that names and saves it.
 import browser
 import icons { Icon }
-import widgets/dialog
 import widgets/toasts
 import ./census { Census }
-import ./dialogs
-import ./doubles
+import ./dialogs { DialogFrame }
 import ./looks
 import ./paint_plate { paint_plate }
 import ./plate { StageCount, fewest_stages, most_stages, plate_width }
@@ -73,13 +71,7 @@ pub view PlateDialog() {
     paint(document.element("canvas#plate"), (F64(width) * window.device_pixel_ratio).ceil())
   }
 
-  <dialog.Dialog
-    class="plate-dialog"
-    aria-label="Botanical plate"
-    on.close={dialogs.close()}
-    on.pointerdown={doubles.note_press(event)}
-    on.pointerup={doubles.note_lift(event)}
-  >
+  <DialogFrame class="plate-dialog" aria-label="Botanical plate">
     <div class="mount">
       <canvas id="plate" role="img" aria-label="{@title}, in {@count} stages"></canvas>
     </div>
@@ -111,7 +103,7 @@ pub view PlateDialog() {
         <Icon name={icons.download}/>"Save as PNG"
       </button>
     </form>
-  </dialog.Dialog>
+  </DialogFrame>
 }
 
 action save() {

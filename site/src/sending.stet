@@ -2,11 +2,9 @@
 import browser
 import icons { Icon }
 import unicode
-import widgets/dialog
 import widgets/toasts
 import ./address
-import ./dialogs
-import ./doubles
+import ./dialogs { DialogFrame }
 import ./drawing { Drawing }
 import ./inks { Ink }
 import ./looks
@@ -54,13 +52,7 @@ pub view SendDialog() {
     }
   }
 
-  <dialog.Dialog
-    class="send"
-    aria-labelledby="send"
-    on.close={dialogs.close()}
-    on.pointerdown={doubles.note_press(event)}
-    on.pointerup={doubles.note_lift(event)}
-  >
+  <DialogFrame class="send" aria-labelledby="send">
     <h2 id="send">"Send this egg"</h2>
     <p>"It arrives closed, in {looks.ink.label}, for someone else to hatch."</p>
     <label>
@@ -84,7 +76,7 @@ pub view SendDialog() {
         <Icon name={icons.link}/>"Copy link"
       </button>
     </footer>
-  </dialog.Dialog>
+  </DialogFrame>
 }
 
 view LinkField(link: Str) {

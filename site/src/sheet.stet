@@ -66,6 +66,12 @@ fn move(event: PointerEvent) {
   for pixel in pixels_passed(event) { studio.move(event.id, point_under(pixel), pixel) }
 }
 
+fn lift(event: PointerEvent) {
+  ended = studio.lift(event.id) else return
+  has_changed_drawing = studio.apply(ended)
+  if ended.is_tap { doubles.note_tap(ended, has_changed_drawing) }
+}
+
 // A busy page gets one event for all the moves that were made since the last. Some browsers tell
 // only where those ended.
 fn pixels_passed(event: PointerEvent) -> List<Point> {
@@ -88,7 +94,7 @@ pub view Sheet() {
     on.mount={watch_size(element)}
     on.pointerdown={press(event)}
     on.pointermove={move(event)}
-    on.pointerup={studio.lift(event.id)}
+    on.pointerup={lift(event)}
     on.pointercancel={studio.lose(event.id)}
   ></canvas>
 }

@@ -44,10 +44,10 @@ view DrawerContents() {
     <div class="specimens">
       for i, drawing in studio.drawer.drawings key i {
         <button
-          class="plain"
+          class="plain bring-back"
           aria-label="Bring back drawing {i + 1}"
           data-tip="Bring it back"
-          on.click={studio.bring_back(drawing)}
+          on.click={studio.replace_drawing(drawing)}
         >
           <Thumbnail drawing={drawing}/>
         </button>

@@ -4,7 +4,6 @@ import storage
 import extra/undo { History }
 import widgets/toasts
 import ./address
-import ./doubles
 import ./drawer { Drawer }
 import ./drawing { Drawing }
 import ./gesture { Gesture, Tool }
@@ -81,7 +80,6 @@ pub fn play_or_pause() {
   if @plant is none { return }
   drop_press()
   @playback.toggle()
-  doubles.ignore_second()
 }
 
 pub fn scrub_to(progress: Int) {
@@ -100,7 +98,6 @@ pub fn start_visit(parcel: Parcel, link_text: Str) {
   @visit = Visit { drawing: parcel.drawing(), ink: parcel.ink, note: parcel.note, link_text }
   @playback = Playback { progress: 0 }
   address.set_egg_text(link_text)
-  doubles.forget_first()
 }
 
 pub fn ink_visit(ink: Ink) {
@@ -123,7 +120,6 @@ pub fn pick_tool(tool: Tool) {
   if @is_visiting { return }
   @tool = tool
   show_drawing()
-  doubles.ignore_second()
 }
 
 pub live can_choose_order = not @is_visiting and @plant is not none
@@ -143,11 +139,6 @@ pub fn hatch_specimen(specimen: Specimen) {
   @playback = opening_playback()
 }
 
-pub fn bring_back(kept: Drawing) {
-  replace_drawing(kept)
-  doubles.ignore_second()
-}
-
 pub fn press(id: Int, point: Point, pixel: Point, is_second: Bool) {
   if @is_visiting or (@is_down and not is_held_by(id)) { return }
   is_blind = is_second or @playback != Playback {}
@@ -165,23 +156,21 @@ pub fn move(id: Int, point: Point, pixel: Point) {
   }
 }
 
-pub fn lift(id: Int) {
-  if not is_held_by(id) { return }
-  ended = @held.take() else return
-  if ended.is_idle() { return doubles.ignore_second() }
-  changed = ended.gesture.applied_to(@drawing) else {
+// Returns the press that has ended, if it was this pointer's.
+pub fn lift(id: Int) -> Press? {
+  if is_held_by(id) { @held.take() } else { none }
+}
+
+// Does what a press that has ended asks for, and returns whether that changed the drawing.
+pub fn apply(press: Press) -> Bool {
+  if press.is_idle() { return false }
+  changed = press.gesture.applied_to(@drawing) else {
     toasts.show("The egg can't hold that stroke. Erase something to make room.", kind: :warning)
-    return
+    return false
   }
 
-  // Quick dots all count, but any other tap that acts has changed what's there, or the tool.
-  used = ended.gesture.tool
-  if ended.is_tap and (used == :egg or (used != :pen and changed != @drawing)) {
-    doubles.ignore_second()
-  }
-
+  if press.gesture.tool == :egg { @tool = :pen }
   change_drawing(changed)
-  if used == :egg { @tool = :pen }
 }
 
 pub fn lose(id: Int) {
@@ -197,7 +186,7 @@ fn show_drawing() {
   @playback = Playback {}
 }
 
-fn replace_drawing(other: Drawing) {
+pub fn replace_drawing(other: Drawing) {
   end_visit()
   show_drawing()
   leaving = copy @drawing
@@ -213,11 +202,12 @@ fn replace_drawing(other: Drawing) {
   if @work != before { @history.record(before) }
 }
 
-fn change_drawing(changed: Drawing) {
+fn change_drawing(changed: Drawing) -> ignorable Bool {
   show_drawing()
-  if changed == @drawing { return }
+  if changed == @drawing { return false }
   @history.record(@work)
   @saved.set(changed)
+  true
 }
 
 // In the middle of a press, it's the press that's undone.

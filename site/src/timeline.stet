@@ -23,6 +23,9 @@ live stage = if studio.plant is some(plant) and studio.frame is some(frame) {
 pub view Timeline() {
   <div class="timeline">
     <MainButton/>
+
+    // A finger moves a slider with no click for doubles.stet to stop. So a double tap that closes a
+    // dialog would scrub the plant behind it, unless the second touch were turned away here.
     <input
       type="range"
       aria-label="Unfolding"
@@ -43,7 +46,7 @@ view MainButton() {
   live needs_egg = studio.drawing.egg is none and not studio.drawing.strokes.is_empty()
 
   <button
-    class="primary"
+    class="primary main-button"
     data-tip={if @needs_egg { "Take the egg" } else { "Hatch or pause" }}
     data-tip-keys={if @needs_egg { "G" } else { "H" }}
     disabled={studio.drawing.strokes.is_empty()}

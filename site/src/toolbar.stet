@@ -51,6 +51,7 @@ pub view Toolbar() {
 
 view ToolButton(tool: Tool, label: Str, shortcut: Str, children: view()) {
   <button
+    class="tool-button"
     aria-label={label}
     data-tip={label}
     data-tip-keys={shortcut}

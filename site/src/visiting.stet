@@ -4,6 +4,7 @@ import icons { Icon }
 import uploads
 import widgets/toasts
 import ./address
+import ./doubles
 import ./parcel { Parcel, most_text_bytes }
 import ./studio
 
@@ -39,6 +40,7 @@ pub action open_file(files: List<File>) {
 
 fn welcome(parcel: Parcel, link_text: Str = "") {
   studio.start_visit(parcel, link_text)
+  doubles.forget_first()
 
   // On a phone, the button that opens a file is a long way below the sheet.
   window.scroll_to(0, 0)
