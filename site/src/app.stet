@@ -9,9 +9,9 @@ import ./plate_dialog { PlateDialog }
 import ./sending { BrowserCopier, Copier, SendDialog }
 import ./sheet { Sheet }
 import ./shelf { Shelf }
-import ./studio
 import ./timeline { Timeline }
 import ./toolbar { Hint, Toolbar }
+import ./visit
 import ./visiting { VisitCard }
 
 // An egg goes nowhere but to the clipboard or a file.
@@ -40,10 +40,10 @@ view Layout() {
     </header>
     <Shelf/>
     <div class="bench">
-      if studio.visit is some(visit) { <VisitCard note={visit.note}/> }
+      if visit.visitor is some(visitor) { <VisitCard note={visitor.note}/> }
       <section
         class="desk"
-        aria-label={if studio.is_visiting { "The visiting egg" } else { "Your drawing" }}
+        aria-label={if visit.is_on { "The visiting egg" } else { "Your drawing" }}
       >
         <Sheet/>
         <Toolbar/>

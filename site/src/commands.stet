@@ -1,6 +1,7 @@
 // The keyboard's shortcuts.
 import widgets/shortcuts { Command }
 import ./gesture { Tool }
+import ./pointer
 import ./studio
 
 pub type Order = play | pick(Tool) | undo | redo | cancel
@@ -22,6 +23,6 @@ pub fn run(order: Order) {
     :pick(tool) => studio.pick_tool(tool)
     :undo => studio.undo()
     :redo => studio.redo()
-    :cancel => studio.drop_press()
+    :cancel => pointer.drop_press()
   }
 }

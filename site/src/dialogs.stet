@@ -1,7 +1,7 @@
 // Which dialog is open, and the frame that each is drawn in.
 import widgets/dialog
 import ./doubles
-import ./studio
+import ./showing
 
 pub type Topic = plate | send
 
@@ -12,7 +12,7 @@ pub fn close() { @shown = none }
 
 // Another tab can take the plant away while one is open, and so can a visit.
 task close_if_empty {
-  run while @shown is not none and studio.known_plant is none
+  run while @shown is not none and showing.known_plant is none
 
   close()
 }

@@ -2,19 +2,19 @@
 import json { Json }
 import storage
 import ./inks { Ink, Palette }
-import ./studio
+import ./visit
 
 data Looks { ink: Ink = :herbarium, shows_family: Bool = false }
 Looks is Json
 
 live saved = storage.slot("looks", Looks {})
 
-pub live ink = studio.visit?.ink else @saved.value.ink
+pub live ink = visit.visitor?.ink else @saved.value.ink
 pub live shows_family = @saved.value.shows_family
 pub live palette = Palette { ..@ink.palette(), shows_family: @shows_family }
 
 pub fn pick_ink(ink: Ink) {
-  if studio.is_visiting { studio.ink_visit(ink) } else { @saved.change(it => it.ink = ink) }
+  if visit.is_on { visit.pick_ink(ink) } else { @saved.change(it => it.ink = ink) }
 }
 
 pub fn show_family(is_shown: Bool) { @saved.change(it => it.shows_family = is_shown) }

@@ -7,7 +7,9 @@ import ./dialogs { DialogFrame }
 import ./looks
 import ./paint_plate { paint_plate }
 import ./plate { StageCount, fewest_stages, most_stages, plate_width }
-import ./studio
+import ./pointer
+import ./showing
+import ./visit
 
 const preview_width = 600.0
 
@@ -15,29 +17,29 @@ var count: StageCount = 6
 var own_title = ""
 var visit_title = ""
 
-live chosen_title = if studio.is_visiting { @visit_title } else { @own_title }
-live latin_name = studio.known_plant.map(plant => Census.of(plant).latin_name()) else ""
+live chosen_title = if visit.is_on { @visit_title } else { @own_title }
+live latin_name = showing.known_plant.map(plant => Census.of(plant).latin_name()) else ""
 live title = if @chosen_title.is_blank() { @latin_name } else { @chosen_title.trim() }
 
 fn choose_title(title: Str) {
-  if studio.is_visiting { @visit_title = title } else { @own_title = title }
+  if visit.is_on { @visit_title = title } else { @own_title = title }
 }
 
 // Each visit begins as a surprise.
 task forget_visit_title {
-  run while studio.is_surprise
+  run while visit.is_surprise
 
   @visit_title = ""
 }
 
 fn paint(canvas: HTMLCanvasElement, width: F64) {
-  if studio.known_plant is some(plant) {
+  if showing.known_plant is some(plant) {
     paint_plate(canvas, width, plant, @count, @title, looks.palette)
   }
 }
 
 pub view PlateButton() {
-  if studio.plant is not none {
+  if showing.plant is not none {
     <button class="plain plate-button" on.click={dialogs.open(:plate)}>
       <Preview/>
       <span><Icon name={icons.image_down}/>"Make a botanical plate"</span>
@@ -52,8 +54,8 @@ pub view PlateButton() {
 view Preview() {
   task repaint {
     // A row of stages takes a while to paint, so this waits for a lull in the drawing.
-    run while not studio.is_down
-    restart on studio.drawing, @count, @title, looks.palette
+    run while not pointer.is_down
+    restart on showing.drawing, @count, @title, looks.palette
 
     await sleep(200ms)
     paint(document.element("canvas#plate-preview"), preview_width)
@@ -64,7 +66,7 @@ view Preview() {
 
 pub view PlateDialog() {
   task repaint {
-    restart on studio.drawing, @count, @title, looks.palette
+    restart on showing.drawing, @count, @title, looks.palette
 
     await next_draw()
     width = document.element("div.mount").client_width

@@ -9,7 +9,7 @@ import ./drawing { Drawing }
 import ./inks { Ink }
 import ./looks
 import ./parcel { Note, Parcel, most_note_characters }
-import ./studio
+import ./showing
 
 // The clipboard is behind a port, so that a test can have it refuse.
 pub port Copier {
@@ -25,7 +25,7 @@ pub BrowserCopier is Copier {
 }
 
 pub view SendButton() {
-  <button disabled={studio.plant is none} on.click={dialogs.open(:send)}>
+  <button disabled={showing.plant is none} on.click={dialogs.open(:send)}>
     <Icon name={icons.send}/>"Send this egg"
   </button>
 }
@@ -35,7 +35,7 @@ pub view SendDialog() {
   var shows_link = false
   var link_start = address.link_start()
 
-  live text = parcel_of(studio.drawing, looks.ink, @note)?.text()
+  live text = parcel_of(showing.drawing, looks.ink, @note)?.text()
 
   action copy_link() {
     skip if running

@@ -3,9 +3,13 @@ import browser
 import ./camera { Camera, drawing_view, hatching_view }
 import ./doubles
 import ./looks
+import ./player
 import ./point { Point }
+import ./pointer
 import ./scene { paint_scene }
+import ./showing
 import ./studio
+import ./visit
 
 // How many pixels are kept clear at the canvas's edge.
 const rim = 4.0
@@ -13,10 +17,10 @@ const rim = 4.0
 // The canvas's size in CSS pixels.
 var size = Point { x: 800.0, y: 600.0 }
 
-live drawn = studio.drawing.bounds()
+live drawn = showing.drawing.bounds()
 
-live shown = if studio.plant is some(plant) and studio.frame is some(frame) {
-  hatching_view(plant, frame, studio.playback.progress, @drawn)
+live shown = if showing.plant is some(plant) and player.frame is some(frame) {
+  hatching_view(plant, frame, player.playback.progress, @drawn)
 } else {
   drawing_view(@drawn)
 }
@@ -31,7 +35,7 @@ fn watch_size(canvas: HTMLCanvasElement) {
 }
 
 task repaint {
-  restart on @size, studio.drawing, studio.playback.progress, studio.acting_gesture, looks.palette
+  restart on @size, showing.drawing, player.playback.progress, pointer.acting_gesture, looks.palette
 
   await next_draw()
   canvas = document.element("canvas#sheet")
@@ -59,15 +63,15 @@ fn point_under(pixel: Point) -> Point {
 fn press(event: PointerEvent) {
   if event.button != 0 { return }
   pixel = Point { x: event.x, y: event.y }
-  studio.press(event.id, point_under(pixel), pixel, doubles.is_second(event))
+  pointer.press(event.id, point_under(pixel), pixel, doubles.is_second(event))
 }
 
 fn move(event: PointerEvent) {
-  for pixel in pixels_passed(event) { studio.move(event.id, point_under(pixel), pixel) }
+  for pixel in pixels_passed(event) { pointer.move(event.id, point_under(pixel), pixel) }
 }
 
 fn lift(event: PointerEvent) {
-  ended = studio.lift(event.id) else return
+  ended = pointer.lift(event.id) else return
   has_changed_drawing = studio.apply(ended)
   if ended.is_tap { doubles.note_tap(ended, has_changed_drawing) }
 }
@@ -87,14 +91,14 @@ fn pixels_passed(event: PointerEvent) -> List<Point> {
 pub view Sheet() {
   <canvas
     id="sheet"
-    class="tool-{studio.tool.name}"
-    class.visited={studio.is_visiting}
+    class="tool-{pointer.tool.name}"
+    class.visited={visit.is_on}
     role="img"
     aria-label="The sheet"
     on.mount={watch_size(element)}
     on.pointerdown={press(event)}
     on.pointermove={move(event)}
     on.pointerup={lift(event)}
-    on.pointercancel={studio.lose(event.id)}
+    on.pointercancel={pointer.lose(event.id)}
   ></canvas>
 }

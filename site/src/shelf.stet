@@ -7,9 +7,12 @@ import ./inks { Ink, generation_colors }
 import ./looks
 import ./plate_dialog { PlateButton }
 import ./sending { SendButton }
+import ./showing
 import ./specimens { Specimen }
 import ./studio
+import ./visit
 import ./visiting { OpenButton }
+import ./work
 
 pub view Shelf() {
   <aside class="shelf">
@@ -27,14 +30,14 @@ pub view Shelf() {
         }
       </div>
     </section>
-    if not studio.drawer.drawings.is_empty() { <DrawerContents/> }
+    if not work.drawer.drawings.is_empty() { <DrawerContents/> }
     <Inks/>
     <Family/>
     <div class="post">
-      if not studio.is_surprise { <SendButton/> }
+      if not visit.is_surprise { <SendButton/> }
       <OpenButton/>
     </div>
-    if not studio.is_surprise { <PlateButton/> }
+    if not visit.is_surprise { <PlateButton/> }
   </aside>
 }
 
@@ -42,7 +45,7 @@ view DrawerContents() {
   <section aria-labelledby="drawer">
     <h2 id="drawer">"Your last drawings"</h2>
     <div class="specimens">
-      for i, drawing in studio.drawer.drawings key i {
+      for i, drawing in work.drawer.drawings key i {
         <button
           class="plain bring-back"
           aria-label="Bring back drawing {i + 1}"
@@ -84,12 +87,12 @@ view Inks() {
 }
 
 view Family() {
-  live census = studio.known_plant.map(Census.of)
+  live census = showing.known_plant.map(Census.of)
 
   <section class="family" aria-labelledby="family">
     <h2 id="family">"What grows from what"</h2>
     <p class="census">
-      if studio.is_surprise {
+      if visit.is_surprise {
         "You'll see once it has hatched."
       } else {
         {@census?.summary() else "It's worked out once there are strokes and an egg."}
@@ -119,7 +122,7 @@ view Family() {
           type="checkbox"
           role="switch"
           disabled={not studio.can_choose_order}
-          checked={studio.drawing.opens_in_order}
+          checked={showing.drawing.opens_in_order}
           on.change={studio.open_in_order(checked)}
         />
         "Open in the order drawn"

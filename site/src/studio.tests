@@ -5,6 +5,7 @@ import ./hands {
   open_still, point_at, stage, start_drawing,
 }
 import ./labels { in_order }
+import ./plant { grown }
 import ./saves { saved }
 import ./sketches { at, bristly_stem, circling, comb, trimmed_comb }
 import ./stroke { Stroke, evenly_spaced, snapped }

@@ -2,16 +2,19 @@
 import icons { Icon }
 import ./doubles
 import ./plant { grown, hatched }
+import ./player
+import ./showing
 import ./studio
+import ./visit
 
-live progress = studio.playback.progress
+live progress = player.playback.progress
 
-live stage = if studio.plant is some(plant) and studio.frame is some(frame) {
+live stage = if showing.plant is some(plant) and player.frame is some(frame) {
   if @progress == grown {
     "As drawn"
   } else if @progress <= hatched {
     "In the egg"
-  } else if studio.is_surprise {
+  } else if visit.is_surprise {
     "Unfurling"
   } else {
     "{plant.stirring_count(frame)} of {plant.skeleton.limbs.size} unfurling"
@@ -33,7 +36,7 @@ pub view Timeline() {
       min="0"
       max={grown}
       step="250"
-      disabled={studio.plant is none}
+      disabled={showing.plant is none}
       value={Int(@progress)}
       on.input={studio.scrub_to(value)}
       on.touchstart={if doubles.is_muted { event.prevent_default() }}
@@ -43,18 +46,18 @@ pub view Timeline() {
 }
 
 view MainButton() {
-  live needs_egg = studio.drawing.egg is none and not studio.drawing.strokes.is_empty()
+  live needs_egg = showing.drawing.egg is none and not showing.drawing.strokes.is_empty()
 
   <button
     class="primary main-button"
     data-tip={if @needs_egg { "Take the egg" } else { "Hatch or pause" }}
     data-tip-keys={if @needs_egg { "G" } else { "H" }}
-    disabled={studio.drawing.strokes.is_empty()}
+    disabled={showing.drawing.strokes.is_empty()}
     on.click={if @needs_egg { studio.pick_tool(:egg) } else { studio.play_or_pause() }}
   >
     if @needs_egg {
       <Icon name={icons.egg}/>"Place the egg"
-    } else if studio.playback.is_moving() {
+    } else if player.playback.is_moving() {
       <Icon name={icons.pause}/>"Pause"
     } else if 0 < @progress < grown {
       <Icon name={icons.play}/>"Go on"

@@ -2,19 +2,22 @@
 import icons { Icon }
 import ./gesture { Tool }
 import ./looks
+import ./pointer
+import ./showing
 import ./studio
+import ./visit
 
-live hint = match studio.tool {
-  _ if studio.is_visiting => ""
+live hint = match pointer.tool {
+  _ if visit.is_on => ""
   :egg => "Press at the base of your figure. Everything grows from there."
   :eraser => "Rub over a stroke to take it out."
-  :knife if not studio.drawing.has_loop() =>
+  :knife if not showing.drawing.has_loop() =>
     "Draw a closed loop in one stroke, and you can choose where it opens."
-  :knife if studio.drawing.egg is none =>
+  :knife if showing.drawing.egg is none =>
     "Press on a loop to choose where it opens. The egg will show its bead."
   :knife => "A loop opens at its bead. Press on the loop to move it."
-  :pen if studio.drawing.strokes.is_empty() => "Draw a stem, and then branches that touch it."
-  :pen if studio.drawing.egg is none => "Add branches and loops. Then place the egg."
+  :pen if showing.drawing.strokes.is_empty() => "Draw a stem, and then branches that touch it."
+  :pen if showing.drawing.egg is none => "Add branches and loops. Then place the egg."
   :pen => ""
 }
 
@@ -55,8 +58,8 @@ view ToolButton(tool: Tool, label: Str, shortcut: Str, children: view()) {
     aria-label={label}
     data-tip={label}
     data-tip-keys={shortcut}
-    aria-pressed={studio.tool == tool and not studio.is_visiting}
-    disabled={studio.is_visiting}
+    aria-pressed={pointer.tool == tool and not visit.is_on}
+    disabled={visit.is_on}
     on.click={studio.pick_tool(tool)}
   >
     children()
@@ -68,7 +71,7 @@ pub view Hint() {
   <p
     class="hint"
     style.color={looks.palette.ink.for_style()}
-    class.alone={studio.is_blank and not studio.is_down}
+    class.alone={showing.is_blank and not pointer.is_down}
     role="status"
   >
     {@hint}

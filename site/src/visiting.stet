@@ -7,6 +7,7 @@ import ./address
 import ./doubles
 import ./parcel { Parcel, most_text_bytes }
 import ./studio
+import ./visit
 
 // A link that's opened in this tab is a popstate, even if it's the one that's showing. The page's
 // own changes to the address aren't.
@@ -23,7 +24,7 @@ task follow_links {
 fn open_link(text: Str) {
   if text.is_empty() { return studio.end_visit() }
   if Parcel.read(text) is some(parcel) { return welcome(parcel, link_text: text) }
-  address.set_egg_text(studio.visit?.link_text else "")
+  address.set_egg_text(visit.visitor?.link_text else "")
   refuse("link")
 }
 
