@@ -1,8 +1,8 @@
 import json
 import random
-import test_tabs { BrowserTab, role, wait }
+import test_tabs { BrowserTab, open_tab, role, wait }
 import ./gesture { Gesture, Tool }
-import ./hands { draw, open_mine }
+import ./hands { census, draw, open_mine, open_new_sheet, open_sapling }
 import ./saves { Saved, drawer_of, saved }
 import ./sketches { at, own, through, two_stroke_link }
 import ./specimens { Specimen }
@@ -41,6 +41,59 @@ test "a specimen is someone's own once any tool has changed it, but not if the t
   }
 
   for tool in [Tool.eraser, :knife] { expect Gesture(tool, at(900, 0)).applied_to(vine) == vine }
+}
+
+test "a drawing can be brought back after a look at a specimen and a reload" with test_tabs {
+  tab = open_sapling()
+  tab.click("Fern")
+  tab.reload()
+  tab.click("Bring back drawing 1")
+  expect census(tab) == ["3 strokes in 3 generations"]
+}
+
+test "whichever buttons replace a drawing, and however Undo forgets it, it comes back as it was"
+    with test_tabs {
+  set_time_limit(120s)
+  tab = open_sapling()
+  drawn = saved(tab).text("drawing")
+
+  // There are more presses than there's room to keep drawings.
+  for label in [each("Draw your own", "Fungus"), "Fern", "Vine", "Draw your own", "Umbel", "Vine"] {
+    tab.click(label)
+  }
+
+  if each(true, false) {
+    tab.reload()
+  } else {
+    open_tab("/").click("Fern")
+    wait(200ms)
+  }
+
+  expect tab.is_disabled("Undo") and saved(tab).text("drawing") != drawn
+  tab.click("Bring back drawing 1")
+  expect saved(tab).text("drawing") == drawn
+}
+
+test "bringing a drawing back keeps the one on the sheet, and Undo returns it to a full drawer"
+    with test_tabs {
+  set_time_limit(120s)
+  tab = open_new_sheet()
+  var drawn = List<Text>()
+  for i in 0..5 {
+    tab.click("Draw your own")
+    draw(tab, [(50 * i, 0), (50 * i, 200)])
+    drawn.push(saved(tab).text("drawing"))
+  }
+
+  tab.click("Bring back drawing 4")
+  expect saved(tab).text("drawing") == drawn[0]
+  tab.click("Undo")
+  expect saved(tab).text("drawing") == drawn[4]
+  tab.reload()
+  tab.click("Bring back drawing 4")
+  expect saved(tab).text("drawing") == drawn[0]
+  tab.click("Bring back drawing 1")
+  expect saved(tab).text("drawing") == drawn[4]
 }
 
 fn has_saved(tab: BrowserTab, mine: Char, kept: Str) -> Bool {
