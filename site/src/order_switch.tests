@@ -1,12 +1,16 @@
 // The switch Open in the order drawn. order.tests has the order itself.
-import test_tabs { BrowserTab, wait }
+import json
+import test_tabs { BrowserTab, open_blank_tab, wait }
 import ./drawing { Drawing }
 import ./hands {
-  census, draw, expect_order, is_inked, open_drawing, open_new_sheet, open_still, stage,
+  census, copied_egg_text, draw, expect_order, is_inked, open_drawing, open_new_sheet, open_still,
+  stage,
 }
-import ./labels { in_order }
+import ./labels { in_order, leave, send }
+import ./parcel { Parcel }
 import ./plant { grown }
-import ./sketches { bristly_stem, comb, trimmed_comb }
+import ./sketches { bristly_stem, comb, lollipop_parcel, own, trimmed_comb, two_stroke_link }
+import ./visitors { choose, cyanotype, giveaways, is_closed, link_to, note, paper, shows_a }
 
 with test_tabs
 
@@ -136,4 +140,68 @@ test "a full sheet hatches in the order drawn within 15 seconds" {
   expect stage(tab).ends_with(" of 500 unfurling")
   wait(8s)
   expect stage(tab) == "As drawn"
+}
+
+// Someone sends the comb with the switch on, and this friend, whose drawing is A, opens it.
+fn open_comb_from_sender(is_file: Bool) -> BrowserTab {
+  sender = open_drawing(comb())
+  sender.click(in_order)
+  sender.click(send)
+  friend = open_blank_tab(browser: "friend")
+  friend.set_reduced_motion(true)
+  friend.visit("/")
+  friend.store(:local, "drawing", json.encode(own('A')))
+  if is_file {
+    sender.click("Save as file")
+    wait(100ms)
+    choose(friend, sender.downloads()[0].body)
+  } else {
+    friend.visit("/#{copied_egg_text(sender)}")
+  }
+
+  friend
+}
+
+test "a friend sees the sender's order and can't flip it, and their own switch stays off" {
+  set_time_limit(120s)
+  tab = open_comb_from_sender(each(false, true))
+  expect is_closed(tab) and tab.is_disabled(in_order)
+  expect_order(tab, comb(), true)
+  expect giveaways(tab) == [false; 5]
+  tab.type("Unfolding", "100000")
+  expect tab.is_disabled(in_order)
+  tab.click(leave)
+  expect shows_a(tab) and not tab.is_checked(in_order) and tab.is_enabled(in_order)
+}
+
+test "Keep it keeps the sender's order, and Undo brings back my drawing with its own" {
+  set_time_limit(120s)
+  tab = open_comb_from_sender(each(false, true))
+  tab.click("Keep it")
+  expect tab.is_enabled(in_order)
+  expect_order(tab, comb(), true)
+  tab.click("Undo")
+  expect shows_a(tab) and not tab.is_checked(in_order)
+}
+
+test "a visitor that's sent on has its sender's order, and not mine" {
+  opens_in_order = each(false, true)
+  tab = open_drawing(Drawing { ..comb(), opens_in_order: not opens_in_order })
+  parcel = Parcel { ..lollipop_parcel(), note: "", opens_in_order }
+  tab.visit(link_to(parcel))
+  tab.type("Unfolding", "100000")
+  tab.click(send)
+  expect copied_egg_text(tab) == parcel.text()
+}
+
+test "an egg from before the switch opens with it off, even if mine is on" {
+  tab = open_drawing(comb())
+  tab.click(in_order)
+  tab.visit(two_stroke_link)
+  expect paper(tab) == cyanotype and note(tab) == ["Hi"] and not tab.is_checked(in_order)
+  tab.click("Hatch")
+  wait(10s)
+  expect census(tab) == ["2 strokes in 2 generations"]
+  tab.click(leave)
+  expect tab.is_checked(in_order)
 }
