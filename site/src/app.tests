@@ -1,6 +1,6 @@
 import test_tabs { css, open_blank_tab, open_tab, wait }
 import ./drawing { Drawing }
-import ./hands { draw, is_inked, open_drawing, open_sapling, open_still, stage }
+import ./hands { draw, is_inked, open_drawing, open_sapling, open_still, stage, wait_out_double }
 import ./labels { in_order }
 import ./sketches { at, through }
 
@@ -92,11 +92,11 @@ test "at 1280 by 800, a tall flower's plate button shows whole, however full the
   }
 }
 
-test "the switch fits a phone, and works there" {
+test "the switch for the order drawn fits a phone, and works there" {
   tab = open_drawing(tall_flower())
   tab.resize(320, 640)
   tab.click("Color by generation")
-  wait(1s)
+  wait_out_double()
   tab.click(in_order)
   box = tab.bounding_box(css("label", text: in_order))
   expect box.x >= 0.0 and box.x + box.width <= 320.0 and tab.is_checked(in_order)

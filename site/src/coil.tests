@@ -132,7 +132,7 @@ test "in any drawing, all that grows from a stroke is inside its curl, which tig
   expect_to_tighten(skeleton)
 }
 
-test "so it is in every specimen" {
+test "in every specimen, all that grows from a stroke is inside its curl, which tightens to its tip" {
   drawing = each(Specimen.fern, :toadstools, :vine, :umbel).drawing(1)
   skeleton = skeleton_of(drawing.strokes, drawing.egg else panic("a specimen has an egg"))
   expect_tucked_in(skeleton)

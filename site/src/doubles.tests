@@ -3,6 +3,7 @@ import test_tabs { BrowserTab, css, role, wait }
 import ./drawing { Drawing }
 import ./hands {
   census, click_here, draw, open_drawing, open_mine, open_on_phone, point_at, stage, touch,
+  wait_out_double,
 }
 import ./labels { leave, make_plate, send, sheet }
 import ./saves { drawer_of, saved }
@@ -62,7 +63,7 @@ fn press_at(tab: BrowserTab, x: F64, y: F64, is_finger: Bool) {
   }
 }
 
-test "so does a double tap on it" {
+test "a double tap on the left end of Keep it gives just the visiting drawing" {
   tab = open_on_phone(comb())
   tab.visit(two_stroke_link)
   box = tab.bounding_box("Keep it")
@@ -118,7 +119,7 @@ test "a double click that empties the list picks no ink" {
 
 // Each press is somewhere in the target, and the second is a little way from the first.
 fn expect_second_is_idle(tab: BrowserTab, target: Str, edit rng: random.Rng, is_finger: Bool) {
-  wait(1s)
+  wait_out_double()
   tab.hover(target)
   box = tab.bounding_box(target)
   x = box.x + box.width * (0.1 + 0.8 * rng.float())
@@ -153,7 +154,7 @@ test "whatever a first press changes, and wherever, the second leaves all as the
   expect_second_is_idle(tab, "Dismiss", edit rng, is_finger)
 }
 
-test "a line straight afterward counts, and so do a later tap, a tap elsewhere and dots on one spot" {
+test "after the egg is placed, a quick line, a later tap, a tap elsewhere and quick dots all count" {
   set_time_limit(120s)
   tab = open_drawing(comb())
   ways = ["line", "later", "elsewhere", "key"]

@@ -2,7 +2,7 @@ import json
 import random
 import test_tabs { BrowserTab, open_tab, role, wait }
 import ./gesture { Gesture, Tool }
-import ./hands { census, draw, open_mine, open_new_sheet, open_sapling }
+import ./hands { census, draw, open_mine, open_new_sheet, open_sapling, wait_out_double }
 import ./saves { Saved, drawer_of, saved }
 import ./sketches { at, own, through, two_stroke_link }
 import ./specimens { Specimen }
@@ -154,7 +154,7 @@ test "a drawing that's added to between looks at the fern pushes no other out" w
     draw(tab, [(-400, y), (-200, y)])
     tab.click("Fern")
     tab.click("Bring back drawing 1")
-    wait(1s)
+    wait_out_double()
   }
 
   expect saved(tab).sheet().strokes.size == 4
@@ -170,7 +170,8 @@ test "Undo can't wipe out what another tab has put in the list" with test_tabs {
   expect tab.is_disabled("Undo")
 }
 
-test "nor what this tab only finds there as it replaces its drawing" with test_tabs {
+test "Undo can't wipe out another tab's list that's only found as the drawing is replaced"
+    with test_tabs {
   tab = open_mine(kept: "B")
   draw(tab, [(0, 0), (0, 100)])
   tab.store(:local, "drawer", drawer_of("CB"), is_heard: false)
@@ -194,7 +195,7 @@ test "in any run of steps, bringing back loses nothing, and Undo and Redo restor
   var past = List<Saved>(), future = List<Saved>()
   for _ in 0..25 {
     before = saved(tab)
-    wait(600ms)
+    wait_out_double()
     match rng.below(9) {
       0 | 1 if not past.is_empty() => {
         tab.click(role(:button, "Undo"))

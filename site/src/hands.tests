@@ -89,6 +89,9 @@ pub fn click_here(tab: BrowserTab) {
   tab.pointer_up()
 }
 
+// A test's steps take no time, so two presses on one spot would otherwise be a double.
+pub fn wait_out_double() { wait(1s) }
+
 // A finger goes down on the spot, and then to each of these offsets from it, in the screen's
 // pixels.
 pub fn touch(tab: BrowserTab, spot: (Int, Int), slips: [(Int, Int)] = []) {

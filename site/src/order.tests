@@ -146,7 +146,7 @@ test "in any drawing of up to a dozen, the turns go by the rule and are easy to 
   expect_clear_turns(Plant(strokes, on_grid(egg)).in_drawn_order())
 }
 
-test "so they are for a dozen dots, for a dozen long strokes, and after one very long one" {
+test "the turns are easy to see for a dozen dots, a dozen long strokes, and after a very long one" {
   set_time_limit(120s)
   dots = List.filled(12, through([(0, 0)]))
   chain =

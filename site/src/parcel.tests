@@ -59,7 +59,7 @@ test "any drawing arrives as it was sent, in a short text" (
   expect_to_be_short(parcel)
 }
 
-test "so does each specimen" {
+test "each specimen arrives as it was sent, in a short text" {
   for specimen in Specimen.all {
     parcel = plain(specimen.drawing(7).strokes)
     expect_to_arrive(parcel)
@@ -67,7 +67,7 @@ test "so does each specimen" {
   }
 }
 
-test "so do a full sheet, the most dots in a far corner, and the longest line" {
+test "a full sheet, the most dots in a far corner and the longest line arrive, in short texts" {
   set_time_limit(120s)
   dot = Stroke { points: [at(-4000, -4000)], cut: 0 }
   zigzag: Line = List.filled_by(most_points, i => at(2 - 5 * (i % 2), 5 * (i % 2) - 2))
@@ -140,7 +140,7 @@ test "a well-formed egg is refused if it holds more than a sheet allows, or noth
   expect forged(still([])) is none and forged(still([1, 0])) is none
 }
 
-test "so is one with a point off the sheet, or too far from the last" {
+test "an egg is refused if it has a point off the sheet, or too far from the last" {
   expect forged([1, 0, 1, 80_001, 1]) is not none and forged([1, 0, 1, 80_003, 1]) is none
   expect forged([1, 0, 2, 1, 1, 101, 1]) is not none and forged([1, 0, 2, 1, 1, 103, 1]) is none
   for place in [4000.5, F64.nan(), F64.infinity()] {
@@ -148,7 +148,7 @@ test "so is one with a point off the sheet, or too far from the last" {
   }
 }
 
-test "so is one with an unknown ink, a bad note, or numbers that are missing or left over" {
+test "an egg is refused for an unknown ink, a bad note, or numbers that are missing or left over" {
   expect forged(still([2]), ink: 2, note: "a".repeat(140)) is not none
   expect forged(still([2]), ink: 3) is none
   expect forged(still([2]), note: "a".repeat(141)) is none

@@ -50,7 +50,7 @@ test "the title is lettered on the plate" {
   expect count_across(tab, 1275.0) == 3
 }
 
-test "the preview follows the drawing" {
+test "the plate's preview follows the drawing" {
   tab = open_plate_of_stem()
   tab.click("Close")
   wait(1s)

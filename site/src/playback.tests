@@ -21,7 +21,7 @@ test "no unfolding is over in a flash, or drags on" {
   expect tenths_to_play(Playback { progress: hatched }, 900_000) == 125
 }
 
-test "after a pause on the way in, it goes on outward" {
+test "after a pause while it rolls up, a drawing goes on by unfolding" {
   var playback = Playback {}
   playback.toggle()
   playback.advance(750.0, 4000)

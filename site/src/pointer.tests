@@ -3,6 +3,7 @@ import test_tabs { open_blank_tab, wait }
 import ./drawing { Drawing }
 import ./hands {
   draw, is_inked, open_on_phone, open_sapling, pixel_of, point_at, stage, start_drawing, touch,
+  wait_out_double,
 }
 import ./labels { sheet }
 import ./saves { saved }
@@ -10,13 +11,13 @@ import ./sketches { at, comb }
 
 with test_tabs
 
-test "a tap while it's hatching brings the drawing back, and leaves no dot" {
+test "a tap on a plant that's hatching brings the drawing back, and leaves no dot" {
   tab = open_sapling()
   tab.click("Hatch")
   wait(2s)
   draw(tab, [(-200, 0)])
   expect stage(tab) == "As drawn" and not is_inked(tab, (-200, 0))
-  wait(1s)
+  wait_out_double()
   draw(tab, [(-200, 0)])
   expect is_inked(tab, (-200, 0))
 }
@@ -31,7 +32,7 @@ test "on a phone, a tap that slips only stops the hatching, whatever the tool" {
     expect stage(tab) == "As drawn" and saved(tab).sheet() == comb() and tab.is_disabled("Undo")
   }
 
-  wait(1s)
+  wait_out_double()
   if each(true, false) {
     tab.type("Unfolding", "50000")
     touch(tab, (0, -150), slips: [(30, 0)])
@@ -74,7 +75,7 @@ test "at any scale, a press on a half-open plant acts just if it ever goes over 
   }
 }
 
-test "a stroke that's begun while it's hatching lands under the pointer" {
+test "a stroke that's begun on a closed egg lands under the pointer" {
   tab = open_sapling()
   tab.type("Unfolding", "0")
   draw(tab, [(0, 100), (-300, 100)])

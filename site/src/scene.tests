@@ -138,7 +138,7 @@ test "each figure of a plate, once the shell has gone, is the frame for its stag
   expect_plate_of(open_sample(), plant_of(sample()))
 }
 
-test "so it is when the strokes open in the order drawn" {
+test "with the strokes in the order drawn, each figure of a plate is the frame for its stage" {
   set_time_limit(120s)
   tab = open_drawing(comb())
   tab.click(in_order)

@@ -84,7 +84,7 @@ test "a full sheet's link adds at most 42,100 characters to the address" {
   expect parcel_in(link)?.drawing() == full_sheet()
 }
 
-test "the dialog closes if another tab takes the plant away" {
+test "the Send dialog closes if another tab takes the plant away" {
   tab = open_sapling()
   tab.click(send)
   expect tab.is_visible("Copy link")

@@ -16,6 +16,6 @@ test "the fern is found to be one stem, twenty ribs, and their leaflets" {
   expect counts == [1, 20, strokes.size - 21]
 }
 
-test "another seed gives another individual" {
+test "another seed grows each specimen differently" {
   for specimen in Specimen.all { expect specimen.drawing(1) != specimen.drawing(2) }
 }

@@ -37,7 +37,7 @@ test "another tab's stroke doesn't spoil the surprise" {
   expect is_closed(tab) and giveaways(tab) == [false; 5]
 }
 
-test "once it has hatched, it's the visiting egg that's sent on, in the ink that's showing" {
+test "a visiting egg that has hatched is the one that's sent on, in the ink that's showing" {
   tab = open_mine()
   tab.visit(link())
   tab.type("Unfolding", "100000")

@@ -3,7 +3,7 @@ import json
 import leb128
 import test_tabs { css, open_blank_tab, open_tab, wait }
 import ./drawing { Drawing }
-import ./hands { census, is_bead, is_inked, open_drawing, open_mine, stage }
+import ./hands { census, is_bead, is_inked, open_drawing, open_mine, stage, wait_out_double }
 import ./labels { leave, make_plate, note_field, send }
 import ./saves { saved }
 import ./seal { sealed }
@@ -79,7 +79,7 @@ test "a damaged link is refused, and my own drawing stays, in this tab or a new 
     shown.visit(damaged)
     expect shown.is_visible(bad_link) and shows_a(shown) and saved(shown) == before
     if is_new_tab { shown.close() } else { shown.click("Dismiss") }
-    wait(1s)
+    wait_out_double()
   }
 }
 
@@ -173,7 +173,7 @@ test "an empty file, a plate, too many strokes or a huge file is refused, and wh
     expect tab.is_visible(bad_file) and saved(tab) == before
     expect if is_visiting { tab.value("Unfolding") == "250" } else { shows_a(tab) }
     tab.click("Dismiss")
-    wait(1s)
+    wait_out_double()
   }
 }
 
