@@ -1,3 +1,4 @@
+// Puts the page's views together.
 import uploads
 import widgets/shortcuts
 import widgets/toasts

@@ -1,6 +1,9 @@
 import test_tabs { css, open_blank_tab, open_tab, wait }
 import ./drawing { Drawing }
-import ./hands { draw, is_inked, open_drawing, open_sapling, open_still, stage, wait_out_double }
+import ./hands {
+  census, draw, is_inked, open_drawing, open_new_sheet, open_sapling, open_still, stage,
+  wait_out_double,
+}
 import ./labels { in_order }
 import ./sketches { at, through }
 
@@ -14,6 +17,20 @@ test "the page opens by hatching a fern, and comes to rest on the drawing" {
   expect stage(tab).ends_with(" unfurling")
   wait(8s)
   expect stage(tab) == "As drawn" and tab.is_visible("Hatch")
+}
+
+test "the first drawing in README.md goes as it says" {
+  tab = open_new_sheet()
+  draw(tab, [(0, 450), (0, -450)])
+  for y in [-300, 0, 300] { draw(tab, [(0, y), (200, y - 100)]) }
+  tab.click("Place the egg")
+  draw(tab, [(0, 450)])
+  expect census(tab) == ["4 strokes in 2 generations"]
+  tab.click("Hatch")
+  wait(2s)
+  expect stage(tab) == "In the egg"
+  wait(13s)
+  expect stage(tab) == "As drawn" and is_inked(tab, (100, -350))
 }
 
 test "nothing moves by itself for someone who has asked for less motion" {
